@@ -1,0 +1,64 @@
+// The things that the seller sells, and what he has to pack them with.
+import fields { Fields }
+import json { Json }
+import ./measures { Dimensions, Inches, Measured, Price, Weight }
+
+pub type Name = Text where not it.is_blank(), "Enter a name."
+pub type Thickness = Inches where 0.0 <= it <= 12.0, "Enter from 0 to 12 inches."
+pub type Stock = Int where it >= 0, "Enter 0 or more."
+
+pub table Fragility | label: Str {
+  sturdy            | "Sturdy"
+  delicate          | "Delicate"
+  fragile           | "Fragile"
+}
+
+// `cost` is what the seller paid for it. An id of 0 means that it hasn't been saved yet.
+pub data Item {
+  key id: Int = 0,
+  name: Name,
+  size: Measured,
+  weight: Weight,
+  fragility: Fragility = :sturdy,
+  is_upright: Bool = false,
+  price: Price,
+  cost: Price = 0.0,
+}
+
+pub Item is Json
+pub Item is Fields
+
+// One size of box. The page calls it a box, but that name is taken in Stet.
+pub data Carton {
+  key id: Int = 0,
+  name: Name,
+  inside: Measured,
+  wall: Thickness = 0.12,
+  weight: Weight,
+  cost: Price,
+  on_hand: Stock = 1,
+}
+
+pub Carton is Json
+pub Carton is Fields
+
+pub fn Carton.outside(self) -> Dimensions { @inside.dimensions().grown_by(@wall) }
+
+// How thickly an item is wrapped on every side.
+pub data Padding { sturdy: Thickness, delicate: Thickness, fragile: Thickness }
+
+pub fn Padding.around(self, item: Item) -> Thickness {
+  claim if item.fragility == :sturdy { result == @sturdy }
+  claim if item.fragility == :delicate { result == @delicate }
+  claim if item.fragility == :fragile { result == @fragile }
+
+  match item.fragility {
+    :sturdy => @sturdy
+    :delicate => @delicate
+    :fragile => @fragile
+  }
+}
+
+pub fn Item.padded(self, padding: Padding) -> Dimensions {
+  @size.dimensions().grown_by(padding.around(self))
+}
