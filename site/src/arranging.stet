@@ -1,0 +1,130 @@
+// The search for a way to get some items into one box. It makes a number of greedy attempts, so it
+// can miss a very tight fit, but the same items and box always get the same answer.
+import random { Rng }
+import ./goods { Carton, Item, Padding }
+import ./measures { Dimensions, Inches }
+import ./packing { Face, Move, Packing, Turn }
+
+// An attempt takes longer with more items, so a large order gets fewer of them.
+table attempts_for(item_count: Int) -> Int {
+  0..=6   => 120
+  7..=12  => 60
+  13..=20 => 24
+  else    => 12
+}
+
+// The first attempts lay everything the same way, once for each turn. The rest are shuffled.
+const tidy_attempts = 6
+
+pub fn arrange(items: [Item], carton: Carton, padding: Padding) -> Packing? {
+  claim if result is some(packing) { is_permutation(packing.items(), items) }
+  claim if result is some(packing) { packing.carton == carton and packing.padding == padding }
+
+  if not might_fit(items, Packing(carton, padding)) { return none }
+
+  var rng = random.new(1)
+  for attempt in 0..attempts_for(items.size) {
+    var packing = Packing(carton, padding)
+    sequence = sequence_for(items, attempt, edit rng)
+    if lower_all(edit packing, sequence, attempt, edit rng) { return packing }
+  }
+
+  none
+}
+
+// A quick test that saves searching a box that's plainly too small.
+fn might_fit(items: [Item], empty: Packing) -> Bool {
+  needed = items.sum(item => item.padded(empty.padding).volume())
+  needed <= empty.carton.inside.dimensions().volume()
+    and items.all(item => lowest_move(empty, item, flattest_first(item)) is not none)
+}
+
+// A tidy attempt begins with the heaviest, so that they end up at the bottom. A shuffled one begins
+// with the largest, but for a few that change places.
+fn sequence_for(items: [Item], attempt: Int, edit rng: Rng) -> List<Item> {
+  claim is_permutation(result, items)
+
+  if attempt < tidy_attempts { return items.sorted_by(item => -item.weight.units) }
+
+  var sequence = items.sorted_by(item => -item.size.dimensions().volume())
+  for at in 1..sequence.size {
+    if rng.chance(0.25) { sequence.swap(at, rng.below(at)) }
+  }
+
+  sequence
+}
+
+// The turns to try for an item, with the favorite first.
+fn turns_for(item: Item, attempt: Int, edit rng: Rng) -> List<Turn> {
+  var turns = flattest_first(item)
+  if attempt < tidy_attempts {
+    turns.swap(0, attempt % turns.size)
+  } else {
+    rng.shuffle(edit turns)
+  }
+
+  turns
+}
+
+fn flattest_first(item: Item) -> List<Turn> {
+  var turns = List<Turn>()
+  for face in Face.all {
+    if item.is_upright and face != :base { continue }
+    for is_crosswise in [false, true] { turns.push(Turn { face, is_crosswise }) }
+  }
+
+  turns.sorted_by(turn => turn.apply(item.size.dimensions()).height)
+}
+
+// Returns false as soon as an item won't go in.
+fn lower_all(edit packing: Packing, items: [Item], attempt: Int, edit rng: Rng) -> Bool {
+  claim if result { packing.items() == old packing.items() + items }
+  claim packing.carton == old packing.carton and packing.padding == old packing.padding
+
+  for item in items {
+    move = lowest_move(packing, item, turns_for(item, attempt, edit rng)) else return false
+    if not packing.lower(item, move) { return false }
+  }
+
+  true
+}
+
+// The move that lands an item lowest. A tie goes to the earlier turn, and then the earlier corner.
+fn lowest_move(packing: Packing, item: Item, turns: [Turn]) -> Move? {
+  corners = free_corners(packing)
+  padded = item.padded(packing.padding)
+  inside = packing.carton.inside
+  var best: Move? = none
+  var lowest: Inches = inside.height
+  for turn in turns {
+    size = turn.apply(padded)
+    for corner in corners {
+      // An item that would stick out from this corner slides in until it's against the wall.
+      back = min(corner.0, inside.width - size.width)
+      left = min(corner.1, inside.length - size.length)
+      space = packing.landing(size, left, back) else continue
+      if space.bottom == 0.0 { return Move { left, back, turn } }
+      if space.bottom < lowest { (best, lowest) = (Move { left, back, turn }, space.bottom) }
+    }
+  }
+
+  best
+}
+
+// The places worth trying are on top of, beside and in front of each piece. Each is its distance
+// from the back and then from the left, so they sort into rows.
+fn free_corners(packing: Packing) -> List<(Inches, Inches)> {
+  var corners: List<(Inches, Inches)> = [(0.0, 0.0)]
+  for piece in packing.pieces {
+    space = piece.space
+    corners.push((space.back, space.left))
+    corners.push((space.back, space.right))
+    corners.push((space.front, space.left))
+    corners.push((0.0, space.right))
+    corners.push((space.front, 0.0))
+  }
+
+  corners.sort()
+  corners.dedup()
+  corners
+}

@@ -1,0 +1,56 @@
+import ./helpers { carton, item, padding }
+
+test "identical items fill a box exactly, whichever way they have to be turned" {
+  bricks = List.filled(24, item(1, 5.0, 3.0, 2.0))
+  box = each(carton(1, 10.0, 9.0, 8.0), carton(1, 8.0, 10.0, 9.0), carton(1, 9.0, 8.0, 10.0))
+  expect arrange(bricks, box, padding)?.pieces.size == 24
+  expect arrange(bricks + [bricks[0]], box, padding) is none
+}
+
+test "small things go beside a tall one, in several layers" {
+  items = [item(1, 4.0, 4.0, 9.0)] + List.filled(3, item(2, 4.0, 4.0, 3.0))
+  expect arrange(items, carton(1, 8.0, 4.0, 9.0), padding)?.layer_count() == 3
+}
+
+test "it finds a pinwheel, which needs the same item turned both ways" {
+  planks = List.filled(4, item(1, 3.0, 2.0, 1.0))
+  expect arrange(planks, carton(1, 5.0, 5.0, 1.0), padding) is not none
+}
+
+test "having the volume isn't enough" {
+  cubes = List.filled(2, item(1, 6.0, 6.0, 6.0))
+  expect arrange(cubes, carton(1, 11.0, 11.0, 11.0), padding) is none
+}
+
+test "an upright item is refused by a box that it could only lie in" {
+  bottle = item(1, 3.0, 3.0, 10.0)
+  flat_box = carton(1, 12.0, 12.0, 4.0)
+  expect arrange([bottle], flat_box, padding) is not none
+  expect arrange([Item { ..bottle, is_upright: true }], flat_box, padding) is none
+}
+
+test "the heavier item goes underneath" {
+  light = item(1, 6.0, 6.0, 3.0)
+  heavy = Item { ..item(2, 6.0, 6.0, 2.0), weight: 80.0 }
+  expect arrange([light, heavy], carton(1, 6.0, 6.0, 5.0), padding)?.items() == [heavy, light]
+}
+
+type Whole = Int where 1 <= it <= 6
+type Sides = (Whole, Whole, Whole)
+
+fn inches(whole: Whole) -> Inches { Inches.units(whole * 100) }
+
+test "one item is packed exactly when it can be" (thing: Sides, room: Sides, is_upright: Bool) {
+  fits = if is_upright {
+    thing.2 <= room.2
+      and min(thing.0, thing.1) <= min(room.0, room.1)
+      and max(thing.0, thing.1) <= max(room.0, room.1)
+  } else {
+    (inner, outer) = ([thing.0, thing.1, thing.2].sorted(), [room.0, room.1, room.2].sorted())
+    inner[0] <= outer[0] and inner[1] <= outer[1] and inner[2] <= outer[2]
+  }
+
+  only = Item { ..item(1, inches(thing.0), inches(thing.1), inches(thing.2)), is_upright }
+  box = carton(1, inches(room.0), inches(room.1), inches(room.2))
+  expect (arrange([only], box, padding) is not none) == fits
+}
