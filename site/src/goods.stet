@@ -42,7 +42,13 @@ pub data Carton {
 pub Carton is Json
 pub Carton is Fields
 
-pub fn Carton.outside(self) -> Dimensions { @inside.dimensions().grown_by(@wall) }
+pub fn Carton.outside(self) -> Dimensions {
+  claim result.length.units == @inside.length.units + 2 * @wall.units
+  claim result.width.units == @inside.width.units + 2 * @wall.units
+  claim result.height.units == @inside.height.units + 2 * @wall.units
+
+  @inside.dimensions().grown_by(@wall)
+}
 
 // How thickly an item is wrapped on every side.
 pub data Padding { sturdy: Thickness, delicate: Thickness, fragile: Thickness }
