@@ -46,7 +46,7 @@ fn sequence_for(items: [Item], attempt: Int, edit rng: Rng) -> List<Item> {
 
   if attempt < tidy_attempts { return items.sorted_by(item => -item.weight.units) }
 
-  var sequence = items.sorted_by(item => -item.size.dimensions().volume())
+  var sequence = items.sorted_by(item => -item.volume())
   for at in 1..sequence.size {
     if rng.chance(0.25) { sequence.swap(at, rng.below(at)) }
   }

@@ -28,6 +28,8 @@ pub data Item {
 pub Item is Json
 pub Item is Fields
 
+pub fn Item.volume(self) -> Int { @size.dimensions().volume() }
+
 // One size of box. The page calls it a box, but that name is taken in Stet.
 pub data Carton {
   key id: Int = 0,

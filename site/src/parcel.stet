@@ -59,7 +59,7 @@ pub fn seal(packing: Packing, terms: Terms) -> Parcel? {
   claim if result is some(parcel) { parcel.packing == packing and is_priced_by(parcel, terms) }
 
   (carton, tape) = (packing.carton, terms.supplies.tape)
-  bare = packing.pieces.sum(piece => piece.item.size.dimensions().volume())
+  bare = packing.pieces.sum(piece => piece.item.volume())
   padded = packing.pieces.sum(piece => piece.space.size().volume())
   wrap = terms.supplies.wrap.to_fill(padded - bare)
   fill = terms.supplies.fill.to_fill(carton.inside.dimensions().volume() - padded)
