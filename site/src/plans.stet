@@ -52,7 +52,7 @@ spec fn is_made_from(parcel: Parcel, cartons: [Carton], terms: Terms) -> Bool {
     and is_priced_by(parcel, terms)
 }
 
-spec fn can_be_sent(plan: Plan, cartons: [Carton], terms: Terms) -> Bool {
+pub spec fn can_be_sent(plan: Plan, cartons: [Carton], terms: Terms) -> Bool {
   match plan {
     :one(only) => is_made_from(only, cartons, terms)
     :two(first, second) => {

@@ -1,0 +1,58 @@
+import ./example { example_shop }
+import ./helpers { item }
+
+test "an order can have forty pieces in all, and no more" {
+  var shop = example_shop()
+  expect shop.set_quantity(1, 37)
+  expect not shop.set_quantity(2, 2) and not shop.set_quantity(2, -1)
+  expect shop.ordered().size == 40
+}
+
+test "a new item doesn't inherit the order of one that was removed" {
+  var shop = example_shop()
+  expect shop.set_quantity(8, 3)
+  shop.remove_item(8)
+  shop.save_item(item(0, 1.0, 1.0, 1.0))
+  expect shop.items.last()?.id == 8 and shop.quantity(8) == 0
+}
+
+test "two rates can't have the same limit" {
+  var shop = example_shop()
+  first = shop.rates[0]
+  expect not shop.save_rate(Rate { ..first, id: 0 })
+  expect shop.save_rate(Rate { ..first, near: 1.0 })
+  expect shop.rates.size == 11
+}
+
+test "shipping two of the same box takes both off the shelf" {
+  var shop = Shop { ..example_shop(), order: Order {} }
+  expect shop.set_quantity(1, 2)
+  shop.ship(shop.plans().first_where(plan => plan.title() == "Cube + Cube") else panic("no plan"))
+  expect shop.cartons.map(carton => carton.on_hand) == [10, 8, 6, 5, 3, 2]
+  expect shop.ordered().is_empty()
+}
+
+test "a saved shop reads back, unless it has been tampered with" {
+  shop = example_shop()
+  text = json.encode(shop)
+  expect Shop.read(text) == shop
+  expect Shop.read(text.replace(`"id":2,`, `"id":1,`)) is none
+  expect Shop.read(text.replace(`"divisor":166`, `"divisor":0`)) is none
+  expect Shop.read(text.replace(`[1,2]`, `[1,40]`)) is none
+}
+
+test "the largest values that can be entered don't overflow" {
+  var shop = Shop { ..example_shop(), divisor: 100_000, items: [], order: Order {} }
+  shop.supplies.fill = parcel.Material { cost: 100_000.0, weight: each(0.0, 3200.0) }
+  shop.cartons = [Carton { ..helpers.carton(1, 120.0, 120.0, 120.0), wall: 12.0 }]
+  shop.save_item(Item { ..item(0, 0.01, 0.01, 0.01), price: 100_000.0 })
+  expect shop.set_quantity(1, 40)
+
+  fees = Fees { share: 90.0, flat: 100_000.0 }
+  sale = profit.sale_of(shop.ordered(), 100_000.0, fees)
+  plans = shop.plans()
+  expect plans.is_empty() == (shop.supplies.fill.weight > 0.0)
+  expect plans.all(
+    plan => sale.kept(plan) < 0.0 and fees.charge_to_cover(plan.cost()) > plan.cost()
+  )
+}
