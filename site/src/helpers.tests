@@ -1,8 +1,12 @@
-// Plain items and boxes for the tests of the rules.
+// Plain items, boxes and shops for the tests.
+import json
+import test_tabs { BrowserTab, open_tab }
 import ./goods { Carton, Item, Padding }
 import ./measures { Measured, Side }
 import ./parcel { Material, Supplies, Terms }
 import ./postage { Rate }
+import ./profit { Fees }
+import ./shop { Order, Shop }
 
 pub const padding = Padding { sturdy: 0.0, delicate: 0.5, fragile: 1.0 }
 
@@ -32,3 +36,39 @@ pub const supplies = Supplies {
 }
 
 pub const terms = Terms { supplies, rates, divisor: 200, zone: :mid }
+
+// A shop that's small enough to work out by hand. Its order is a vase and two books.
+pub fn small_shop() -> Shop {
+  vase = Item {
+    ..item(1, 4.0, 4.0, 6.0),
+    name: "Vase",
+    weight: 20.0,
+    fragility: :fragile,
+    is_upright: true,
+    price: 40.0,
+    cost: 7.0,
+  }
+
+  book = Item { ..item(2, 8.0, 5.0, 1.0), name: "Book", weight: 12.0 }
+
+  Shop {
+    items: [vase, book],
+    cartons: [
+      Carton { ..carton(1, 6.0, 6.0, 8.0), name: "Tall", on_hand: 1 },
+      Carton { ..carton(2, 8.0, 5.0, 3.0), name: "Flat", cost: 0.6 },
+      Carton { ..carton(3, 16.0, 12.0, 10.0), name: "Big", cost: 2.0, weight: 10.0, on_hand: 1 },
+    ],
+    rates,
+    divisor: 200,
+    supplies,
+    fees: Fees { share: 10.0, flat: 0.3 },
+    order: Order { quantities: Map.of([1, 2], id => (id, id)), shipping: 12.0 },
+  }
+}
+
+pub fn open_shop(shop: Shop = small_shop()) -> BrowserTab {
+  tab = open_tab("/")
+  tab.store(:local, "shop", json.encode(shop))
+  tab.reload()
+  tab
+}

@@ -1,0 +1,52 @@
+import test_tabs { css }
+import ./helpers { open_shop, small_shop }
+
+with test_tabs
+
+// The vase takes 192 cubic inches of wrap, for $1.92, and each parcel has 25 cents of tape.
+// - Big is 9.6 lb by size: $35 + $2 for the box + $1.55 for 1,552 cubic inches of fill.
+// - Tall is 44.2 oz with the vase: $9 + $1 for the box, with no fill.
+// - Flat is 29.4 oz with the books: $6 + $0.60 for the box + $0.04 for 40 cubic inches of fill.
+// The buyer pays $72, and the goods and the fees take $11 and $7.50 of that.
+test "the best single box is compared with the best pair" {
+  tab = open_shop()
+  expect tab.texts(css(".verdict")) == ["Two boxes save you $21.66."]
+  expect tab.texts(css(".rival-title")) == ["Big", "Tall + Flat"]
+  expect tab.texts(css(".rival-cost")) == ["$40.72 to pack and send", "$19.06 to pack and send"]
+  expect tab.texts(css(".rival-kept")) == ["You keep $12.78", "You keep $34.44"]
+  expect tab.texts(css(".rival[aria-pressed=true] .badge")) == ["Cheapest"]
+  expect tab.count(css(".rival .badge")) == 1
+}
+
+test "the zone changes the prices" {
+  tab = open_shop()
+  tab.type("Zone", "Far")
+  expect tab.texts(css(".rival-cost")) == ["$45.72 to pack and send", "$21.06 to pack and send"]
+}
+
+test "a choice outlasts a change of charge, but not a change of items" {
+  tab = open_shop()
+  chosen = css(".rival[aria-pressed=true] .rival-title")
+  tab.click(css(".rival-title", text: "Big"))
+  tab.type("Shipping charged ($)", "5")
+  tab.press("enter")
+  expect tab.texts(chosen) == ["Big"]
+  tab.click("One more Book")
+  expect tab.texts(chosen) == ["Tall + Flat"]
+}
+
+test "one box can win, or be the only way" {
+  // Both books cost $6.89 to send, and one alone costs $6.93.
+  tab = open_shop()
+  tab.click("One less Vase")
+  expect tab.texts(css(".verdict")) == ["One box saves you $6.97."]
+  tab.click("One less Book")
+  expect tab.texts(css(".verdict")) == ["This order goes in one box."]
+  expect tab.is_visible("There's only one piece to send.")
+}
+
+test "two boxes can be the only way" {
+  var shop = small_shop()
+  shop.cartons[2].on_hand = 0
+  expect open_shop(shop).texts(css(".verdict")) == ["This order goes in two boxes."]
+}
