@@ -54,3 +54,5 @@ h2, h3, strong { overflow-wrap: anywhere }
   background: oklch(0.78 0.11 var(--hue));
   color: #211a13;
 }
+
+.swatch:not(:empty) { width: 1.35rem; height: 1.35rem; font-size: 0.75rem; font-weight: 700 }

@@ -83,6 +83,10 @@ pub fn seal(packing: Packing, terms: Terms) -> Parcel? {
 
 pub fn Parcel.is_charged_by_size(self) -> Bool { @size_weight > @real_weight }
 
+pub fn Parcel.packaging_weight(self) -> Ounces {
+  @packing.carton.weight + @wrap.weight + @fill.weight + @tape.weight
+}
+
 pub fn Parcel.materials(self) -> Usd { @packing.carton.cost + @wrap.cost + @fill.cost + @tape.cost }
 
 pub fn Parcel.cost(self) -> Usd { @postage + @materials() }

@@ -2,12 +2,24 @@
 import ./comparison { Comparison }
 import ./desk
 import ./order_form { OrderForm }
+import ./parcel_card { ParcelCard }
 
 pub view Sheet() {
   <div class="order-sheet">
     <OrderForm/>
-    if desk.chosen is not none {
-      <div class="bench stack"><Comparison/></div>
+    if desk.chosen is some(plan) {
+      parcels = plan.parcels()
+      <div class="bench stack">
+        <Comparison/>
+        for at, parcel in parcels key at {
+          <ParcelCard
+            parcel={parcel}
+            number={at + 1}
+            count={parcels.size}
+            divisor={desk.current.divisor}
+          />
+        }
+      </div>
     }
   </div>
 }

@@ -1,0 +1,15 @@
+.layers, .steps { margin: 0; padding: 0; list-style: none }
+.layers { display: grid; grid-template-columns: repeat(auto-fill, minmax(13rem, 1fr)); gap: 1.25rem }
+.layer { display: grid; align-content: start; gap: 0.5rem; margin: 0; break-inside: avoid }
+.layer h4 { margin: 0 }
+
+svg { width: 100%; max-height: 13rem }
+.floor { fill: var(--kraft-light); stroke: var(--kraft-dark); paint-order: stroke; stroke-linejoin: round }
+.beneath, .padding, .bare { vector-effect: non-scaling-stroke }
+.beneath { fill: var(--kraft); fill-opacity: 0.55; stroke: var(--kraft-dark); stroke-dasharray: 3 3 }
+.padding { fill: oklch(0.95 0.03 var(--hue)); stroke: oklch(0.6 0.08 var(--hue)) }
+.bare { fill: oklch(0.78 0.11 var(--hue)); stroke: oklch(0.48 0.1 var(--hue)); rx: 12px }
+text { fill: #211a13; font-weight: 700; text-anchor: middle; dominant-baseline: central }
+
+.steps li { display: flex; gap: 0.5rem; margin: 0.3rem 0; line-height: 1.3 }
+.steps small { display: block; color: var(--muted-foreground) }

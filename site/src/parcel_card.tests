@@ -1,0 +1,47 @@
+import test_tabs { BrowserTab, css }
+import ./helpers { open_shop }
+
+with test_tabs
+
+fn rectangle(tab: BrowserTab, selector: Str) -> Text {
+  ["x", "y", "width", "height"].map(name => tab.attribute(css(selector), name) else "0").join(" ")
+}
+
+test "each parcel shows both its weights, and which one it's charged by" {
+  tab = open_shop()
+  expect tab.texts(css(".parcel h3")) == ["Tall", "Flat"]
+  expect tab.texts(css(".parcel .inside")) == ["6 × 6 × 8 in inside", "8 × 5 × 3 in inside"]
+  expect tab.texts(css(".gauge b")) == ["2 lb 12.2 oz", "1 lb 7.1 oz", "1 lb 13.4 oz", "9.6 oz"]
+  expect tab.texts(css(".stamp strong")) == ["$9.00", "$6.00"]
+  expect tab.texts(css(".stamp span"))
+    == ["Charged by weight, at the 5 lb rate", "Charged by weight, at the 2 lb rate"]
+
+  tab.click(css(".rival-title", text: "Big"))
+  expect tab.texts(css(".gauge b")) == ["5 lb 9.7 oz", "9 lb 9.6 oz"]
+  expect tab.texts(css(".gauge.counts span")) == ["Size-based weight"]
+  expect tab.texts(css(".gauge small"))
+    == ["Includes 2 lb 13.7 oz of packaging", "16 × 12 × 10 in outside, ÷ 200"]
+  expect tab.texts(css(".stamp span")) == ["Charged by size, at the 20 lb rate"]
+}
+
+test "the layers list every piece once, and say how it goes in" {
+  tab = open_shop()
+  expect tab.texts(css(".layer h4"))
+    == ["Layer 1, on the bottom", "Layer 1, on the bottom", "Layer 2"]
+  expect tab.texts(css(".steps strong")) == ["Vase", "Book", "Book"]
+  expect tab.texts(css(".steps .swatch")) == ["1", "1", "2"]
+  expect tab.texts(css(".layer text")) == ["1↑", "1", "2"]
+  expect tab.texts(css(".steps small"))[..2]
+    == ["Keep upright, 6 in tall, 1 in of wrap", "Right way up, 1 in tall, no wrap"]
+  expect tab.count(css(".beneath")) == 1
+}
+
+test "a layer is drawn to scale, with each item inside its padding" {
+  tab = open_shop()
+  tab.click(css(".rival-title", text: "Big"))
+  expect rectangle(tab, ".layer .floor") == "0 0 1600 1200"
+  expect rectangle(tab, ".layer g:nth-of-type(1) .padding") == "0 0 600 600"
+  expect rectangle(tab, ".layer g:nth-of-type(1) .bare") == "100 100 400 400"
+  expect rectangle(tab, ".layer g:nth-of-type(2) .bare") == "600 0 800 500"
+  expect rectangle(tab, ".layer g:nth-of-type(3) .bare") == "600 500 800 500"
+}

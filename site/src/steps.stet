@@ -1,0 +1,41 @@
+// A packing as a person follows it: numbered steps, a layer at a time.
+import ./measures { Inches, plain }
+import ./packing { Block, Packing, Piece }
+
+pub data Step { key number: Int, piece: Piece, padding: Inches }
+
+// Each layer is read like a page, from the back left corner.
+pub fn steps_of(packing: Packing) -> List<Step> {
+  claim is_permutation(result.map(step => step.piece), packing.pieces)
+
+  var steps = List<Step>()
+  for piece in packing.pieces.sorted_by(it => (it.layer, it.space.back, it.space.left)) {
+    steps.push(Step { number: steps.size + 1, piece, padding: packing.padding.around(piece.item) })
+  }
+
+  steps
+}
+
+// Where the item itself is, inside its padding.
+pub fn Step.bare(self) -> Block {
+  space = @piece.space
+  Block {
+    left: space.left + @padding,
+    right: space.right - @padding,
+    back: space.back + @padding,
+    front: space.front - @padding,
+    bottom: space.bottom + @padding,
+    top: space.top - @padding,
+  }
+}
+
+pub fn Step.instruction(self) -> Text {
+  pose = match @piece.turn.face {
+    :base => if @piece.item.is_upright { "Keep upright" } else { "Right way up" }
+    :side => "On its side"
+    :end => "On its end"
+  }
+
+  wrap = if @padding == 0.0 { "no wrap" } else { "{plain(@padding)} in of wrap" }
+  "{pose}, {plain(@bare().size().height)} in tall, {wrap}"
+}
