@@ -1,9 +1,9 @@
 .layers, .steps { margin: 0; padding: 0; list-style: none }
-.layers { display: grid; grid-template-columns: repeat(auto-fill, minmax(13rem, 1fr)); gap: 1.25rem }
-.layer { display: grid; align-content: start; gap: 0.5rem; margin: 0; break-inside: avoid }
-.layer h4 { margin: 0 }
+.layers { display: grid; gap: 1rem }
+.layer { display: flex; flex-wrap: wrap; align-items: start; gap: 0.5rem 1.5rem; margin: 0; break-inside: avoid }
+.layer h4 { flex-basis: 100%; margin: 0 }
 
-svg { width: 100%; max-height: 13rem }
+svg { width: 14rem; max-height: 14rem }
 .floor { fill: var(--kraft-light); stroke: var(--kraft-dark); paint-order: stroke; stroke-linejoin: round }
 .beneath, .padding, .bare { vector-effect: non-scaling-stroke }
 .beneath { fill: var(--kraft); fill-opacity: 0.55; stroke: var(--kraft-dark); stroke-dasharray: 3 3 }
@@ -11,5 +11,6 @@ svg { width: 100%; max-height: 13rem }
 .bare { fill: oklch(0.78 0.11 var(--hue)); stroke: oklch(0.48 0.1 var(--hue)); rx: 12px }
 text { fill: #211a13; font-weight: 700; text-anchor: middle; dominant-baseline: central }
 
-.steps li { display: flex; gap: 0.5rem; margin: 0.3rem 0; line-height: 1.3 }
+.steps { flex: 1 1 15rem }
+.steps li { display: flex; gap: 0.5rem; margin: 0 0 0.5rem; line-height: 1.3 }
 .steps small { display: block; color: var(--muted-foreground) }

@@ -26,7 +26,6 @@ view Layer(layer: Int, steps: List<Step>, inside: Measured) {
     // The drawing's unit is a hundredth of an inch.
     <svg
       viewBox="{-@rim} {-@rim} {inside.length.units + 2 * @rim} {inside.width.units + 2 * @rim}"
-      preserveAspectRatio="xMinYMid"
       role="img"
       aria-label="Layer {layer} from above"
     >

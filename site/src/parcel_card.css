@@ -3,6 +3,16 @@ header { display: flex; flex-wrap: wrap; align-items: baseline; gap: 0 0.6rem }
 header .eyebrow { flex-basis: 100% }
 h3 { font-size: 1.2rem }
 
+.overview {
+  display: grid;
+  grid-template-columns: repeat(auto-fit, minmax(14rem, 1fr));
+  align-items: center;
+  gap: 1rem 2rem;
+  padding-bottom: 1rem;
+  border-bottom: 1px solid var(--border);
+  break-inside: avoid;
+}
+
 .weighing { display: grid; gap: 0.8rem }
 .gauge { display: grid; grid-template-columns: 1fr auto; gap: 0.2rem 0.5rem; color: var(--muted-foreground) }
 .gauge.counts { color: var(--foreground) }

@@ -1,4 +1,5 @@
 // One parcel of a plan: what it weighs, and how to pack it.
+import ./cutaway { Cutaway }
 import ./layers { Layers }
 import ./measures { Ounces, dollars, plain, pounds_and_ounces }
 import ./parcel { Parcel }
@@ -13,7 +14,10 @@ pub view ParcelCard(parcel: Parcel, number: Int, count: Int, divisor: Divisor) {
       <h3>{@carton.name}</h3>
       <span class="inside muted">"{@carton.inside.dimensions().text()} inside"</span>
     </header>
-    <Weighing parcel={parcel} divisor={divisor}/>
+    <div class="overview">
+      <Cutaway packing={parcel.packing} label="parcel {number}"/>
+      <Weighing parcel={parcel} divisor={divisor}/>
+    </div>
     <Layers packing={parcel.packing}/>
   </article>
 }

@@ -1,0 +1,109 @@
+// An open box with its near walls cut away, and a slider that packs it a piece at a time.
+import ./isometric { back_to_front, front_face, outline, project, right_face, top_face }
+import ./measures { Inches, Measured }
+import ./packing { Block, Packing }
+import ./steps { Step, steps_of }
+import ./swatch { hue_of }
+
+pub view Cutaway(packing: Packing, label: Str) {
+  var shown = Int(packing.pieces.size)
+
+  live steps = back_to_front(steps_of(packing))
+  live room = room_in(packing.carton.inside)
+  live flap = min(@room.right, @room.front).div(4, :down)
+
+  task show_all {
+    restart on packing
+
+    @shown = packing.pieces.size
+  }
+
+  <figure class="cutaway">
+    <svg viewBox={frame(@room, @flap)} role="img" aria-label="Inside {label}">
+      <FarWalls room={@room} flap={@flap}/>
+      for step in @steps {
+        if step.number <= @shown {
+          <Wrapped step={step} largest_text={(@room.right + @room.front).units / 18}/>
+        }
+      }
+      <polygon class="near-wall" points={front_face(@room)}/>
+      <polygon class="near-wall" points={right_face(@room)}/>
+    </svg>
+    if @steps.size > 1 {
+      <figcaption class="screen-only">
+        <input
+          type="range"
+          aria-label="Pieces shown in {label}"
+          min="0"
+          max={@steps.size}
+          value={edit @shown}
+        />
+        <span>"{@shown} of {@steps.size} packed"</span>
+      </figcaption>
+    }
+  </figure>
+}
+
+fn room_in(inside: Measured) -> Block {
+  Block {
+    left: 0.0,
+    right: inside.length,
+    back: 0.0,
+    front: inside.width,
+    bottom: 0.0,
+    top: inside.height,
+  }
+}
+
+// The view box that holds the room and its two open flaps.
+fn frame(room: Block, flap: Inches) -> Text {
+  left = project(-flap, room.front, 0.0).x
+  right = project(room.right, -flap, 0.0).x
+  top = project(0.0, -flap, room.top + flap.div(2, :down)).y
+  bottom = project(room.right, room.front, 0.0).y
+  "{left} {top} {right - left} {bottom - top}"
+}
+
+view FarWalls(room: Block, flap: Inches) {
+  (right, front, rim, tip) = (room.right, room.front, room.top, room.top + flap.div(2, :down))
+
+  <g class="carton">
+    <polygon class="top" points={top_face(Block { ..room, top: 0.0 })}/>
+    <polygon class="front" points={front_face(Block { ..room, front: 0.0 })}/>
+    <polygon class="right" points={right_face(Block { ..room, right: 0.0 })}/>
+    <polygon
+      class="top"
+      points={outline([(0.0, 0.0, rim), (right, 0.0, rim), (right, -flap, tip), (0.0, -flap, tip)])}
+    />
+    <polygon
+      class="top"
+      points={outline([(0.0, 0.0, rim), (0.0, front, rim), (-flap, front, tip), (-flap, 0.0, tip)])}
+    />
+  </g>
+}
+
+view Wrapped(step: Step, largest_text: Int) {
+  live bare = step.bare()
+  live middle = project(
+    (@bare.left + @bare.right).div(2, :down),
+    (@bare.back + @bare.front).div(2, :down),
+    @bare.top,
+  )
+  live narrowest = min(step.piece.space.size().length, step.piece.space.size().width).units
+
+  <g class="piece" style.--hue="{hue_of(step.piece.item)}">
+    <Solid class="bare" block={@bare}/>
+    <Solid class="padding" block={step.piece.space}/>
+    <text x={@middle.x} y={@middle.y} font-size={min(largest_text, @narrowest * 6 / 10)}>
+      "{step.number}"
+    </text>
+  </g>
+}
+
+view Solid(block: Block, ...g) {
+  <g ...>
+    <polygon class="front" points={front_face(block)}/>
+    <polygon class="right" points={right_face(block)}/>
+    <polygon class="top" points={top_face(block)}/>
+  </g>
+}
