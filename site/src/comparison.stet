@@ -12,7 +12,7 @@ pub view Comparison() {
     <div class="rivals">
       <Rival label="One box" plan={@one}>"None of your boxes could take it all."</Rival>
       <Rival label="Two boxes" plan={@two}>
-        if desk.current.piece_count() == 1 {
+        if desk.planned.piece_count() == 1 {
           "There's only one piece to send."
         } else {
           "No two of your boxes could share it."

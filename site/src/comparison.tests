@@ -1,5 +1,5 @@
 import test_tabs { css }
-import ./helpers { open_shop, small_shop }
+import ./helpers { finish_search, open_shop, small_shop }
 
 with test_tabs
 
@@ -21,6 +21,7 @@ test "the best single box is compared with the best pair" {
 test "the zone changes the prices" {
   tab = open_shop()
   tab.type("Zone", "Far")
+  finish_search()
   expect tab.texts(css(".rival-cost")) == ["$45.72 to pack and send", "$21.06 to pack and send"]
 }
 
@@ -32,6 +33,7 @@ test "a choice outlasts a change of charge, but not a change of items" {
   tab.press("enter")
   expect tab.texts(chosen) == ["Big"]
   tab.click("One more Book")
+  finish_search()
   expect tab.texts(chosen) == ["Tall + Flat"]
 }
 
@@ -39,8 +41,10 @@ test "one box can win, or be the only way" {
   // Both books cost $6.89 to send, and one alone costs $6.93.
   tab = open_shop()
   tab.click("One less Vase")
+  finish_search()
   expect tab.texts(css(".verdict")) == ["One box saves you $6.97."]
   tab.click("One less Book")
+  finish_search()
   expect tab.texts(css(".verdict")) == ["This order goes in one box."]
   expect tab.is_visible("There's only one piece to send.")
 }

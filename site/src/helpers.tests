@@ -1,6 +1,6 @@
 // Plain items, boxes and shops for the tests.
 import json
-import test_tabs { BrowserTab, open_tab }
+import test_tabs { BrowserTab, open_tab, wait }
 import ./goods { Carton, Item, Padding }
 import ./measures { Measured, Side }
 import ./parcel { Material, Supplies, Terms }
@@ -66,9 +66,12 @@ pub fn small_shop() -> Shop {
   }
 }
 
+pub fn finish_search() { wait(50ms) }
+
 pub fn open_shop(shop: Shop = small_shop()) -> BrowserTab {
   tab = open_tab("/")
   tab.store(:local, "shop", json.encode(shop))
   tab.reload()
+  finish_search()
   tab
 }

@@ -7,16 +7,19 @@ import ./parcel_card { ParcelCard }
 pub view Sheet() {
   <div class="order-sheet">
     <OrderForm/>
+    if desk.is_searching {
+      <p class="searching" role="status"><span class="spinner"></span>"Trying your boxes…"</p>
+    }
     if desk.chosen is some(plan) {
       parcels = plan.parcels()
-      <div class="bench stack">
+      <div class="bench stack" class.stale={desk.is_searching}>
         <Comparison/>
         for at, parcel in parcels key at {
           <ParcelCard
             parcel={parcel}
             number={at + 1}
             count={parcels.size}
-            divisor={desk.current.divisor}
+            divisor={desk.planned.divisor}
           />
         }
       </div>

@@ -1,0 +1,36 @@
+import test_tabs { css }
+import ./example { example_shop }
+import ./goods { Item }
+import ./helpers { finish_search, item, open_shop }
+import ./measures { Inches }
+
+// Small things of many sizes, which nearly fill several of the boxes.
+fn crowded_shop(count: Int) -> Shop {
+  var shop = Shop { ..example_shop(), items: [], order: Order {} }
+  for id in 1..=count {
+    side = [7, 11, 13].map(step => Inches.units(150 + id * step % 17 * 20))
+    shop.save_item(Item { ..item(0, side[0], side[1], side[2]), name: "Item {id}", weight: 3.0 })
+    expect shop.set_quantity(id, 1)
+  }
+
+  shop
+}
+
+test "the largest order is packed" with test_tabs {
+  set_time_limit(2m)
+  tab = open_shop(crowded_shop(39))
+  tab.click("One more Item 1")
+  finish_search()
+  expect tab.count(css(".steps li")) == 40
+}
+
+test "during a search the old figures stay whole, and the last change wins" with test_tabs {
+  tab = open_shop()
+  tab.click("One less Vase")
+  expect tab.is_visible("Trying your boxes…")
+  expect tab.texts(css(".rival-kept")) == ["You keep $12.78", "You keep $34.44"]
+  tab.click("One less Book")
+  finish_search()
+  expect not tab.is_visible("Trying your boxes…")
+  expect tab.texts(css(".steps strong")) == ["Book"]
+}
