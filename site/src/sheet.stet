@@ -3,6 +3,7 @@ import ./comparison { Comparison }
 import ./desk
 import ./order_form { OrderForm }
 import ./parcel_card { ParcelCard }
+import ./receipt { Advice, Receipt }
 
 pub view Sheet() {
   <div class="order-sheet">
@@ -22,6 +23,10 @@ pub view Sheet() {
             divisor={desk.planned.divisor}
           />
         }
+      </div>
+      <div class="till stack" class.stale={desk.is_searching}>
+        <Receipt plan={plan}/>
+        <Advice plan={plan}/>
       </div>
     }
   </div>
