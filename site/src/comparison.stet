@@ -10,12 +10,12 @@ pub view Comparison() {
   <section class="comparison stack" aria-label="One box or two">
     <h2 class="verdict" aria-live="polite">{verdict(@one, @two)}</h2>
     <div class="rivals">
-      <Rival label="One box" plan={@one}>"None of your boxes could take it all."</Rival>
+      <Rival label="One box" plan={@one}>"Found no box that takes it all within your rates."</Rival>
       <Rival label="Two boxes" plan={@two}>
         if desk.planned.piece_count() == 1 {
           "There's only one piece to send."
         } else {
-          "No two of your boxes could share it."
+          "Found no pair that shares it within your rates."
         }
       </Rival>
     </div>

@@ -15,7 +15,7 @@ live to_pack = Shop { ..@current, order: Order { ..@current.order, buyer: "", sh
 
 // The plans that the last search found, and the shop that it was given.
 pub var options: List<Plan> = []
-var searched: Shop? = none
+pub var searched: Shop? = none
 var choice: PlanId? = none
 
 pub live is_searching = @searched != @to_pack

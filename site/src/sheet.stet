@@ -1,6 +1,7 @@
 // The main screen, where an order is picked, packed and priced.
 import ./comparison { Comparison }
 import ./desk
+import ./no_plan { NoPlan }
 import ./order_form { OrderForm }
 import ./parcel_card { ParcelCard }
 import ./receipt { Advice, Receipt }
@@ -28,6 +29,8 @@ pub view Sheet() {
         <Receipt plan={plan}/>
         <Advice plan={plan}/>
       </div>
+    } else if desk.searched is some(shop) {
+      <NoPlan shop={shop}/>
     }
   </div>
 }
