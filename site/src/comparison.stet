@@ -1,4 +1,5 @@
 // The best plan for one box, beside the best for two.
+import ./all_plans { AllPlans }
 import ./desk
 import ./measures { dollars }
 import ./plans { Plan }
@@ -19,6 +20,7 @@ pub view Comparison() {
         }
       </Rival>
     </div>
+    if desk.options.size > 1 { <AllPlans/> }
   </section>
 }
 
