@@ -16,6 +16,8 @@
 
 html, body { background: var(--bench) }
 main { max-width: 100rem; margin-inline: auto; padding: 1.25rem }
+main.settings { max-width: 68rem }
+[role="tabpanel"] { margin: 0; padding: 0 }
 h1, h2, h3 { margin: 0; font-family: var(--font-heading) }
 h2, h3, strong { overflow-wrap: anywhere }
 .card { background: var(--paper) }
@@ -30,6 +32,8 @@ h2, h3, strong { overflow-wrap: anywhere }
   border-bottom: 3px solid var(--kraft);
 }
 
+.masthead [role="tablist"] { margin: 0; border: 0; box-shadow: none }
+.masthead [role="tab"] { color: var(--foreground) }
 .masthead h1 { display: flex; align-items: center; gap: 0.5rem; font-size: 1.3rem }
 .masthead h1 svg { width: 1.6rem; height: 1.6rem; color: var(--primary-text) }
 

@@ -1,16 +1,40 @@
-// An order packing sheet: it fits the items into the boxes on hand, and shows what the seller
-// keeps.
+// An order packing sheet, which fits items into the boxes on hand and shows what the seller keeps.
 import icons { Icon }
+import widgets/tabs
 import widgets/toasts
 import widgets/tooltips
+import ./items_screen { ItemsScreen }
 import ./sheet { Sheet }
 
+table Screen | label: Str {
+  order      | "Order"
+  items      | "Items"
+}
+
 view Page() {
+  var screen = Screen.order
+
   <div class="app">
-    <header class="masthead">
+    <header class="masthead screen-only">
       <h1><Icon name={icons.package_open}/>"Pack & Price"</h1>
+      <tabs.Tabs
+        id="screens"
+        aria-label="Screens"
+        items={Screen.all}
+        selected={@screen}
+        on.select={@screen = value}
+      >
+        view label(each) { {each.label} }
+      </tabs.Tabs>
     </header>
-    <main><Sheet/></main>
+    <main class.settings={@screen != :order}>
+      <tabs.Panel id="screens">
+        match @screen {
+          :order => <Sheet/>
+          :items => <ItemsScreen/>
+        }
+      </tabs.Panel>
+    </main>
     <toasts.ToastList/>
     <tooltips.Tooltips/>
   </div>

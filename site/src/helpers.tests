@@ -75,3 +75,8 @@ pub fn open_shop(shop: Shop = small_shop()) -> BrowserTab {
   finish_search()
   tab
 }
+
+// Each entry is a field's label and what to type in it.
+pub fn fill_in(tab: BrowserTab, entries: [(Str, Str)]) {
+  for (label, text) in entries { tab.type(label, text) }
+}

@@ -1,0 +1,2 @@
+hgroup { flex: 1 1 14rem }
+.remove { margin-inline-end: auto }
