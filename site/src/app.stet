@@ -3,12 +3,14 @@ import icons { Icon }
 import widgets/tabs
 import widgets/toasts
 import widgets/tooltips
+import ./boxes_screen { BoxesScreen }
 import ./items_screen { ItemsScreen }
 import ./sheet { Sheet }
 
 table Screen | label: Str {
   order      | "Order"
   items      | "Items"
+  boxes      | "Boxes"
 }
 
 view Page() {
@@ -32,6 +34,7 @@ view Page() {
         match @screen {
           :order => <Sheet/>
           :items => <ItemsScreen/>
+          :boxes => <BoxesScreen/>
         }
       </tabs.Panel>
     </main>
