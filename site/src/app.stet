@@ -5,12 +5,14 @@ import widgets/toasts
 import widgets/tooltips
 import ./boxes_screen { BoxesScreen }
 import ./items_screen { ItemsScreen }
+import ./postage_screen { PostageScreen }
 import ./sheet { Sheet }
 
 table Screen | label: Str {
   order      | "Order"
   items      | "Items"
   boxes      | "Boxes"
+  postage    | "Postage"
 }
 
 view Page() {
@@ -35,6 +37,7 @@ view Page() {
           :order => <Sheet/>
           :items => <ItemsScreen/>
           :boxes => <BoxesScreen/>
+          :postage => <PostageScreen/>
         }
       </tabs.Panel>
     </main>

@@ -40,9 +40,9 @@ pub fn Shop.read(text: Str) -> Shop? {
   shop
 }
 
-fn are_sound(ids: [Int]) -> Bool {
-  Set.of(ids).size == ids.size and ids.all(id => 1 <= id < 1 << 32)
-}
+fn are_sound(ids: [Int]) -> Bool { are_distinct(ids) and ids.all(id => 1 <= id < 1 << 32) }
+
+fn are_distinct(numbers: [Int]) -> Bool { Set.of(numbers).size == numbers.size }
 
 fn id_after(ids: [Int]) -> Int { (ids.max() else 0) + 1 }
 
@@ -100,14 +100,19 @@ pub fn Shop.save_carton(edit self, carton: Carton) {
   }
 }
 
-// Returns false, and changes nothing, if another row has the same limit.
-pub fn Shop.save_rate(edit self, rate: Rate) -> Bool {
-  if @rates.any(it => it.id != rate.id and it.up_to == rate.up_to) { return false }
-  match @rates.find_where(it => it.id == rate.id) {
-    some(at) => @rates[at] = rate
-    none => @rates.push(Rate { ..rate, id: id_after(@rates.map(it => it.id)) })
+// A paste changes several rows at once. Returns false, and changes none, if two rows would end up
+// with the same limit.
+pub fn Shop.save_rates(edit self, changed: [Rate]) -> Bool {
+  var rates = @rates
+  for rate in changed {
+    match rates.find_where(it => it.id == rate.id) {
+      some(at) => rates[at] = rate
+      none => rates.push(Rate { ..rate, id: id_after(rates.map(it => it.id)) })
+    }
   }
 
+  if not are_distinct(rates.map(rate => rate.up_to.units)) { return false }
+  @rates = rates
   true
 }
 

@@ -19,8 +19,11 @@ test "a new item doesn't inherit the order of one that was removed" {
 test "two rates can't have the same limit" {
   var shop = example_shop()
   first = shop.rates[0]
-  expect not shop.save_rate(Rate { ..first, id: 0 })
-  expect shop.save_rate(Rate { ..first, near: 1.0 })
+  expect not shop.save_rates([Rate { ..first, id: 0 }])
+  expect shop.save_rates([Rate { ..first, near: 1.0 }])
+
+  // One row may take a limit that another gives up in the same paste.
+  expect shop.save_rates([Rate { ..first, up_to: 1.0 }, Rate { ..shop.rates[1], up_to: 1.5 }])
   expect shop.rates.size == 11
 }
 

@@ -1,0 +1,135 @@
+// The rate table, which is edited like a spreadsheet, and the divisor for bulky parcels.
+import editing { Draft }
+import extra/data_table { actions_column, column }
+import extra/data_table/grid
+import widgets/dialog
+import widgets/toasts
+import ./desk
+import ./editor { EditButton, FormButtons, ListHeader }
+import ./measures { Dimensions, dollars, plain, pounds_and_ounces }
+import ./postage { Rate, Zone, size_weight }
+
+const repeated_limit = "Two rates can't have the same weight."
+
+pub view PostageScreen() {
+  <div class="columns">
+    <RateTable/>
+    <BulkyParcels/>
+  </div>
+}
+
+view RateTable() {
+  // The id of the rate that's being edited in a dialog, which is 0 for a new one.
+  var open_id: Int? = none
+
+  live columns = [column("up_to", "Up to", width: 90)]
+    + Zone.all.map(zone => column(zone.name, zone.label, width: 100))
+    + [actions_column("Edit")]
+  live table = data_table.table(
+    desk.current.rates,
+    rate => "{rate.id}",
+    @columns,
+    default_sort: "up_to",
+    is_paged: false,
+  )
+  live cursor = grid.cursor(
+    @table,
+    can_edit: (_, field) => field != "actions",
+    on.edit: save_cells(value.map(change => change.after)),
+    on.open: @open_id = value.id,
+  )
+
+  <section class="card stack wide">
+    <ListHeader title="Rate table" add_label="Add a rate" on.add={@open_id = 0}>
+      "Type over a cell, or paste from a spreadsheet."
+    </ListHeader>
+    <grid.Grid
+      table={@table}
+      cursor={@cursor}
+      label="Your rates"
+      empty="You have no rates yet."
+      style.max-height="70vh"
+    >
+      view cell(rate, field) {
+        if Zone.from_name(field) is some(zone) {
+          "{dollars(rate.to(zone))}"
+        } else if field == "up_to" {
+          "{plain(rate.up_to)} lb"
+        } else {
+          <EditButton
+            name="the {plain(rate.up_to)} lb rate"
+            tabindex="-1"
+            on.click={@open_id = rate.id}
+          />
+        }
+      }
+    </grid.Grid>
+    if @open_id is some(id) {
+      <RateDialog
+        rate={desk.current.rates.first_where(it => it.id == id)}
+        on.close={@open_id = none}
+      />
+    }
+  </section>
+}
+
+fn save_cells(rates: List<Rate>) {
+  if not desk.change(it => it.save_rates(rates)) { toasts.show(repeated_limit, kind: :warning) }
+}
+
+view RateDialog(rate: Rate?, on.close) {
+  var draft = Draft.of(rate)
+  var was_refused = false
+
+  live title = if rate is none { "New rate" } else { "Edit rate" }
+
+  fn save(entered: Rate) {
+    if desk.change(it => it.save_rates([entered])) { on.close() } else { @was_refused = true }
+  }
+
+  fn remove() {
+    id = rate?.id else return
+    desk.change(it => it.rates.retain(other => other.id != id))
+    on.close()
+  }
+
+  <dialog.AlertDialog aria-label={@title} on.close={on.close()}>
+    <form edits={edit @draft} key="rate" on.submit={save(form)} on.input={@was_refused = false}>
+      <h2>{@title}</h2>
+      <label>"Up to (lb)" <input inputmode="decimal" value={edit @draft.up_to}/></label>
+      <div class="fields">
+        <label>"Near ($)" <input inputmode="decimal" value={edit @draft.near}/></label>
+        <label>"Midway ($)" <input inputmode="decimal" value={edit @draft.mid}/></label>
+        <label>"Far ($)" <input inputmode="decimal" value={edit @draft.far}/></label>
+      </div>
+      if @was_refused { <p class="alert danger" role="alert">{repeated_limit}</p> }
+      <FormButtons can_remove={rate is not none} on.remove={remove()} on.close={on.close()}/>
+    </form>
+  </dialog.AlertDialog>
+}
+
+const foot_cube = Dimensions { length: 12.0, width: 12.0, height: 12.0 }
+
+view BulkyParcels() {
+  live divisor = desk.current.divisor
+
+  <section class="card stack">
+    <h2>"Bulky parcels"</h2>
+    <p>
+      "A carrier multiplies a box's outside length, width and height, each rounded up to a whole "
+      "inch, and divides by this number to get pounds. You pay for that or for the real weight, "
+      "whichever is more."
+    </p>
+    <label>
+      "Cubic inches to a pound"
+      <input
+        inputmode="numeric"
+        value={@divisor}
+        on.change={desk.change(it => it.divisor = value)}
+      />
+    </label>
+    <p class="muted">
+      "A one-foot cube counts as {pounds_and_ounces(size_weight(foot_cube, @divisor))}."
+    </p>
+  </section>
+}

@@ -1,0 +1,55 @@
+import test_tabs { BrowserTab, css }
+import ./helpers { fill_in, finish_search, open_shop }
+
+with test_tabs
+
+fn open_postage() -> BrowserTab {
+  tab = open_shop()
+  tab.click(css("[role=tab]", text: "Postage"))
+  tab
+}
+
+fn stamps(tab: BrowserTab) -> List<Text> {
+  tab.click("Order")
+  finish_search()
+  tab.texts(css(".stamp strong"))
+}
+
+test "a new rate takes its place in the table, and prices the order" {
+  tab = open_postage()
+  tab.click("Add a rate")
+  fill_in(tab, [("Up to (lb)", "5"), ("Near ($)", "6"), ("Midway ($)", "7.5"), ("Far ($)", "9")])
+  tab.click("Save")
+  expect tab.is_visible(repeated_limit)
+  tab.type("Up to (lb)", "3")
+  tab.click("Save")
+  expect tab.texts(css("td:first-child")) == ["2 lb", "3 lb", "5 lb", "20 lb"]
+  expect tab.texts(css("td:nth-child(4)")) == ["$7.00", "$9.00", "$10.00", "$40.00"]
+  expect stamps(tab) == ["$7.50", "$6.00"]
+}
+
+test "cells can be typed over, or pasted into" {
+  tab = open_postage()
+  tab.double_click(css("td", text: "$6.00"))
+  tab.type(css("td input"), "6.25")
+  tab.press("enter")
+  tab.click(css("td", text: "$8.00"))
+  tab.paste(css("[role=grid]"), "8.5\t9.5")
+  expect stamps(tab) == ["$9.50", "$6.25"]
+}
+
+test "without its own rate, a parcel goes at the next one up" {
+  tab = open_postage()
+  tab.click("Edit the 2 lb rate")
+  tab.click("Remove")
+  expect stamps(tab) == ["$9.00", "$9.00"]
+}
+
+test "a smaller divisor makes a bulky parcel dearer" {
+  // Tall is now 5.76 lb by size, and Flat is 2.4 lb.
+  tab = open_postage()
+  tab.type("Cubic inches to a pound", "50")
+  tab.press("enter")
+  expect tab.is_visible("A one-foot cube counts as 34 lb 9 oz.")
+  expect stamps(tab) == ["$35.00", "$9.00"]
+}
