@@ -4,6 +4,7 @@ import widgets/tabs
 import widgets/toasts
 import widgets/tooltips
 import ./boxes_screen { BoxesScreen }
+import ./costs_screen { CostsScreen }
 import ./items_screen { ItemsScreen }
 import ./postage_screen { PostageScreen }
 import ./sheet { Sheet }
@@ -13,6 +14,7 @@ table Screen | label: Str {
   items      | "Items"
   boxes      | "Boxes"
   postage    | "Postage"
+  costs      | "Costs"
 }
 
 view Page() {
@@ -38,6 +40,7 @@ view Page() {
           :items => <ItemsScreen/>
           :boxes => <BoxesScreen/>
           :postage => <PostageScreen/>
+          :costs => <CostsScreen/>
         }
       </tabs.Panel>
     </main>

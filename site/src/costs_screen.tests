@@ -1,0 +1,31 @@
+import test_tabs { css }
+import ./helpers { fill_in, finish_search, open_shop }
+
+test "each setting is kept, and reaches the order" with test_tabs {
+  settings = [
+    ("Sturdy (in)", "0.00"), ("Delicate (in)", "0.25"), ("Fragile (in)", "0.50"),
+    ("Share (%)", "5.00"), ("Per order ($)", "1.00"),
+    ("Wrap cost ($)", "34.56"), ("Wrap weight (oz)", "0.0"),
+    ("Fill cost ($)", "17.28"), ("Fill weight (oz)", "172.8"),
+    ("Tape cost ($)", "0.40"), ("Tape weight (oz)", "2.0"),
+  ]
+  tab = open_shop()
+  tab.click("Costs")
+  fill_in(tab, settings)
+  tab.press("enter")
+  tab.reload()
+  tab.click("Costs")
+  for (label, text) in settings { expect tab.value(label) == text }
+
+  // With less padding, the books slide in beside the vase.
+  tab.click("Order")
+  finish_search()
+  expect tab.texts(css(".gauge.counts b")) == ["3 lb 5.3 oz"]
+
+  // Both books would put Flat over 2 lb, so one goes with the vase. That parcel has 79 cubic
+  // inches of wrap and 73 of fill, and Flat has 80 of fill.
+  tab.click(css(".rival-title", text: "Tall + Flat"))
+  expect tab.texts(css(".gauge.counts b")) == ["2 lb 13.3 oz", "1 lb 10 oz"]
+  expect tab.texts(css(".receipt .total dd"))
+    == ["$72.00", "−$11.00", "−$12.71", "−$7.80", "−$4.60", "$35.89"]
+}
