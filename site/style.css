@@ -34,6 +34,7 @@ h2, h3, strong { overflow-wrap: anywhere }
 
 .masthead [role="tablist"] { margin: 0; border: 0; box-shadow: none }
 .masthead [role="tab"] { color: var(--foreground) }
+.masthead .tools { display: flex; margin-inline-start: auto }
 .masthead h1 { display: flex; align-items: center; gap: 0.5rem; font-size: 1.3rem }
 .masthead h1 svg { width: 1.6rem; height: 1.6rem; color: var(--primary-text) }
 
@@ -60,3 +61,12 @@ h2, h3, strong { overflow-wrap: anywhere }
 }
 
 .swatch:not(:empty) { width: 1.35rem; height: 1.35rem; font-size: 0.75rem; font-weight: 700 }
+
+@media screen {
+  .print-only { display: none }
+}
+
+@media print {
+  html, body { background: none; print-color-adjust: exact }
+  .screen-only { display: none !important }
+}

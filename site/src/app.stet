@@ -5,6 +5,7 @@ import widgets/toasts
 import widgets/tooltips
 import ./boxes_screen { BoxesScreen }
 import ./costs_screen { CostsScreen }
+import ./desk
 import ./items_screen { ItemsScreen }
 import ./postage_screen { PostageScreen }
 import ./sheet { Sheet }
@@ -32,6 +33,7 @@ view Page() {
       >
         view label(each) { {each.label} }
       </tabs.Tabs>
+      <UndoButtons/>
     </header>
     <main class.settings={@screen != :order}>
       <tabs.Panel id="screens">
@@ -46,5 +48,28 @@ view Page() {
     </main>
     <toasts.ToastList/>
     <tooltips.Tooltips/>
+  </div>
+}
+
+view UndoButtons() {
+  <div class="tools">
+    <button
+      class="ghost icon"
+      aria-label="Undo the last change"
+      data-tip="Undo"
+      disabled={not desk.can_undo}
+      on.click={desk.step_back()}
+    >
+      <Icon name={icons.undo}/>
+    </button>
+    <button
+      class="ghost icon"
+      aria-label="Redo"
+      data-tip="Redo"
+      disabled={not desk.can_redo}
+      on.click={desk.step_forward()}
+    >
+      <Icon name={icons.redo}/>
+    </button>
   </div>
 }

@@ -63,7 +63,7 @@ view BoxDialog(carton: Carton?, on.close) {
 
   fn remove() {
     id = carton?.id else return
-    desk.change(it => it.cartons.retain(other => other.id != id))
+    desk.change_and_tell("Removed the box.", it => it.cartons.retain(other => other.id != id))
     on.close()
   }
 

@@ -8,7 +8,7 @@ pub view Comparison() {
   live one = desk.options.first_where(plan => plan is :one(_))
   live two = desk.options.first_where(plan => plan is :two(_, _))
 
-  <section class="comparison stack" aria-label="One box or two">
+  <section class="comparison stack screen-only" aria-label="One box or two">
     <h2 class="verdict" aria-live="polite">{verdict(@one, @two)}</h2>
     <div class="rivals">
       <Rival label="One box" plan={@one}>"Found no box that takes it all within your rates."</Rival>

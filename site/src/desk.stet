@@ -1,14 +1,22 @@
 // The page's state: the shop, which is saved in the browser, and the plans for its order.
 import storage
 import worker
+import extra/undo { History }
+import widgets/toasts
 import ./example { example_shop }
 import ./plans { Plan, PlanId }
 import ./profit { sale_of }
 import ./shop { Order, Shop }
 
-live saved = storage.slot("shop", example_shop(), from_text: Shop.read)
+var history = History<Shop>.new(max_steps: 100)
+
+// Undoing past another tab's change would erase it.
+live saved =
+  storage.slot("shop", example_shop(), from_text: Shop.read, on.outside_change: forget_history())
 
 pub live current = @saved.value
+pub live can_undo = @history.can_undo()
+pub live can_redo = @history.can_redo()
 
 // This leaves out what doesn't affect the packing, so that changing it doesn't repeat the search.
 live to_pack = Shop { ..@current, order: Order { ..@current.order, buyer: "", shipping: 0.0 } }
@@ -40,4 +48,49 @@ task search {
 
 pub fn choose(id: PlanId) { @choice = id }
 
-pub fn change<R: Owned>(make_change: pure fn(edit Shop) -> R) -> R { @saved.change(make_change) }
+pub fn change<R: Owned>(make_change: pure fn(edit Shop) -> R) -> R {
+  before = @current
+  outcome = @saved.change(make_change)
+  if @current != before {
+    @history.record(before)
+    offer_undo.stop()
+  }
+
+  outcome
+}
+
+pub fn step_back() {
+  var restored = copy @current
+  if @history.undo(edit restored) { @saved.set(restored) }
+  offer_undo.stop()
+}
+
+pub fn step_forward() {
+  var restored = copy @current
+  if @history.redo(edit restored) { @saved.set(restored) }
+}
+
+fn forget_history() {
+  @history.clear()
+  offer_undo.stop()
+}
+
+// Makes a change that loses something, and says so with an offer to undo it.
+pub fn change_and_tell(message: Str, make_change: pure fn(edit Shop)) {
+  before = @current
+  change(make_change)
+  if @current == before { toasts.show(message) } else { offer_undo(message) }
+}
+
+// The next change withdraws the offer, so that it never undoes the wrong one.
+action offer_undo(message: Text) {
+  restart if running
+
+  if await toasts.show_with_button(message, "Undo") { step_back() }
+}
+
+pub fn ship() {
+  if @is_searching { return }
+  plan = @chosen else return
+  change_and_tell("Shipped. Took {plan.title()} off the shelf.", it => it.ship(plan))
+}

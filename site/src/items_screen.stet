@@ -66,7 +66,7 @@ view ItemDialog(item: Item?, on.close) {
 
   fn remove() {
     id = item?.id else return
-    desk.change(it => it.remove_item(id))
+    desk.change_and_tell("Removed the item.", it => it.remove_item(id))
     on.close()
   }
 

@@ -11,7 +11,7 @@ import ./swatch { Swatch }
 pub view OrderForm() {
   live order = desk.current.order
 
-  <section class="order-form card stack" aria-label="The order">
+  <section class="order-form card stack screen-only" aria-label="The order">
     <header class="row">
       <h2>"The order"</h2>
       <span class="piece-count muted">

@@ -6,6 +6,7 @@
 }
 
 .bench { --gap: 1.25rem }
+.finish { display: grid; grid-template-columns: auto 1fr; gap: 0.5rem }
 
 /* These wait a moment, so that a quick search doesn't flicker. */
 .stale { opacity: 0.35; transition: opacity 0.2s 0.25s }
@@ -35,4 +36,9 @@
 @media (max-width: 52rem) {
   .order-sheet { grid-template-columns: minmax(0, 1fr); grid-template-rows: none }
   .bench { grid-row: auto }
+}
+
+@media print {
+  .order-sheet { display: block }
+  .till { max-width: 22rem; margin-top: 1rem; break-inside: avoid }
 }

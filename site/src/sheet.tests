@@ -1,0 +1,56 @@
+import test_tabs { css, open_tab }
+import ./helpers { finish_search, open_shop }
+
+with test_tabs
+
+const shipped = "Shipped. Took Tall + Flat off the shelf."
+
+test "shipping uses up the chosen boxes, and clears the sheet" {
+  tab = open_shop()
+  tab.click(css(".rival-title", text: "Big"))
+  tab.click("Mark as shipped")
+  finish_search()
+  expect tab.is_visible("What did they order?")
+  tab.click("Boxes")
+  expect tab.texts(css("td:nth-child(5)")) == ["1", "2", "None left"]
+}
+
+test "a plan can't be shipped while a newer order is being packed" {
+  tab = open_shop()
+  tab.click("One more Book")
+  expect tab.is_disabled("Mark as shipped") and tab.is_disabled("Print")
+  finish_search()
+  expect not tab.is_disabled("Mark as shipped")
+}
+
+test "a double click ships once, which can be undone and redone" {
+  tab = open_shop()
+  tab.double_click("Mark as shipped")
+  tab.click("Undo")
+  expect tab.texts(css(".piece-count")) == ["3 pieces"]
+  tab.click("Boxes")
+  expect tab.texts(css("td:nth-child(5)")) == ["1", "2", "1"]
+  tab.click("Redo")
+  expect tab.texts(css("td:nth-child(5)")) == ["None left", "1", "1"]
+}
+
+test "the offer to undo goes at the next change" {
+  tab = open_shop()
+  tab.click("Mark as shipped")
+  expect tab.is_visible(shipped)
+  tab.click("One more Book")
+  expect not tab.is_visible(shipped)
+}
+
+test "undo can't erase another tab's work" {
+  tab = open_shop()
+  tab.click("One more Book")
+  expect not tab.is_disabled("Undo the last change")
+  open_tab("/").click("One more Vase")
+  expect tab.is_disabled("Undo the last change")
+}
+
+test "the printed sheet names the buyer, if there is one" {
+  expect printed_title(Order { buyer: " Ann ", zone: :far }) == "Packing sheet for Ann · Far zone"
+  expect printed_title(Order {}) == "Packing sheet · Midway zone"
+}
