@@ -35,8 +35,18 @@ h2, h3, strong { overflow-wrap: anywhere }
 .masthead [role="tablist"] { margin: 0; border: 0; box-shadow: none }
 .masthead [role="tab"] { color: var(--foreground) }
 .masthead .tools { display: flex; margin-inline-start: auto }
+.example-note { margin: 0; font-size: 0.82rem; font-style: italic }
 .masthead h1 { display: flex; align-items: center; gap: 0.5rem; font-size: 1.3rem }
 .masthead h1 svg { width: 1.6rem; height: 1.6rem; color: var(--primary-text) }
+
+@media (max-width: 74rem) {
+  .example-note { order: 2; flex-basis: 100% }
+}
+
+@media (max-width: 52rem) {
+  main { padding: 0.75rem }
+  .masthead [role="tablist"] { order: 1; flex-basis: 100% }
+}
 
 .eyebrow {
   font-size: 0.72rem;

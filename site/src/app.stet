@@ -3,9 +3,11 @@ import icons { Icon }
 import widgets/tabs
 import widgets/toasts
 import widgets/tooltips
+import ./backup_screen { BackupScreen }
 import ./boxes_screen { BoxesScreen }
 import ./costs_screen { CostsScreen }
 import ./desk
+import ./example
 import ./items_screen { ItemsScreen }
 import ./postage_screen { PostageScreen }
 import ./sheet { Sheet }
@@ -16,6 +18,7 @@ table Screen | label: Str {
   boxes      | "Boxes"
   postage    | "Postage"
   costs      | "Costs"
+  backup | "Backup"
 }
 
 view Page() {
@@ -33,6 +36,9 @@ view Page() {
       >
         view label(each) { {each.label} }
       </tabs.Tabs>
+      if desk.current.rates == example.rates {
+        <p class="example-note">"The example's rates are made up. Enter yours under Postage."</p>
+      }
       <UndoButtons/>
     </header>
     <main class.settings={@screen != :order}>
@@ -43,6 +49,7 @@ view Page() {
           :boxes => <BoxesScreen/>
           :postage => <PostageScreen/>
           :costs => <CostsScreen/>
+          :backup => <BackupScreen/>
         }
       </tabs.Panel>
     </main>

@@ -53,7 +53,7 @@ fn Shelf.carton(self) -> Carton {
   }
 }
 
-const rates: List<Rate> = [
+pub const rates: List<Rate> = [
   Rate { id: 1, up_to: 0.5, near: 5.1, mid: 5.5, far: 6.1 },
   Rate { id: 2, up_to: 1.0, near: 6.4, mid: 7.1, far: 8.2 },
   Rate { id: 3, up_to: 2.0, near: 7.2, mid: 8.3, far: 10.4 },

@@ -1,0 +1,75 @@
+// Saving the shop to a file, and bringing one back.
+import browser
+import icons { Icon }
+import json
+import uploads
+import ./desk
+import ./example { example_shop }
+import ./shop { Order, Shop }
+
+pub view BackupScreen() {
+  <div class="columns">
+    <BackupCard/>
+    <StartOverCard/>
+  </div>
+}
+
+view BackupCard() {
+  var was_refused = false
+
+  action restore(file: File) {
+    queue if running
+
+    found = Shop.read((await Files.read_text(file)) else "")
+    @was_refused = found is none
+    if found is some(backup) {
+      desk.change_and_tell("Opened the backup.", it => it = copy backup)
+    }
+  }
+
+  <section class="card stack">
+    <hgroup>
+      <h2>"Keep a copy"</h2>
+      <p>"Your items, boxes and rates are only saved in this browser."</p>
+    </hgroup>
+    <div class="row">
+      <button on.click={Files.download(File([json.encode(desk.current)], "pack-and-price.json"))}>
+        <Icon name={icons.download}/>"Download a backup"
+      </button>
+      <uploads.FileButton
+        accept=".json"
+        multiple={false}
+        on.files={for file in value { restore(file) }}
+      >
+        <Icon name={icons.upload}/>"Open a backup"
+      </uploads.FileButton>
+    </div>
+    if @was_refused {
+      <p class="alert danger" role="alert">"That file isn't a backup from this page."</p>
+    }
+  </section>
+}
+
+view StartOverCard() {
+  fn clear() {
+    desk.change_and_tell("Removed every item and box.", it => it = Shop {
+      ..it,
+      items: [],
+      cartons: [],
+      order: Order {},
+    })
+  }
+
+  <section class="card stack">
+    <hgroup>
+      <h2>"Start over"</h2>
+      <p>"Make room for your own stock, or bring back the example shop."</p>
+    </hgroup>
+    <div class="row">
+      <button on.click={clear()}>"Remove all items and boxes"</button>
+      <button on.click={desk.change_and_tell("Loaded the example.", it => it = example_shop())}>
+        "Load the example"
+      </button>
+    </div>
+  </section>
+}

@@ -1,0 +1,39 @@
+import test_tabs { BrowserTab, css }
+import ./helpers { open_shop, small_shop }
+
+with test_tabs
+
+fn saved_shop(tab: BrowserTab) -> Shop? { Shop.read(try tab.stored(:local, "shop")) }
+
+fn open_file(tab: BrowserTab, bytes: [u8]) {
+  tab.add_file("backup.json", "application/json", bytes)
+  tab.type(css("input[type=file]"), "backup.json")
+}
+
+test "a backup brings back what starting over removed" {
+  tab = open_shop()
+  tab.click("Backup")
+  tab.click("Download a backup")
+  tab.click("Remove all items and boxes")
+  expect saved_shop(tab) == Shop { ..small_shop(), items: [], cartons: [], order: Order {} }
+  open_file(tab, tab.downloads()[0].body)
+  expect saved_shop(tab) == small_shop()
+}
+
+test "any other file is refused, and changes nothing" {
+  tab = open_shop()
+  tab.click("Backup")
+  open_file(tab, `{"items": []}`)
+  expect tab.is_visible("That file isn't a backup from this page.")
+  expect saved_shop(tab) == small_shop()
+}
+
+test "the page warns while it has the example's made-up rates" {
+  tab = open_shop()
+  expect tab.count(css(".example-note")) == 0
+  tab.click("Backup")
+  tab.click("Load the example")
+  expect tab.count(css(".example-note")) == 1
+  tab.click("Undo")
+  expect saved_shop(tab) == small_shop()
+}
