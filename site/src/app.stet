@@ -18,7 +18,7 @@ table Screen | label: Str {
   boxes      | "Boxes"
   postage    | "Postage"
   costs      | "Costs"
-  backup | "Backup"
+  backup     | "Backup"
 }
 
 view Page() {

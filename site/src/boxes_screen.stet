@@ -1,5 +1,7 @@
 // The list of the seller's boxes.
+import calls
 import editing { Draft }
+import form_state
 import extra/data_table { actions_column, column }
 import widgets/dialog
 import ./desk
@@ -56,7 +58,8 @@ view BoxDialog(carton: Carton?, on.close) {
 
   live title = if carton is none { "New box" } else { "Edit box" }
 
-  fn save(entered: Carton) {
+  fn save(change: calls.Edit<Carton?>) {
+    entered = form_state.typed(change) else return
     desk.change(it => it.save_carton(entered))
     on.close()
   }

@@ -1,4 +1,4 @@
-import test_tabs { css }
+import test_tabs { css, open_tab }
 import ./helpers { fill_in, finish_search, open_shop }
 
 with test_tabs
@@ -32,4 +32,22 @@ test "a box that has run out or been removed isn't used" {
   tab.click("Order")
   finish_search()
   expect tab.texts(css(".rival-title")) == ["Big"]
+}
+
+test "renaming a box doesn't bring back one that another tab has shipped meanwhile" {
+  tab = open_shop()
+  tab.click("Boxes")
+  tab.click("Edit Flat")
+  tab.type("Name", "Mailer")
+
+  other = open_tab("/")
+  finish_search()
+  other.click("Mark as shipped")
+
+  // The first press only points out what has changed.
+  tab.click("Save")
+  expect tab.value("How many you have") == "1"
+  tab.click("Save")
+  expect tab.texts(css("tr:nth-child(2) td"))[..5]
+    == ["Mailer", "8 × 5 × 3 in", "4 oz", "$0.60", "1"]
 }

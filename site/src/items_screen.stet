@@ -1,5 +1,7 @@
 // The list of what the seller sells.
+import calls
 import editing { Draft }
+import form_state
 import extra/data_table { actions_column, column }
 import widgets/dialog
 import ./desk
@@ -59,7 +61,8 @@ view ItemDialog(item: Item?, on.close) {
 
   live title = if item is none { "New item" } else { "Edit item" }
 
-  fn save(entered: Item) {
+  fn save(change: calls.Edit<Item?>) {
+    entered = form_state.typed(change) else return
     desk.change(it => it.save_item(entered))
     on.close()
   }

@@ -1,5 +1,7 @@
 // The rate table, which is edited like a spreadsheet, and the divisor for bulky parcels.
+import calls
 import editing { Draft }
+import form_state
 import extra/data_table { actions_column, column }
 import extra/data_table/grid
 import widgets/dialog
@@ -83,7 +85,8 @@ view RateDialog(rate: Rate?, on.close) {
 
   live title = if rate is none { "New rate" } else { "Edit rate" }
 
-  fn save(entered: Rate) {
+  fn save(change: calls.Edit<Rate?>) {
+    entered = form_state.typed(change) else return
     if desk.change(it => it.save_rates([entered])) { on.close() } else { @was_refused = true }
   }
 
