@@ -30,12 +30,16 @@ pub fn Step.bare(self) -> Block {
 }
 
 pub fn Step.instruction(self) -> Text {
-  pose = match @piece.turn.face {
-    :base => if @piece.item.is_upright { "Keep upright" } else { "Right way up" }
-    :side => "On its side"
-    :end => "On its end"
-  }
-
   wrap = if @padding == 0.0 { "no wrap" } else { "{plain(@padding)} in of wrap" }
-  "{pose}, {plain(@bare().size().height)} in tall, {wrap}"
+  "{@pose()}, {plain(@bare().size().height)} in tall, {wrap}"
+}
+
+// An item that's been tipped over is described by how it looks, since that depends on its shape.
+fn Step.pose(self) -> Str {
+  if @piece.item.is_upright { return "Keep upright" }
+  if @piece.turn.face == :base { return "Right way up" }
+
+  size = @bare().size()
+  if size.height <= min(size.length, size.width) { return "Lying down" }
+  if size.height > max(size.length, size.width) { "On its end" } else { "On its side" }
 }
