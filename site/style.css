@@ -9,6 +9,7 @@
   --font-receipt: ui-monospace, Menlo, Consolas, "Liberation Mono", monospace;
   --bench: light-dark(#f4ede1, #191512);
   --paper: light-dark(#fffdf8, #25201b);
+  --card: var(--paper);
   --kraft: light-dark(#dcb987, #6b5234);
   --kraft-light: light-dark(#ecd5b0, #463724);
   --kraft-dark: light-dark(#a67c48, #a5814f);
@@ -16,11 +17,14 @@
 
 html, body { background: var(--bench) }
 main { max-width: 100rem; margin-inline: auto; padding: 1.25rem }
+main > .alert { margin-bottom: 1rem }
 main.settings { max-width: 68rem }
 [role="tabpanel"] { margin: 0; padding: 0 }
 h1, h2, h3 { margin: 0; font-family: var(--font-heading) }
 h2, h3, strong { overflow-wrap: anywhere }
-.card { background: var(--paper) }
+.card { padding: 1rem; background: var(--paper) }
+.card > header { margin: 0 }
+.columns { align-items: start }
 
 .masthead {
   display: flex;
@@ -56,13 +60,20 @@ h2, h3, strong { overflow-wrap: anywhere }
   color: var(--muted-foreground);
 }
 
-/* Fields that share a line equally. */
-.fields { display: grid; grid-auto-flow: column; grid-auto-columns: minmax(0, 1fr); gap: 0.75rem; align-items: start }
+/* Fields that share a line equally. Each has a second row for its error, if it has one. */
+.fields { display: grid; grid: auto auto / auto-flow minmax(0, 1fr); gap: 0 0.75rem; align-items: start }
+.fields > label:not(:has(+ .field-error)) { grid-row: span 2 }
+
+/* The grid gives its columns fixed widths, which would cut the prices off on a phone. */
+.rates table { width: 100% !important; min-width: 0 !important }
+.rates :is(col, th):not(:last-child) { width: auto !important }
+.rates :is(th, td):not(:last-child) { padding-inline: 0.3rem }
 
 .swatch {
   display: inline-grid;
   place-content: center;
   flex: none;
+  vertical-align: -0.1em;
   width: 0.9rem;
   height: 0.9rem;
   border-radius: 4px;

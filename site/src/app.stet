@@ -42,6 +42,11 @@ view Page() {
       <UndoButtons/>
     </header>
     <main class.settings={@screen != :order}>
+      if desk.is_unreadable {
+        <p class="alert warning" role="alert">
+          "Your saved shop couldn't be read, so this is the example."
+        </p>
+      }
       <tabs.Panel id="screens">
         match @screen {
           :order => <Sheet/>

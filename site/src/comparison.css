@@ -1,6 +1,6 @@
 .comparison { --gap: 0.75rem }
 .verdict { font-size: 1.6rem }
-.rivals { display: grid; grid-template-columns: repeat(2, minmax(0, 1fr)); gap: 0.75rem }
+.rivals { display: grid; grid-template-columns: repeat(auto-fit, minmax(13rem, 1fr)); gap: 0.75rem }
 
 .rival {
   display: flex;

@@ -15,6 +15,7 @@ live saved =
   storage.slot("shop", example_shop(), from_text: Shop.read, on.outside_change: forget_history())
 
 pub live current = @saved.value
+pub live is_unreadable = @saved.is_unreadable
 pub live can_undo = @history.can_undo()
 pub live can_redo = @history.can_redo()
 

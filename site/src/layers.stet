@@ -12,6 +12,9 @@ pub view Layers(packing: Packing) {
       <Layer layer={layer} steps={@steps} inside={packing.carton.inside}/>
     }
   </ol>
+  <small class="muted">
+    "Layers are seen from above, and a pale border is wrap. Fill every gap."
+  </small>
 }
 
 view Layer(layer: Int, steps: List<Step>, inside: Measured) {

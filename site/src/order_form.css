@@ -1,4 +1,4 @@
-.order-form { --gap: 0.75rem; padding: 1rem }
+.order-form { --gap: 0.75rem }
 .fields { grid-template-columns: 2fr 3fr }
 .picks { margin: 0; padding: 0; list-style: none; max-height: 34rem; overflow-y: auto }
 

@@ -1,4 +1,3 @@
-.parcel { padding: 1rem }
 header { display: flex; flex-wrap: wrap; align-items: baseline; gap: 0 0.6rem }
 header .eyebrow { flex-basis: 100% }
 h3 { font-size: 1.2rem }

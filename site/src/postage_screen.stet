@@ -24,8 +24,8 @@ view RateTable() {
   // The id of the rate that's being edited in a dialog, which is 0 for a new one.
   var open_id: Int? = none
 
-  live columns = [column("up_to", "Up to", width: 90)]
-    + Zone.all.map(zone => column(zone.name, zone.label, width: 100))
+  live columns = [column("up_to", "Up to")]
+    + Zone.all.map(zone => column(zone.name, zone.label))
     + [actions_column("Edit")]
   live table = data_table.table(
     desk.current.rates,
@@ -49,6 +49,7 @@ view RateTable() {
       table={@table}
       cursor={@cursor}
       label="Your rates"
+      class="rates"
       empty="You have no rates yet."
       style.max-height="70vh"
     >

@@ -20,4 +20,4 @@ dd { flex: none }
 .kept dd { color: light-dark(#1d6b3a, #79d39a) }
 .kept.loss dd { color: light-dark(#b3261e, #ff9d94) }
 
-.advice { --gap: 0.6rem; padding: 1rem }
+.advice { --gap: 0.6rem }

@@ -6,6 +6,7 @@
 }
 
 .bench { --gap: 1.25rem }
+.finish button:not(.primary, :hover) { background: var(--paper) }
 .finish { display: grid; grid-template-columns: auto 1fr; gap: 0.5rem }
 
 /* These wait a moment, so that a quick search doesn't flicker. */
