@@ -37,6 +37,10 @@ pub fn back_to_front(steps: [Step]) -> List<Step> {
 
   var waiting: List<Step> = steps, painted = List<Step>()
   while not waiting.is_empty() {
+    invariant every step: Step {
+      painted.count_of(step) + waiting.count_of(step) == steps.count_of(step)
+    }
+
     // Three pieces can hide each other in a ring, and then one of them just has to go first.
     next = waiting.find_where(
       step => not waiting.any(other => hides(step.piece.space, other.piece.space))

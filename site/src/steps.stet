@@ -8,9 +8,12 @@ pub data Step { key number: Int, piece: Piece, padding: Inches }
 pub fn steps_of(packing: Packing) -> List<Step> {
   claim is_permutation(result.map(step => step.piece), packing.pieces)
 
+  pieces = packing.pieces.sorted_by(it => (it.layer, it.space.back, it.space.left))
   var steps = List<Step>()
-  for piece in packing.pieces.sorted_by(it => (it.layer, it.space.back, it.space.left)) {
-    steps.push(Step { number: steps.size + 1, piece, padding: packing.padding.around(piece.item) })
+  for at, piece in pieces {
+    invariant steps.map(step => step.piece) == pieces[..at]
+
+    steps.push(Step { number: at + 1, piece, padding: packing.padding.around(piece.item) })
   }
 
   steps
