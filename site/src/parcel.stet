@@ -1,5 +1,4 @@
 // A packed box, once it has been filled, taped, weighed and priced.
-import fields { Fields }
 import json { Json }
 import ./goods { Padding }
 import ./measures { Ounces, Price, Usd, Weight, cubic_inches, cubic_inches_per_foot }
@@ -11,7 +10,6 @@ pub data Material { cost: Price, weight: Weight }
 // `wrap` and `fill` are for a cubic foot, and `tape` is the tape and the label for one parcel.
 pub data Supplies { padding: Padding, wrap: Material, fill: Material, tape: Material }
 pub Supplies is Json
-pub Supplies is Fields
 
 // All that a parcel's price depends on, apart from what's in it.
 pub data Terms { supplies: Supplies, rates: List<Rate>, divisor: Divisor, zone: Zone }

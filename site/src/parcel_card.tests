@@ -19,6 +19,7 @@ test "each parcel shows both its weights, and which one it's charged by" {
   tab.click(css(".rival-title", text: "Big"))
   expect tab.texts(css(".gauge b")) == ["5 lb 9.7 oz", "9 lb 9.6 oz"]
   expect tab.texts(css(".gauge.counts span")) == ["Size-based weight"]
+  expect tab.attribute(css(".gauge:not(.counts) .track div"), "style") == "width: 58%;"
   expect tab.texts(css(".gauge small"))
     == ["Includes 2 lb 13.7 oz of packaging", "16 × 12 × 10 in outside, ÷ 200"]
   expect tab.texts(css(".stamp span")) == ["Charged by size, at the 20 lb rate"]

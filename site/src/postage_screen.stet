@@ -25,7 +25,7 @@ view RateTable() {
   var open_id: Int? = none
 
   live columns = [column("up_to", "Up to")]
-    + Zone.all.map(zone => column(zone.name, zone.label))
+    + Zone.all.map(zone => column(zone.name, zone.label, sortable: false))
     + [actions_column("Edit")]
   live table = data_table.table(
     desk.current.rates,

@@ -1,5 +1,4 @@
 // What the seller keeps from an order.
-import fields { Fields }
 import json { Json }
 import ./goods { Item }
 import ./measures { Percent, Price, Usd }
@@ -10,7 +9,6 @@ pub type Share = Percent where 0.0 <= it <= 90.0, "Enter from 0 to 90 percent."
 // The marketplace takes `share` of all that the buyer pays, shipping included, and then `flat`.
 pub data Fees { share: Share, flat: Price }
 pub Fees is Json
-pub Fees is Fields
 
 // It's rounded to the nearest cent, and half a cent goes up.
 pub fn Fees.share_of(self, paid: Usd) -> Usd {

@@ -37,6 +37,7 @@ pub fn Shop.read(text: Str) -> Shop? {
   shop = try json.try_decode<Shop>(text)
   ids = [shop.items.map(it => it.id), shop.cartons.map(it => it.id), shop.rates.map(it => it.id)]
   if not ids.all(list => are_sound(list)) or shop.piece_count() > max_pieces { return none }
+  if not are_distinct(shop.rates.map(rate => rate.up_to.units)) { return none }
   shop
 }
 

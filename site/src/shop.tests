@@ -41,6 +41,7 @@ test "a saved shop reads back, unless it has been tampered with" {
   expect Shop.read(text) == shop
   expect Shop.read(text.replace(`"id":2,`, `"id":1,`)) is none
   expect Shop.read(text.replace(`"divisor":166`, `"divisor":0`)) is none
+  expect Shop.read(text.replace(`"up_to":0.50`, `"up_to":1.00`)) is none
   expect Shop.read(text.replace(`[1,2]`, `[1,40]`)) is none
 }
 
