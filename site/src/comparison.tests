@@ -54,3 +54,11 @@ test "two boxes can be the only way" {
   shop.cartons[2].on_hand = 0
   expect open_shop(shop).texts(css(".verdict")) == ["This order goes in two boxes."]
 }
+
+test "a tie is called a tie, and the single box is shown" {
+  var shop = small_shop()
+  shop.cartons[0].cost = 22.66
+  tab = open_shop(shop)
+  expect tab.texts(css(".verdict")) == ["One box or two, it costs the same."]
+  expect tab.texts(css(".parcel h3")) == ["Big"]
+}

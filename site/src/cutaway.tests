@@ -1,4 +1,4 @@
-import test_tabs { css }
+import test_tabs { BrowserTab, css }
 import ./helpers { finish_search, open_shop }
 
 with test_tabs
@@ -16,9 +16,18 @@ test "the slider packs the box in the order of the steps, and a new order shows 
   expect tab.value("Pieces shown in parcel 1") == "3"
 }
 
+fn points(tab: BrowserTab, parcel: Int, selector: Str) -> Text? {
+  tab.attribute(css(".parcel:nth-of-type({parcel}) .cutaway {selector}"), "points")
+}
+
 test "an item is drawn where it sits inside its padding" {
-  // The top of the vase is 7 inches up, and runs from 1 inch to 5 both ways.
+  // The vase runs from 1 inch to 5 both ways, and from 1 inch up to 7.
   tab = open_shop()
-  top = tab.attribute(css(".parcel:first-of-type .cutaway .bare .top"), "points")
-  expect top == "0,-600 350,-400 0,-200 -350,-400"
+  expect points(tab, 1, ".bare .top") == "0,-600 350,-400 0,-200 -350,-400"
+  expect points(tab, 1, ".bare .front") == "-350,-400 0,-200 0,400 -350,200"
+  expect points(tab, 1, ".bare .right") == "350,-400 0,-200 0,400 350,200"
+}
+
+test "the floor of an 8 × 5 box is drawn to scale" {
+  expect points(open_shop(), 2, ".carton :first-child") == "0,0 700,400 262,650 -437,250"
 }

@@ -1,4 +1,5 @@
 import test_tabs { css, open_tab }
+import ./helpers { open_shop }
 
 with test_tabs
 
@@ -28,4 +29,11 @@ test "two tabs add to the same order" {
   second.click("One more Candlestick")
   first.click("One more Cookbook")
   expect second.texts(css(".piece-count")) == ["8 pieces"]
+}
+
+test "each item shows its price, weight, size and handling" {
+  tab = open_shop()
+  expect tab.texts(css(".picks small"))
+    == ["$40.00 · 1 lb 4 oz", "4 × 4 × 6 in", "$10.00 · 12 oz", "8 × 5 × 1 in"]
+  expect tab.count(css(".picks li:first-child .mark")) == 2 and tab.count(css(".mark")) == 2
 }

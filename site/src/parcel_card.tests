@@ -45,4 +45,7 @@ test "a layer is drawn to scale, with each item inside its padding" {
   expect rectangle(tab, ".layer g:nth-of-type(1) .bare") == "100 100 400 400"
   expect rectangle(tab, ".layer g:nth-of-type(2) .bare") == "600 0 800 500"
   expect rectangle(tab, ".layer g:nth-of-type(3) .bare") == "600 500 800 500"
+
+  number = css(".layer text", text: "3")
+  expect tab.attribute(number, "x") == "1000" and tab.attribute(number, "y") == "750"
 }
