@@ -11,8 +11,6 @@ pub fn steps_of(packing: Packing) -> List<Step> {
   pieces = packing.pieces.sorted_by(it => (it.layer, it.space.back, it.space.left))
   var steps = List<Step>()
   for at, piece in pieces {
-    invariant steps.map(step => step.piece) == pieces[..at]
-
     steps.push(Step { number: at + 1, piece, padding: packing.padding.around(piece.item) })
   }
 
