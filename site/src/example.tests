@@ -1,0 +1,75 @@
+import test_tabs { css }
+import ./helpers { open_shop }
+import ./postage { Zone }
+import ./profit { sale_of }
+
+fn ordering(wares: [Ware], zone: Zone) -> Shop {
+  var order = Order { zone, shipping: 25.0 }
+  for ware in wares { order.quantities.get_or_insert(ware.item().id, 0) += 1 }
+  Shop { ..example_shop(), order }
+}
+
+fn cheapest(shop: Shop) -> Text {
+  plans = shop.plans()
+  plan = plans.first() else return "No plan"
+  kept = sale_of(shop.ordered(), shop.order.shipping, shop.fees).kept(plan)
+  "{plan.title()} for {plan.cost()}, keeping {kept}"
+}
+
+const five_pieces: List<Ware> = [:honey, :cactus, :pan, :throw, :throw]
+
+test "honey, a cactus, a skillet and two blankets go in one Large" {
+  expect cheapest(ordering(five_pieces, :mid)) == "Large for 39.56, keeping 97.59"
+}
+
+test "they go in it when it's the only box on hand" {
+  var shop = ordering(five_pieces, :mid)
+  for edit carton in shop.cartons {
+    carton.on_hand = if carton.name == "Large" { 1 } else { 0 }
+  }
+
+  expect cheapest(shop) == "Large for 39.56, keeping 97.59"
+}
+
+test "they go in a Large that they meet exactly each way" {
+  var shop = ordering(five_pieces, :mid)
+  shop.cartons[Int(Shelf.large)].inside = sides(17.2, 13.2, 10.6)
+  plan = shop.plans()[0]
+  expect plan.title() == "Large"
+  expect plan.parcels()[0].postage == 28.7 and plan.parcels()[0].rate.up_to == 20.0
+}
+
+test "the page shows them in one Large, as the cheapest" with test_tabs {
+  tab = open_shop(ordering(five_pieces, :mid))
+  expect tab.texts(css(".verdict")) == ["One box saves you $10.33."]
+  expect tab.texts(css(".rival-cost")) == ["$39.56 to pack and send", "$49.89 to pack and send"]
+  expect tab.texts(css(".rival[aria-pressed=true] .rival-kept")) == ["You keep $97.59"]
+  expect tab.texts(css(".rival[aria-pressed=true] .badge")) == ["Cheapest"]
+  expect tab.texts(css(".parcel h3")) == ["Large"]
+  expect tab.texts(css(".steps strong")).sorted()
+    == ["Iron skillet", "Jar of honey", "Potted cactus", "Wool blanket", "Wool blanket"]
+}
+
+test "a mug, two cookbooks, a skillet and two blankets go in one Large" {
+  shop = ordering([:mug, :book, :book, :pan, :throw, :throw], :near)
+  expect cheapest(shop) == "Large for 22.68, keeping 139.12"
+}
+
+test "honey, a candlestick, a cactus, a skillet and two blankets go in one Large" {
+  shop = ordering([:honey, :brass, :cactus, :pan, :throw, :throw], :near)
+  expect cheapest(shop) == "Large for 22.82, keeping 130.24"
+}
+
+test "two cookbooks, two cactuses, a skillet and two blankets go in one Large" {
+  shop = ordering([:book, :book, :cactus, :cactus, :pan, :throw, :throw], :far)
+  expect cheapest(shop) == "Large for 60.36, keeping 105.68"
+}
+
+test "three lampshades need two boxes, though a Large has the volume" {
+  shop = ordering([:shade, :shade, :shade], :mid)
+  expect cheapest(shop) == "Large + Medium for 55.06, keeping 43.28"
+}
+
+test "the order that the page opens on goes in a Small and a Medium" {
+  expect cheapest(example_shop()) == "Small + Medium for 30.48, keeping 69.48"
+}
