@@ -1,4 +1,4 @@
-import ./helpers { carton, item, padding }
+import ./helpers { carton, inches, item, item_to_fill, padding, snug_blocks }
 
 test "identical items fill a box exactly, whichever way they have to be turned" {
   bricks = List.filled(24, item(1, 5.0, 3.0, 2.0))
@@ -38,8 +38,6 @@ test "the heavier item goes underneath" {
 type Whole = Int where 1 <= it <= 6
 type Sides = (Whole, Whole, Whole)
 
-fn inches(whole: Whole) -> Inches { Inches.units(whole * 100) }
-
 test "one item is packed exactly when it can be" (thing: Sides, room: Sides, is_upright: Bool) {
   fits = if is_upright {
     thing.2 <= room.2
@@ -53,4 +51,18 @@ test "one item is packed exactly when it can be" (thing: Sides, room: Sides, is_
   only = Item { ..item(1, inches(thing.0), inches(thing.1), inches(thing.2)), is_upright }
   box = carton(1, inches(room.0), inches(room.1), inches(room.2))
   expect (arrange([only], box, padding) is not none) == fits
+}
+
+test "up to five pieces are packed whenever they can be" (seed: u32) {
+  var rng = random.new(seed)
+  for count in [2, 3, 4, 5, 5, 5] {
+    room = [rng.between(3, 40), rng.between(3, 40), rng.between(1, 40)]
+    var items = List<Item>()
+    for at, block in snug_blocks(count, room, edit rng) {
+      items.push(item_to_fill(at + 1, block, edit rng))
+    }
+
+    box = carton(1, inches(room[0]), inches(room[1]), inches(room[2]))
+    expect arrange(items, box, padding) is not none
+  }
 }

@@ -1,8 +1,9 @@
 // Plain items, boxes and shops for the tests.
 import json
+import random { Rng }
 import test_tabs { BrowserTab, open_tab, wait }
-import ./goods { Carton, Item, Padding }
-import ./measures { Measured, Side }
+import ./goods { Carton, Fragility, Item, Padding }
+import ./measures { Inches, Measured, Ounces, Side }
 import ./parcel { Material, Supplies, Terms }
 import ./postage { Rate }
 import ./profit { Fees }
@@ -19,6 +20,53 @@ pub fn carton(id: Int, length: Side, width: Side, height: Side) -> Carton {
   inside = Measured { length, width, height }
   Carton { id, name: "Box", inside, wall: 0.0, weight: 4.0, cost: 1.0, on_hand: 2 }
 }
+
+data Lump { low: [Int; 3], high: [Int; 3] }
+
+// The sides of `count` blocks that are known to go in a room, and only just. Each starts as a speck,
+// and swells until every face meets a wall or another block. So they may interlock in any way.
+pub fn snug_blocks(count: Int, room: [Int; 3], edit rng: Rng) -> List<[Int; 3]> {
+  var lumps = List<Lump>()
+  while lumps.size < count {
+    low = [rng.below(room[0]), rng.below(room[1]), rng.below(room[2])]
+    speck = Lump { low, high: [low[0] + 1, low[1] + 1, low[2] + 1] }
+    if not lumps.has(speck) { lumps.push(speck) }
+  }
+
+  var faces = List.filled_by(lumps.size * 6, face => face)
+  while not faces.is_empty() {
+    pick = rng.below(faces.size)
+    (at, axis, is_low) = (faces[pick] / 6, faces[pick] % 3, faces[pick] % 2 == 0)
+    step = 1 + rng.below(room[axis].ceil_div(4))
+    var grown = lumps[at]
+    if is_low { grown.low[axis] -= step } else { grown.high[axis] += step }
+    met = lumps.count(it => [0, 1, 2].all(a => it.low[a] < grown.high[a] and grown.low[a] < it.high[a]))
+    if met == 1 and grown.low[axis] >= 0 and grown.high[axis] <= room[axis] {
+      lumps[at] = grown
+    } else if step == 1 {
+      faces.swap_remove(pick)
+    }
+  }
+
+  lumps.map(it => [it.high[0] - it.low[0], it.high[1] - it.low[1], it.high[2] - it.low[2]])
+}
+
+// An item of any weight and fragility that has these sides, in whole inches, once it's padded and
+// turned the right way.
+pub fn item_to_fill(id: Int, block: [Int; 3], edit rng: Rng) -> Item {
+  wrap = rng.below(min(3, block.sorted()[0]))
+  is_upright = rng.chance(0.3)
+  var sides = block.map(side => inches(side - wrap))
+  rng.shuffle(edit sides[..if is_upright { 2 } else { 3 }])
+  Item {
+    ..item(id, sides[0], sides[1], sides[2]),
+    weight: Ounces.units(100 * rng.below(12)),
+    fragility: Fragility.all[wrap],
+    is_upright,
+  }
+}
+
+pub fn inches(whole: Int) -> Inches { Inches.units(whole * 100) }
 
 // The rows are out of order on purpose.
 pub const rates: List<Rate> = [

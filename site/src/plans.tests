@@ -1,4 +1,5 @@
-import ./helpers { carton, item }
+import random
+import ./helpers { carton, inches, item, item_to_fill, snug_blocks }
 import ./parcel { Material, Supplies }
 
 // With these, a plan costs only its postage and a dollar a box.
@@ -56,4 +57,95 @@ test "one box wins a tie" {
 test "there's no plan without items, or without boxes" {
   expect summaries([], [small]).is_empty()
   expect summaries(two_cubes, []).is_empty()
+}
+
+// A slow model of the cheapest plan, in cents. It's for whole inches, and boxes of up to 64 cubic
+// inches, so that a space can be a bit for each inch that it takes.
+fn least_cost(items: [Item], cartons: [Carton]) -> Int? {
+  var costs = List<Int>()
+  for share in 0..1 << items.size {
+    var first = List<Item>(), second = List<Item>()
+    for at, it in items {
+      if (share >> at) & 1 == 0 { first.push(it) } else { second.push(it) }
+    }
+
+    for one in cartons {
+      if one.on_hand == 0 or first.is_empty() { continue }
+      cost = cost_in(one, first) else continue
+      if second.is_empty() { costs.push(cost) }
+      for other in cartons {
+        if second.is_empty() or other.on_hand < (if other == one { 2 } else { 1 }) { continue }
+        costs.push(cost + (cost_in(other, second) else continue))
+      }
+    }
+  }
+
+  costs.min()
+}
+
+fn cost_in(box: Carton, items: [Item]) -> Int? {
+  if not can_all_go(items.map(it => spaces_for(it, box))) { return none }
+
+  // A box this small is in the lightest row by size, so only the real weight matters.
+  tenths = box.weight.units + items.sum(it => it.weight.units)
+  row = try [(320, 600), (800, 900), (3200, 3500)].first_where(it => tenths <= it.0)
+  box.cost.units + row.1
+}
+
+// Tries every space for every item, beginning with the item that has the fewest.
+fn can_all_go(spaces: [List<u64>]) -> Bool {
+  sorted = spaces.sorted_by(it => it.size)
+  fewest = sorted.first() else return true
+  fewest.any(taken => can_all_go(sorted[1..].map(it => it.filter(space => space & taken == 0))))
+}
+
+fn spaces_for(thing: Item, box: Carton) -> List<u64> {
+  room = [box.inside.length, box.inside.width, box.inside.height].map(it => it.units / 100)
+  bare = [thing.size.length, thing.size.width, thing.size.height]
+  sides = bare.map(it => it.units / 100 + Int(thing.fragility))
+  var spaces = List<u64>()
+  for turn in [[0, 1, 2], [1, 0, 2], [0, 2, 1], [2, 0, 1], [1, 2, 0], [2, 1, 0]] {
+    if thing.is_upright and turn[2] != 2 { continue }
+    (length, width, height) = (sides[turn[0]], sides[turn[1]], sides[turn[2]])
+    for corner in cells(room, room[0] - length + 1, room[1] - width + 1, room[2] - height + 1) {
+      var space: u64 = 0
+      for cell in cells(room, length, width, height) { space |= u64(1) << (corner + cell) }
+      if not spaces.has(space) { spaces.push(space) }
+    }
+  }
+
+  spaces
+}
+
+// The numbers of the cubic inches in a block that's in the room's first corner.
+fn cells(room: [Int], length: Int, width: Int, height: Int) -> List<Int> {
+  var found = List<Int>()
+  for z in 0..height {
+    for y in 0..width {
+      for x in 0..length { found.push((z * room[1] + y) * room[0] + x) }
+    }
+  }
+
+  found
+}
+
+test "an order of up to five pieces gets the cheapest plan that exists" (seed: u32) {
+  var rng = random.new(seed)
+  for count in [rng.between(1, 4), 5, 5] {
+    var rooms = [[4, 4, 4], [5, 4, 3], [3, 4, 5], [6, 5, 2], [8, 8, 1], [7, 1, 9], [3, 3, 3]]
+    rng.shuffle(edit rooms)
+    var cartons = List<Carton>(), items = List<Item>()
+    for at, room in rooms[..3] {
+      box = carton(at + 1, inches(room[0]), inches(room[1]), inches(room[2]))
+      cartons.push(Carton { ..box, cost: Usd.units(rng.below(900)), on_hand: rng.below(4) })
+    }
+
+    // They fit the first box, unless one gives way to a copy of another.
+    for at, block in snug_blocks(count, rooms[0], edit rng) {
+      is_copy = at > 0 and rng.chance(0.15)
+      items.push(if is_copy { items[at - 1] } else { item_to_fill(at + 1, block, edit rng) })
+    }
+
+    expect find_plans(items, cartons, terms).first()?.cost().units == least_cost(items, cartons)
+  }
 }
