@@ -1,6 +1,8 @@
-// The search for a way to get some items into one box. It makes a number of greedy attempts, so it
-// can miss a very tight fit, but the same items and box always get the same answer.
+// The search for a way to get some items into one box. It makes a number of greedy attempts, and if
+// they fail for a few items, it tries everything. The same items and box always get the same
+// answer.
 import random { Rng }
+import ./fitting { Shape, Spot, fit }
 import ./goods { Carton, Item, Padding }
 import ./measures { Dimensions, Inches }
 import ./packing { Face, Move, Packing, Turn }
@@ -16,6 +18,9 @@ table attempts_for(item_count: Int) -> Int {
 // The first attempts lay everything the same way, once for each turn. The rest are shuffled.
 const tidy_attempts = 6
 
+// Up to this many items are always found to fit if they can.
+const max_certain = 5
+
 pub fn arrange(items: [Item], carton: Carton, padding: Padding) -> Packing? {
   claim if result is some(packing) { is_permutation(packing.items(), items) }
   claim if result is some(packing) { packing.carton == carton and packing.padding == padding }
@@ -29,7 +34,29 @@ pub fn arrange(items: [Item], carton: Carton, padding: Padding) -> Packing? {
     if lower_all(edit packing, sequence, attempt, edit rng) { return packing }
   }
 
-  none
+  if items.size > max_certain { return none }
+  search(items.sorted_by(item => -item.padded(padding).volume()), carton, padding)
+}
+
+// It's quickest with the largest items first.
+fn search(items: [Item], carton: Carton, padding: Padding) -> Packing? {
+  shapes = items.map(item => Shape {
+    size: item.padded(padding),
+    turns: flattest_first(item),
+    weight: item.weight,
+  })
+
+  spots = try fit(shapes, carton.inside.dimensions())
+  var placed = List<(Item, Spot)>()
+  for at, item in items { placed.push((item, spots[at])) }
+
+  // Going from the bottom up, each item lands no higher than its spot.
+  var packing = Packing(carton, padding)
+  for (item, spot) in placed.sorted_by(it => it.1.bottom) {
+    if not packing.lower(item, spot.move) { return none }
+  }
+
+  packing
 }
 
 // A quick test that saves searching a box that's plainly too small.

@@ -23,8 +23,9 @@ pub fn carton(id: Int, length: Side, width: Side, height: Side) -> Carton {
 
 data Lump { low: [Int; 3], high: [Int; 3] }
 
-// The sides of `count` blocks that are known to go in a room, and only just. Each starts as a speck,
-// and swells until every face meets a wall or another block. So they may interlock in any way.
+// The sides of `count` blocks that are known to go in a room, and only just. Each starts as a
+// speck, and swells until every face meets a wall or another block. So they may interlock in any
+// way.
 pub fn snug_blocks(count: Int, room: [Int; 3], edit rng: Rng) -> List<[Int; 3]> {
   var lumps = List<Lump>()
   while lumps.size < count {
@@ -40,7 +41,9 @@ pub fn snug_blocks(count: Int, room: [Int; 3], edit rng: Rng) -> List<[Int; 3]> 
     step = 1 + rng.below(room[axis].ceil_div(4))
     var grown = lumps[at]
     if is_low { grown.low[axis] -= step } else { grown.high[axis] += step }
-    met = lumps.count(it => [0, 1, 2].all(a => it.low[a] < grown.high[a] and grown.low[a] < it.high[a]))
+    met = lumps.count(
+      it => [0, 1, 2].all(a => it.low[a] < grown.high[a] and grown.low[a] < it.high[a])
+    )
     if met == 1 and grown.low[axis] >= 0 and grown.high[axis] <= room[axis] {
       lumps[at] = grown
     } else if step == 1 {
