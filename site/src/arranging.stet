@@ -2,7 +2,7 @@
 // they fail for a few items, it tries everything. The same items and box always get the same
 // answer.
 import random { Rng }
-import ./fitting { Shape, Spot, fit }
+import ./fitting { Patience, Shape, Spot, fit }
 import ./goods { Carton, Item, Padding }
 import ./measures { Dimensions, Inches }
 import ./packing { Face, Move, Packing, Turn }
@@ -18,8 +18,13 @@ table attempts_for(item_count: Int) -> Int {
 // The first attempts lay everything the same way, once for each turn. The rest are shuffled.
 const tidy_attempts = 6
 
-// Up to this many items are always found to fit if they can.
-const max_certain = 5
+// Each further item makes a full search many times longer, so only five get one. A few more than
+// that usually show their fit early, if they have one.
+table patience_for(item_count: Int) -> Patience? {
+  0..=5 => :endless
+  6..=8 => :steps(200)
+  else => none
+}
 
 pub fn arrange(items: [Item], carton: Carton, padding: Padding) -> Packing? {
   claim if result is some(packing) { is_permutation(packing.items(), items) }
@@ -34,19 +39,19 @@ pub fn arrange(items: [Item], carton: Carton, padding: Padding) -> Packing? {
     if lower_all(edit packing, sequence, attempt, edit rng) { return packing }
   }
 
-  if items.size > max_certain { return none }
-  search(items.sorted_by(item => -item.padded(padding).volume()), carton, padding)
+  patience = try patience_for(items.size)
+  search(items.sorted_by(item => -item.padded(padding).volume()), carton, padding, patience)
 }
 
 // It's quickest with the largest items first.
-fn search(items: [Item], carton: Carton, padding: Padding) -> Packing? {
+fn search(items: [Item], carton: Carton, padding: Padding, patience: Patience) -> Packing? {
   shapes = items.map(item => Shape {
     size: item.padded(padding),
     turns: flattest_first(item),
     weight: item.weight,
   })
 
-  spots = try fit(shapes, carton.inside.dimensions())
+  spots = try fit(shapes, carton.inside.dimensions(), patience)
   var placed = List<(Item, Spot)>()
   for at, item in items { placed.push((item, spots[at])) }
 

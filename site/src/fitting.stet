@@ -29,10 +29,22 @@ data Sketch { slots: List<Slot>, partings: List<Parting> }
 
 type Choice = pose(Int, Pose) | part(Parting)
 
+// How long to go on before giving up.
+pub type Patience = endless | steps(Int)
+
+// Returns false if it has run out.
+fn Patience.spend(edit self) -> Bool {
+  :steps(left) = self else return true
+  if left <= 0 { return false }
+  self = :steps(left - 1)
+  true
+}
+
 // A spot for each shape, in the same order.
-pub fn fit(shapes: [Shape], room: Dimensions) -> List<Spot>? {
+pub fn fit(shapes: [Shape], room: Dimensions, patience: Patience) -> List<Spot>? {
+  var left = patience
   slots = shapes.map(shape => slot_for(shape, triple(room)))
-  done = try finish(Sketch { slots, partings: [] })
+  done = try finish(Sketch { slots, partings: [] }, edit left)
   done.slots.map(slot => slot.spot())
 }
 
@@ -61,11 +73,11 @@ fn Slot.spot(self) -> Spot {
   Spot { move, bottom: Inches.units(@from[2]) }
 }
 
-fn finish(take sketch: Sketch) -> Sketch? {
-  if not sketch.tighten() { return none }
+fn finish(take sketch: Sketch, edit patience: Patience) -> Sketch? {
+  if not patience.spend() or not sketch.tighten() { return none }
   choices = sketch.hardest_question() else return sketch
   for choice in choices {
-    if finish(sketch.after(choice)) is some(done) { return done }
+    if finish(sketch.after(choice), edit patience) is some(done) { return done }
   }
 
   none
