@@ -23,7 +23,7 @@ const tidy_attempts = 6
 table patience_for(item_count: Int) -> Patience? {
   0..=5 => :endless
   6..=8 => :steps(200)
-  else => none
+  else  => none
 }
 
 pub fn arrange(items: [Item], carton: Carton, padding: Padding) -> Packing? {

@@ -66,3 +66,32 @@ test "up to five pieces are packed whenever they can be" (seed: u32) {
     expect arrange(items, box, padding) is not none
   }
 }
+
+test "the search stacks by weight, whatever order it's given" {
+  slabs = [1, 2, 3, 4].map(id => Item {
+    ..item(id, 6.0, 6.0, inches(id)),
+    weight: measures.Ounces.units(100 - id),
+    is_upright: true,
+  })
+
+  var given = copy slabs, rng = random.new(each(0..8))
+  rng.shuffle(edit given)
+  expect search(given, carton(1, 6.0, 6.0, 10.0), padding, :endless)?.items() == slabs
+}
+
+test "the search never leaves a box that would be better packed upside down" (seed: u32) {
+  var rng = random.new(seed)
+  items = snug_blocks(5, [12, 10, 14], edit rng).map(block => item_to_fill(1, block, edit rng))
+  packing = search(items, carton(1, 12.0, 10.0, 14.0), padding, :endless) else panic("no fit")
+  var below = 0, above = 0
+  for under in packing.pieces {
+    for over in packing.pieces {
+      if under.layer < over.layer and under.space.shares_floor(over.space) {
+        below += under.item.weight.units
+        above += over.item.weight.units
+      }
+    }
+  }
+
+  expect below >= above
+}

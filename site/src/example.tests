@@ -22,6 +22,11 @@ test "honey, a cactus, a skillet and two blankets go in one Large" {
   expect cheapest(ordering(five_pieces, :mid)) == "Large for 39.56, keeping 97.59"
 }
 
+test "the skillet, which is the heaviest, goes on the floor" {
+  pieces = ordering(five_pieces, :mid).plans()[0].parcels()[0].packing.pieces
+  expect pieces.first_where(piece => piece.item == Ware.pan.item())?.layer == 1
+}
+
 test "they go in it when it's the only box on hand" {
   var shop = ordering(five_pieces, :mid)
   for edit carton in shop.cartons {

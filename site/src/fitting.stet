@@ -45,7 +45,22 @@ pub fn fit(shapes: [Shape], room: Dimensions, patience: Patience) -> List<Spot>?
   var left = patience
   slots = shapes.map(shape => slot_for(shape, triple(room)))
   done = try finish(Sketch { slots, partings: [] }, edit left)
-  done.slots.map(slot => slot.spot())
+  is_flipped = is_top_heavy(done.slots)
+  done.slots.map(slot => slot.spot(room.height, is_flipped))
+}
+
+// Whether, of the pieces that lie one over another, the upper ones weigh more.
+fn is_top_heavy(slots: [Slot]) -> Bool {
+  var excess: Ounces = 0.0
+  for lower in slots {
+    for upper in slots {
+      if lower.from[2] < upper.from[2] and lower.meets_along(0, upper) and lower.meets_along(1, upper) {
+        excess += upper.weight - lower.weight
+      }
+    }
+  }
+
+  excess > 0.0
 }
 
 fn slot_for(shape: Shape, room: Triple) -> Slot {
@@ -68,8 +83,10 @@ fn least_of(poses: [Pose]) -> Triple {
   least
 }
 
-fn Slot.spot(self) -> Spot {
+// Flipping moves a piece from the bottom of the box to the top. It doesn't turn the piece over.
+fn Slot.spot(self, ceiling: Inches, is_flipped: Bool) -> Spot {
   move = Move { left: Inches.units(@from[0]), back: Inches.units(@from[1]), turn: @poses[0].turn }
+  if is_flipped { return Spot { move, bottom: ceiling - Inches.units(@from[2] + @least[2]) } }
   Spot { move, bottom: Inches.units(@from[2]) }
 }
 
@@ -163,12 +180,11 @@ fn is_fewer(count: Int, choices: List<Choice>?) -> Bool {
 }
 
 fn Slot.meets(self, other: Slot) -> Bool {
-  for axis in 0..3 {
-    if @from[axis] + @least[axis] <= other.from[axis] { return false }
-    if other.from[axis] + other.least[axis] <= @from[axis] { return false }
-  }
+  @meets_along(0, other) and @meets_along(1, other) and @meets_along(2, other)
+}
 
-  true
+fn Slot.meets_along(self, axis: Axis, other: Slot) -> Bool {
+  other.from[axis] < @from[axis] + @least[axis] and @from[axis] < other.from[axis] + other.least[axis]
 }
 
 // They go side by side if they can, or else with the heavier one underneath if they can.
