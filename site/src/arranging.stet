@@ -45,6 +45,9 @@ pub fn arrange(items: [Item], carton: Carton, padding: Padding) -> Packing? {
 
 // It's quickest with the largest items first.
 fn search(items: [Item], carton: Carton, padding: Padding, patience: Patience) -> Packing? {
+  claim if result is some(packing) { is_permutation(packing.items(), items) }
+  claim if result is some(packing) { packing.carton == carton and packing.padding == padding }
+
   shapes = items.map(item => Shape {
     size: item.padded(padding),
     turns: flattest_first(item),
@@ -54,10 +57,16 @@ fn search(items: [Item], carton: Carton, padding: Padding, patience: Patience) -
   spots = try fit(shapes, carton.inside.dimensions(), patience)
   var placed = List<(Item, Spot)>()
   for at, item in items { placed.push((item, spots[at])) }
+  prove placed.map(it => it.0) == items
 
   // Going from the bottom up, each item lands no higher than its spot.
+  spec unsorted = placed
+  placed.sort_by(it => it.1.bottom)
+  proof permutation_map(placed, unsorted, it => it.0)
   var packing = Packing(carton, padding)
-  for (item, spot) in placed.sorted_by(it => it.1.bottom) {
+  for at, (item, spot) in placed {
+    invariant packing.items() == placed[..at].map(it => it.0)
+
     if not packing.lower(item, spot.move) { return none }
   }
 

@@ -54,7 +54,9 @@ fn is_top_heavy(slots: [Slot]) -> Bool {
   var excess: Ounces = 0.0
   for lower in slots {
     for upper in slots {
-      if lower.from[2] < upper.from[2] and lower.meets_along(0, upper) and lower.meets_along(1, upper) {
+      if lower.from[2] < upper.from[2]
+          and lower.meets_along(0, upper)
+          and lower.meets_along(1, upper) {
         excess += upper.weight - lower.weight
       }
     }
@@ -86,7 +88,10 @@ fn least_of(poses: [Pose]) -> Triple {
 // Flipping moves a piece from the bottom of the box to the top. It doesn't turn the piece over.
 fn Slot.spot(self, ceiling: Inches, is_flipped: Bool) -> Spot {
   move = Move { left: Inches.units(@from[0]), back: Inches.units(@from[1]), turn: @poses[0].turn }
-  if is_flipped { return Spot { move, bottom: ceiling - Inches.units(@from[2] + @least[2]) } }
+  if is_flipped {
+    return Spot { move, bottom: ceiling - Inches.units(@from[2] + @least[2]) }
+  }
+
   Spot { move, bottom: Inches.units(@from[2]) }
 }
 
@@ -184,7 +189,8 @@ fn Slot.meets(self, other: Slot) -> Bool {
 }
 
 fn Slot.meets_along(self, axis: Axis, other: Slot) -> Bool {
-  other.from[axis] < @from[axis] + @least[axis] and @from[axis] < other.from[axis] + other.least[axis]
+  other.from[axis] < @from[axis] + @least[axis]
+    and @from[axis] < other.from[axis] + other.least[axis]
 }
 
 // They go side by side if they can, or else with the heavier one underneath if they can.
