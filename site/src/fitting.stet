@@ -25,7 +25,12 @@ data Slot { weight: Ounces, poses: List<Pose>, least: Triple, from: Triple, to: 
 // Along this axis, the first piece ends before the second starts.
 data Parting { axis: Axis, first: Int, second: Int }
 
-data Sketch { slots: List<Slot>, partings: List<Parting> }
+type Sketch { room: Triple, slots: List<Slot>, partings: List<Parting> }
+  // Only a parting takes any of the room from a piece.
+  claim every axis in 0..3 {
+    @partings.any(it => it.axis == axis)
+      or every slot in @slots { slot.from[axis] == 0 and slot.to[axis] == @room[axis] }
+  }
 
 type Choice = pose(Int, Pose) | part(Parting)
 
@@ -42,9 +47,13 @@ fn Patience.spend(edit self) -> Bool {
 
 // A spot for each shape, in the same order.
 pub fn fit(shapes: [Shape], room: Dimensions, patience: Patience) -> List<Spot>? {
+  claim every layout: Layout {
+    if patience is :endless and layout.fits(shapes, room) { result is not none }
+  }
+
   var left = patience
   slots = shapes.map(shape => slot_for(shape, triple(room)))
-  done = try finish(Sketch { slots, partings: [] }, edit left)
+  done = try finish(Sketch { room: triple(room), slots, partings: [] }, edit left)
   is_flipped = is_top_heavy(done.slots)
   done.slots.map(slot => slot.spot(room.height, is_flipped))
 }
@@ -66,6 +75,10 @@ fn is_top_heavy(slots: [Slot]) -> Bool {
 }
 
 fn slot_for(shape: Shape, room: Triple) -> Slot {
+  claim every place: Place {
+    if place.suits(shape, room) { result.allows(place) }
+  }
+
   var poses = List<Pose>()
   for turn in shape.turns {
     size = triple(turn.apply(shape.size))
@@ -77,6 +90,10 @@ fn slot_for(shape: Shape, room: Triple) -> Slot {
 
 // The least that any of the poses takes along each axis.
 fn least_of(poses: [Pose]) -> Triple {
+  claim every pose in poses {
+    every axis in 0..3 { result[axis] <= pose.size[axis] }
+  }
+
   var least = poses[0].size
   for pose in poses {
     for axis in 0..3 { least[axis] = min(least[axis], pose.size[axis]) }
@@ -96,9 +113,16 @@ fn Slot.spot(self, ceiling: Inches, is_flipped: Bool) -> Spot {
 }
 
 fn finish(take sketch: Sketch, edit patience: Patience) -> Sketch? {
+  claim if old patience is :endless { patience is :endless }
+  claim if old patience is :endless and (old sketch).is_possible() { result is not none }
+
   if not patience.spend() or not sketch.tighten() { return none }
   choices = sketch.hardest_question() else return sketch
-  for choice in choices {
+  for at, choice in choices {
+    invariant if old patience is :endless {
+      patience is :endless and every tried in choices[..at] { not sketch.is_possible_with(tried) }
+    }
+
     if finish(sketch.after(choice), edit patience) is some(done) { return done }
   }
 
@@ -106,6 +130,8 @@ fn finish(take sketch: Sketch, edit patience: Patience) -> Sketch? {
 }
 
 fn Sketch.after(self, choice: Choice) -> Sketch {
+  claim if @is_possible_with(choice) { result.is_possible() }
+
   var next = self
   match choice {
     :pose(at, pose) => next.slots[at] = Slot { ..@slots[at], poses: [pose], least: pose.size }
@@ -118,14 +144,18 @@ fn Sketch.after(self, choice: Choice) -> Sketch {
 // Works out all that follows from the choices so far. Returns false if a piece is left with no
 // room.
 fn Sketch.tighten(edit self) -> Bool {
+  claim every layout: Layout {
+    if (old self).allows(layout) { result and @allows(layout) }
+  }
+
   loop {
     for edit slot in @slots {
       if not slot.drop_cramped_poses() { return false }
     }
 
     var has_moved = false
-    for parting in @partings {
-      if push_apart(edit @slots, parting) { has_moved = true }
+    for parting in copy @partings {
+      if @push_apart(parting) { has_moved = true }
     }
 
     if not has_moved { return true }
@@ -134,6 +164,12 @@ fn Sketch.tighten(edit self) -> Bool {
 
 // Returns false if there's no room for any.
 fn Slot.drop_cramped_poses(edit self) -> Bool {
+  claim every place: Place {
+    if (old self).allows(place) { result and @allows(place) }
+  }
+
+  claim @from == old @from and @to == old @to
+
   if @poses.all(pose => @has_room_for(pose.size)) { return true }
   roomy = @poses.filter(pose => @has_room_for(pose.size))
   if roomy.is_empty() { return false }
@@ -151,19 +187,28 @@ fn Slot.has_room_for(self, size: Triple) -> Bool {
 }
 
 // Has each piece leave room for the other. Returns false if they already did.
-fn push_apart(edit slots: [Slot], parting: Parting) -> Bool {
+fn Sketch.push_apart(edit self, parting: Parting) -> Bool {
+  proved require @partings.has(parting)
+  claim every layout: Layout {
+    if (old self).allows(layout) { @allows(layout) }
+  }
+
+  claim @partings == old @partings
+
   Parting { axis, first, second } = parting
-  from = slots[first].from[axis] + slots[first].least[axis]
-  to = slots[second].to[axis] - slots[second].least[axis]
-  if from <= slots[second].from[axis] and to >= slots[first].to[axis] { return false }
-  slots[second].from[axis] = max(from, slots[second].from[axis])
-  slots[first].to[axis] = min(to, slots[first].to[axis])
+  from = @slots[first].from[axis] + @slots[first].least[axis]
+  to = @slots[second].to[axis] - @slots[second].least[axis]
+  if from <= @slots[second].from[axis] and to >= @slots[first].to[axis] { return false }
+  @slots[second].from[axis] = max(from, @slots[second].from[axis])
+  @slots[first].to[axis] = min(to, @slots[first].to[axis])
   true
 }
 
 // The choices for the piece or the pair that has the fewest, so that a dead end shows early. It's
 // none once each piece has one pose, and can start at its `from` without meeting another.
 fn Sketch.hardest_question(self) -> List<Choice>? {
+  claim if result is some(choices) { @is_covered_by(choices) }
+
   var fewest: List<Choice>? = none
   for at, slot in @slots {
     if slot.poses.size > 1 and is_fewer(slot.poses.size, fewest) {
@@ -195,9 +240,26 @@ fn Slot.meets_along(self, axis: Axis, other: Slot) -> Bool {
 
 // They go side by side if they can, or else with the heavier one underneath if they can.
 fn Sketch.ways_to_part(self, a: Int, b: Int) -> List<Choice> {
+  proved require 0 <= a < b < @slots.size
+  claim @is_covered_by(result)
+
   (heavy, light) = if @slots[a].weight >= @slots[b].weight { (a, b) } else { (b, a) }
   var ways = List<Choice>()
   for axis in 0..3 {
+    invariant (any way in ways { @is_possible_with(way) }) or every layout: Layout {
+      every done in 0..axis {
+        if @allows(layout) { not layout.parts(a, b, done) }
+      }
+    }
+
+    prove every layout: Layout {
+      if @allows(layout) and layout.parts(a, b, axis) and not @partings.any(it => it.axis == axis) {
+        @is_possible_with(:part(Parting { axis, first: heavy, second: light }))
+      }
+    } by {
+      either_way_round(self, layout, axis, heavy, light)
+    }
+
     forward = Parting { axis, first: heavy, second: light }
     if @has_room_for(forward) { ways.push(:part(forward)) }
 
@@ -216,4 +278,97 @@ fn Sketch.has_room_for(self, parting: Parting) -> Bool {
   second = @slots[parting.second]
   axis = parting.axis
   first.from[axis] + first.least[axis] + second.least[axis] <= second.to[axis]
+}
+
+// What the claims mean by a fit. A place is any space that's square to the box, even in midair.
+spec data Place { from: List<Int>, size: Triple } where from.size == 3
+spec data Layout { places: List<Place> }
+
+spec fn Place.is_before(self, other: Place, axis: Axis) -> Bool {
+  @from[axis] + @size[axis] <= other.from[axis]
+}
+
+spec fn Place.suits(self, shape: Shape, room: Triple) -> Bool {
+  (any turn in shape.turns { @size == triple(turn.apply(shape.size)) })
+    and every axis in 0..3 { 0 <= @from[axis] and @from[axis] + @size[axis] <= room[axis] }
+}
+
+spec fn Layout.parts(self, a: Int, b: Int, axis: Axis) -> Bool {
+  require 0 <= a < @places.size, 0 <= b < @places.size
+
+  @places[a].is_before(@places[b], axis) or @places[b].is_before(@places[a], axis)
+}
+
+spec fn Layout.has_no_overlap(self) -> Bool {
+  every b in 0..@places.size {
+    every a in 0..b {
+      any axis in 0..3 { @parts(a, b, axis) }
+    }
+  }
+}
+
+spec fn Layout.fits(self, shapes: [Shape], room: Dimensions) -> Bool {
+  @places.size == shapes.size
+    and @has_no_overlap()
+    and every at in 0..shapes.size { @places[at].suits(shapes[at], triple(room)) }
+}
+
+spec fn Layout.follows(self, choice: Choice) -> Bool {
+  match choice {
+    :pose(at, pose) => 0 <= at < @places.size and @places[at].size == pose.size
+    :part(it) => 0 <= it.first < @places.size
+      and 0 <= it.second < @places.size
+      and @places[it.first].is_before(@places[it.second], it.axis)
+  }
+}
+
+spec fn Slot.allows(self, place: Place) -> Bool {
+  (any pose in @poses { pose.size == place.size }) and every axis in 0..3 {
+    @least[axis] <= place.size[axis]
+      and @from[axis] <= place.from[axis]
+      and place.from[axis] + place.size[axis] <= @to[axis]
+  }
+}
+
+spec fn Sketch.allows(self, layout: Layout) -> Bool {
+  layout.places.size == @slots.size
+    and layout.has_no_overlap()
+    and (every at in 0..@slots.size { @slots[at].allows(layout.places[at]) })
+    and every parting in @partings { layout.follows(:part(parting)) }
+}
+
+spec fn Sketch.is_possible(self) -> Bool {
+  any layout: Layout { @allows(layout) }
+}
+
+spec fn Sketch.is_possible_with(self, choice: Choice) -> Bool {
+  any layout: Layout { @allows(layout) and layout.follows(choice) }
+}
+
+// Trying just these choices can't lose the last fit.
+spec fn Sketch.is_covered_by(self, choices: [Choice]) -> Bool {
+  if @is_possible() {
+    any choice in choices { @is_possible_with(choice) }
+  }
+}
+
+spec fn Place.mirrored(self, axis: Axis, room: Triple) -> Place {
+  var from = @from
+  from[axis] = room[axis] - @from[axis] - @size[axis]
+  Place { from, size: @size }
+}
+
+// Until some pair is parted along an axis, a fit's mirror image is a fit too.
+proof fn either_way_round(sketch: Sketch, layout: Layout, axis: Axis, first: Int, second: Int) {
+  require sketch.allows(layout), not sketch.partings.any(it => it.axis == axis)
+  require 0 <= first < layout.places.size,
+    0 <= second < layout.places.size,
+    layout.parts(first, second, axis)
+  claim sketch.is_possible_with(:part(Parting { axis, first, second }))
+
+  mirror = Layout { places: layout.places.map(place => place.mirrored(axis, sketch.room)) }
+  prove mirror.has_no_overlap()
+  prove sketch.allows(mirror)
+  prove layout.follows(:part(Parting { axis, first, second }))
+    or mirror.follows(:part(Parting { axis, first, second }))
 }
