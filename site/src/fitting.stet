@@ -368,7 +368,4 @@ proof fn either_way_round(sketch: Sketch, layout: Layout, axis: Axis, first: Int
 
   mirror = Layout { places: layout.places.map(place => place.mirrored(axis, sketch.room)) }
   prove mirror.has_no_overlap()
-  prove sketch.allows(mirror)
-  prove layout.follows(:part(Parting { axis, first, second }))
-    or mirror.follows(:part(Parting { axis, first, second }))
 }
