@@ -26,6 +26,8 @@ table patience_for(item_count: Int) -> Patience? {
   else  => none
 }
 
+claim every count in 0..=5 { patience_for(count) is some(:endless) }
+
 pub fn arrange(items: [Item], carton: Carton, padding: Padding) -> Packing? {
   claim if result is some(packing) { is_permutation(packing.items(), items) }
   claim if result is some(packing) { packing.carton == carton and packing.padding == padding }
@@ -67,7 +69,7 @@ fn search(items: [Item], carton: Carton, padding: Padding, patience: Patience) -
   for at, (item, spot) in placed {
     invariant packing.items() == placed[..at].map(it => it.0)
 
-    if not packing.lower(item, spot.move) { return none }
+    if not packing.lower(item, spot.move) { panic("an item didn't go in its spot") }
   }
 
   packing

@@ -20,11 +20,13 @@ pub data Spot { move: Move, bottom: Inches }
 data Pose { turn: Turn, size: Triple }
 
 // What's known of a piece so far. It takes one of `poses`, and lies between `from` and `to`.
+// Whichever pose that is, it needs at least `least` along each axis.
 data Slot { weight: Ounces, poses: List<Pose>, least: Triple, from: Triple, to: Triple }
 
 // Along this axis, the first piece ends before the second starts.
 data Parting { axis: Axis, first: Int, second: Int }
 
+// An arrangement that's partly decided.
 type Sketch { room: Triple, slots: List<Slot>, partings: List<Parting> }
   // Only a parting takes any of the room from a piece.
   claim every axis in 0..3 {
@@ -51,9 +53,9 @@ pub fn fit(shapes: [Shape], room: Dimensions, patience: Patience) -> List<Spot>?
     if patience is :endless and layout.fits(shapes, room) { result is not none }
   }
 
-  var left = patience
+  var remaining = patience
   slots = shapes.map(shape => slot_for(shape, triple(room)))
-  done = try finish(Sketch { room: triple(room), slots, partings: [] }, edit left)
+  done = try finish(Sketch { room: triple(room), slots, partings: [] }, edit remaining)
   is_flipped = is_top_heavy(done.slots)
   done.slots.map(slot => slot.spot(room.height, is_flipped))
 }
@@ -88,7 +90,6 @@ fn slot_for(shape: Shape, room: Triple) -> Slot {
   Slot { weight: shape.weight, poses, least: least_of(poses), from: [0, 0, 0], to: room }
 }
 
-// The least that any of the poses takes along each axis.
 fn least_of(poses: [Pose]) -> Triple {
   claim every pose in poses {
     every axis in 0..3 { result[axis] <= pose.size[axis] }
@@ -112,6 +113,7 @@ fn Slot.spot(self, ceiling: Inches, is_flipped: Bool) -> Spot {
   Spot { move, bottom: Inches.units(@from[2]) }
 }
 
+// Tries each answer to one question, and so on until there are none left to ask.
 fn finish(take sketch: Sketch, edit patience: Patience) -> Sketch? {
   claim if old patience is :endless { patience is :endless }
   claim if old patience is :endless and (old sketch).is_possible() { result is not none }
