@@ -61,6 +61,11 @@ pub type Packing {
   claim every later in 0..@pieces.size {
     every earlier in 0..later { is_layered(@pieces[earlier], @pieces[later]) }
   }
+  claim every piece in @pieces { piece.layer >= 1 }
+  // No layer is skipped.
+  claim every piece in @pieces {
+    piece.layer == 1 or any lower in @pieces { lower.layer == piece.layer - 1 }
+  }
 
 // The space has the item's three sides in some order, each with padding at both ends.
 spec fn has_room_for_padding(piece: Piece, padding: Padding) -> Bool {
@@ -115,7 +120,17 @@ pub fn Packing.new(carton: Carton, padding: Padding) -> Packing {
 
 pub fn Packing.items(self) -> List<Item> { @pieces.map(piece => piece.item) }
 
-pub fn Packing.layer_count(self) -> Int { @pieces.map(piece => piece.layer).max() else 0 }
+pub fn Packing.layer_count(self) -> Int {
+  // Drawing the layers from 1 to this leaves out no piece, and doesn't end on an empty one.
+  claim every piece in @pieces { 1 <= piece.layer <= result }
+  claim if @pieces.is_empty() {
+    result == 0
+  } else {
+    any piece in @pieces { piece.layer == result }
+  }
+
+  @pieces.map(piece => piece.layer).max() else 0
+}
 
 // Where to lower an item, and which way round.
 pub data Move { left: Inches, back: Inches, turn: Turn }
@@ -156,6 +171,7 @@ pub fn Packing.lower(edit self, item: Item, move: Move) -> Bool {
 }
 
 fn Packing.last_layer_under(self, space: Block) -> Int {
+  claim result == 0 or any piece in @pieces { piece.layer == result }
   claim every piece in @pieces {
     if piece.space.shares_floor(space) { piece.layer <= result }
   }
