@@ -44,6 +44,13 @@ pub spec fn times_packed(plan: Plan, item: Item) -> Int {
   }
 }
 
+pub spec fn boxes_used(plan: Plan, id: Int) -> Int {
+  match plan {
+    :one(only) => Int(only.packing.carton.id == id)
+    :two(first, second) => Int(first.packing.carton.id == id) + Int(second.packing.carton.id == id)
+  }
+}
+
 // The parcel is in a box that's on hand, with the seller's own padding and rates.
 spec fn is_made_from(parcel: Parcel, cartons: [Carton], terms: Terms) -> Bool {
   cartons.has(parcel.packing.carton)

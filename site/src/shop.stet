@@ -3,7 +3,7 @@ import json { Json }
 import ./goods { Carton, Item }
 import ./measures { Price }
 import ./parcel { Supplies, Terms }
-import ./plans { Plan, can_be_sent, find_plans, times_packed }
+import ./plans { Plan, boxes_used, can_be_sent, find_plans, times_packed }
 import ./postage { Divisor, Rate, Zone }
 import ./profit { Fees }
 
@@ -125,6 +125,22 @@ pub fn Shop.remove_item(edit self, id: Int) {
 
 // Takes the plan's boxes off the shelf, and clears the sheet for the next order.
 pub fn Shop.ship(edit self, plan: Plan) {
+  spec shelf = old @cartons
+  claim @cartons.size == shelf.size and every at, was in shelf {
+    @cartons[at] == Carton { ..was, on_hand: @cartons[at].on_hand }
+      and @cartons[at].on_hand == max(0, was.on_hand - boxes_used(plan, was.id))
+  }
+
+  // The next buyer gets nothing of this order but its zone, and nothing else in the shop changes.
+  claim @order.quantities.is_empty() and @order.buyer == "" and @order.shipping == 0.0
+  claim @order.zone == old @order.zone
+  claim identical(self, Shop { ..old self, cartons: @cartons, order: @order })
+
+  // One of the shop's own plans takes off just one box for each parcel.
+  claim if shelf.all_distinct(it => it.id) and can_be_sent(plan, shelf, (old self).terms()) {
+    @cartons.sum(it => it.on_hand) == shelf.sum(it => it.on_hand) - plan.parcels().size
+  }
+
   parcels = plan.parcels()
   for edit carton in @cartons {
     used = parcels.count(parcel => parcel.packing.carton.id == carton.id)
