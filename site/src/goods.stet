@@ -70,3 +70,9 @@ pub fn Padding.around(self, item: Item) -> Thickness {
 pub fn Item.padded(self, padding: Padding) -> Dimensions {
   @size.dimensions().grown_by(padding.around(self))
 }
+
+pub spec fn bare_bulk(items: [Item]) -> Int { items.sum(item => item.size.bulk(0.0)) }
+
+pub spec fn padded_bulk(items: [Item], padding: Padding) -> Int {
+  items.sum(item => item.size.bulk(padding.around(item)))
+}

@@ -40,6 +40,12 @@ pub fn Dimensions.grown_by(self, margin: Inches) -> Dimensions {
 // The exact volume, in millionths of a cubic inch.
 pub fn Dimensions.volume(self) -> Int { @length.units * @width.units * @height.units }
 
+// For claims: the exact volume of something that has `margin` on all six sides.
+pub spec fn Measured.bulk(self, margin: Inches) -> Int {
+  both = 2 * margin.units
+  (@length.units + both) * (@width.units + both) * (@height.units + both)
+}
+
 // Rounds an exact volume up to whole cubic inches.
 pub fn cubic_inches(volume: Int) -> Int { volume.ceil_div(1_000_000) }
 

@@ -1,6 +1,6 @@
 // The rules of an arrangement. A piece gets into a box in only one way: it's lowered from above
 // until it lands. The search that chooses where to lower it can't break any rule here.
-import ./goods { Carton, Item, Padding }
+import ./goods { Carton, Item, Padding, padded_bulk }
 import ./measures { Dimensions, Inches, Measured }
 
 // Which of an item's faces is down.
@@ -32,6 +32,10 @@ pub data Block {
 
 pub fn Block.size(self) -> Dimensions {
   Dimensions { length: @right - @left, width: @front - @back, height: @top - @bottom }
+}
+
+pub spec fn Block.bulk(self) -> Int {
+  (@right.units - @left.units) * (@front.units - @back.units) * (@top.units - @bottom.units)
 }
 
 // Whether one would cover part of the other, seen from above.
@@ -120,6 +124,9 @@ pub fn Packing.new(carton: Carton, padding: Padding) -> Packing {
 
 pub fn Packing.items(self) -> List<Item> { @pieces.map(piece => piece.item) }
 
+// The same for a spec function, which shouldn't call code that builds a list.
+pub spec fn Packing.contents(self) -> List<Item> { @pieces.map(piece => piece.item) }
+
 pub fn Packing.layer_count(self) -> Int {
   // Drawing the layers from 1 to this leaves out no piece, and doesn't end on an empty one.
   claim every piece in @pieces { 1 <= piece.layer <= result }
@@ -182,4 +189,14 @@ fn Packing.last_layer_under(self, space: Block) -> Int {
   }
 
   layer
+}
+
+// The pieces take up the same volume however they're arranged.
+pub proof fn spaces_add_up(packing: Packing) {
+  claim packing.pieces.sum(piece => piece.space.bulk())
+    == padded_bulk(packing.contents(), packing.padding)
+
+  prove every piece in packing.pieces {
+    piece.space.bulk() == piece.item.size.bulk(packing.padding.around(piece.item))
+  }
 }

@@ -1,8 +1,8 @@
 // A packed box, once it has been filled, taped, weighed and priced.
 import json { Json }
-import ./goods { Padding }
+import ./goods { Padding, bare_bulk, padded_bulk }
 import ./measures { Ounces, Price, Usd, Weight, cubic_inches, cubic_inches_per_foot }
-import ./packing { Packing }
+import ./packing { Packing, spaces_add_up }
 import ./postage { Divisor, Rate, Zone, covers, is_rate_for, rate_for, size_weight }
 
 pub data Material { cost: Price, weight: Weight }
@@ -18,7 +18,19 @@ pub data Terms { supplies: Supplies, rates: List<Rate>, divisor: Divisor, zone: 
 pub data Usage { cubic_inches: Int, cost: Usd, weight: Ounces }
 
 // Everything is rounded up, so that no parcel is heavier or costlier than it was said to be.
+spec fn Usage.is_for(self, volume: Int, material: Material) -> Bool {
+  is_rounded_up(@cubic_inches, volume, 100 * 100 * 100)
+    and is_rounded_up(@cost.units, @cubic_inches * material.cost.units, 12 * 12 * 12)
+    and is_rounded_up(@weight.units, @cubic_inches * material.weight.units, 12 * 12 * 12)
+}
+
+spec fn is_rounded_up(whole: Int, parts: Int, parts_in_one: Int) -> Bool {
+  (whole - 1) * parts_in_one < parts <= whole * parts_in_one
+}
+
 fn Material.to_fill(self, volume: Int) -> Usage {
+  claim result.is_for(volume, self)
+
   amount = cubic_inches(volume)
   Usage {
     cubic_inches: amount,
@@ -40,13 +52,42 @@ pub type Parcel {
   // No parcel comes back for more postage, whichever way the carrier weighs it.
   claim covers(@rate, @real_weight) and covers(@rate, @size_weight)
 
+// Wrap takes up the padding, and fill takes up the rest of the box.
+spec fn wrap_volume(packing: Packing) -> Int {
+  padded_bulk(packing.contents(), packing.padding) - bare_bulk(packing.contents())
+}
+
+spec fn fill_volume(packing: Packing) -> Int {
+  packing.carton.inside.bulk(0.0) - padded_bulk(packing.contents(), packing.padding)
+}
+
+// What the carrier would charge for: the greater of the two weights, in tenths of an ounce.
+pub spec fn billed_weight(packing: Packing, terms: Terms) -> Int {
+  Supplies { wrap, fill, tape, .. } = terms.supplies
+  goods = packing.pieces.sum(piece => piece.item.weight.units)
+  filling = wrap.weight_of(wrap_volume(packing)) + fill.weight_of(fill_volume(packing))
+  real = goods + packing.carton.weight.units + filling + tape.weight.units
+  max(real, size_weight(packing.carton.outside(), terms.divisor).units)
+}
+
+spec fn Material.weight_of(self, volume: Int) -> Int {
+  (volume.ceil_div(100 * 100 * 100) * @weight.units).ceil_div(12 * 12 * 12)
+}
+
+pub spec fn is_beyond_rates(packing: Packing, terms: Terms) -> Bool {
+  every rate in terms.rates { rate.up_to.units * 16 < billed_weight(packing, terms) * 10 }
+}
+
 pub spec fn is_priced_by(parcel: Parcel, terms: Terms) -> Bool {
   carton = parcel.packing.carton
   goods = parcel.packing.pieces.sum(piece => piece.item.weight.units)
   filling = parcel.wrap.weight.units + parcel.fill.weight.units
   packaging = carton.weight.units + filling + terms.supplies.tape.weight.units
 
-  parcel.real_weight.units == goods + packaging
+  parcel.wrap.is_for(wrap_volume(parcel.packing), terms.supplies.wrap)
+    and parcel.fill.is_for(fill_volume(parcel.packing), terms.supplies.fill)
+    and parcel.tape == terms.supplies.tape
+    and parcel.real_weight.units == goods + packaging
     and parcel.size_weight == size_weight(carton.outside(), terms.divisor)
     and is_rate_for(parcel.rate, terms.rates, max(parcel.real_weight, parcel.size_weight))
     and parcel.postage == parcel.rate.to(terms.zone)
@@ -54,17 +95,24 @@ pub spec fn is_priced_by(parcel: Parcel, terms: Terms) -> Bool {
 
 // Returns none if the parcel is too heavy or too bulky for every row of the rate table.
 pub fn seal(packing: Packing, terms: Terms) -> Parcel? {
+  claim (result is none) == is_beyond_rates(packing, terms)
   claim if result is some(parcel) { parcel.packing == packing and is_priced_by(parcel, terms) }
 
   (carton, tape) = (packing.carton, terms.supplies.tape)
   bare = packing.pieces.sum(piece => piece.item.volume())
   padded = packing.pieces.sum(piece => piece.space.size().volume())
+  proof spaces_add_up(packing)
+  prove bare == bare_bulk(packing.contents())
+  prove padded == packing.pieces.sum(piece => piece.space.bulk())
   wrap = terms.supplies.wrap.to_fill(padded - bare)
   fill = terms.supplies.fill.to_fill(carton.inside.dimensions().volume() - padded)
 
   goods = Ounces.units(packing.pieces.sum(piece => piece.item.weight.units))
   real_weight = goods + carton.weight + wrap.weight + fill.weight + tape.weight
   by_size = size_weight(carton.outside(), terms.divisor)
+  prove wrap.weight.units == terms.supplies.wrap.weight_of(wrap_volume(packing))
+  prove fill.weight.units == terms.supplies.fill.weight_of(fill_volume(packing))
+  prove max(real_weight, by_size).units == billed_weight(packing, terms)
   rate = try rate_for(terms.rates, max(real_weight, by_size))
 
   Parcel {

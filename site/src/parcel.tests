@@ -33,3 +33,9 @@ test "a parcel that's off the end of the table has no price" {
   expect parcel_of(Item { ..anvil, weight: 315.1 }, carton(1, 4.0, 4.0, 4.0)) is none
   expect parcel_of(item(1, 4.0, 4.0, 4.0), carton(1, 20.0, 20.0, 11.0)) is none
 }
+
+test "the least bit of fill is still weighed and paid for" {
+  parcel = parcel_of(item(1, 4.0, 4.0, 3.99), carton(1, 4.0, 4.0, 4.0)) else panic("it has a rate")
+  expect parcel.wrap == Usage { cubic_inches: 0, cost: 0.0, weight: 0.0 }
+  expect parcel.fill == Usage { cubic_inches: 1, cost: 0.01, weight: 0.1 }
+}
