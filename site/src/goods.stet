@@ -76,3 +76,9 @@ pub spec fn bare_bulk(items: [Item]) -> Int { items.sum(item => item.size.bulk(0
 pub spec fn padded_bulk(items: [Item], padding: Padding) -> Int {
   items.sum(item => item.size.bulk(padding.around(item)))
 }
+
+pub proof fn padding_adds_bulk(items: [Item], padding: Padding) {
+  claim bare_bulk(items) <= padded_bulk(items, padding)
+
+  prove every item in items { item.size.bulk(0.0) <= item.size.bulk(padding.around(item)) }
+}

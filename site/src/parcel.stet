@@ -1,9 +1,10 @@
 // A packed box, once it has been filled, taped, weighed and priced.
 import json { Json }
-import ./goods { Padding, bare_bulk, padded_bulk }
+import ./goods { Padding, bare_bulk, padded_bulk, padding_adds_bulk }
 import ./measures { Ounces, Price, Usd, Weight, cubic_inches, cubic_inches_per_foot }
 import ./packing { Packing, spaces_add_up }
 import ./postage { Divisor, Rate, Zone, covers, is_rate_for, rate_for, size_weight }
+import ./volumes { box_has_the_volume }
 
 pub data Material { cost: Price, weight: Weight }
 
@@ -30,6 +31,9 @@ spec fn is_rounded_up(whole: Int, parts: Int, parts_in_one: Int) -> Bool {
 
 fn Material.to_fill(self, volume: Int) -> Usage {
   claim result.is_for(volume, self)
+  claim if volume >= 0 {
+    result.cubic_inches >= 0 and result.cost >= 0.0 and result.weight >= 0.0
+  }
 
   amount = cubic_inches(volume)
   Usage {
@@ -51,6 +55,12 @@ pub type Parcel {
 }
   // No parcel comes back for more postage, whichever way the carrier weighs it.
   claim covers(@rate, @real_weight) and covers(@rate, @size_weight)
+  // Packaging never makes a parcel lighter or cheaper.
+  claim @wrap.cubic_inches >= 0 and @wrap.weight >= 0.0 and @wrap.cost >= 0.0
+  claim @fill.cubic_inches >= 0 and @fill.weight >= 0.0 and @fill.cost >= 0.0
+  // There's enough of it to leave no gap for an item to rattle in.
+  claim bare_bulk(@packing.contents()) + (@wrap.cubic_inches + @fill.cubic_inches) * 1_000_000
+    >= @packing.carton.inside.bulk(0.0)
 
 // Wrap takes up the padding, and fill takes up the rest of the box.
 spec fn wrap_volume(packing: Packing) -> Int {
@@ -102,6 +112,8 @@ pub fn seal(packing: Packing, terms: Terms) -> Parcel? {
   bare = packing.pieces.sum(piece => piece.item.volume())
   padded = packing.pieces.sum(piece => piece.space.size().volume())
   proof spaces_add_up(packing)
+  proof box_has_the_volume(packing)
+  proof padding_adds_bulk(packing.contents(), packing.padding)
   prove bare == bare_bulk(packing.contents())
   prove padded == packing.pieces.sum(piece => piece.space.bulk())
   wrap = terms.supplies.wrap.to_fill(padded - bare)
