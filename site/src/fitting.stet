@@ -21,7 +21,8 @@ data Pose { turn: Turn, size: Triple }
 
 // What's known of a piece so far. It takes one of `poses`, and lies between `from` and `to`.
 // Whichever pose that is, it needs at least `least` along each axis.
-data Slot { weight: Ounces, poses: List<Pose>, least: Triple, from: Triple, to: Triple }
+type Slot { weight: Ounces, poses: List<Pose>, least: Triple, from: Triple, to: Triple }
+  claim @poses.size > 1 or (@poses.size == 1 and @least == @poses[0].size)
 
 // Along this axis, the first piece ends before the second starts.
 data Parting { axis: Axis, first: Int, second: Int }
@@ -49,6 +50,7 @@ fn Patience.spend(edit self) -> Bool {
 
 // A spot for each shape, in the same order.
 pub fn fit(shapes: [Shape], room: Dimensions, patience: Patience) -> List<Spot>? {
+  claim if result is some(spots) { are_sound(spots, shapes, room) }
   claim every layout: Layout {
     if patience is :endless and layout.fits(shapes, room) { result is not none }
   }
@@ -77,6 +79,7 @@ fn is_top_heavy(slots: [Slot]) -> Bool {
 }
 
 fn slot_for(shape: Shape, room: Triple) -> Slot {
+  claim result.is_for(shape) and result.from == [0, 0, 0] and result.to == room
   claim every place: Place {
     if place.suits(shape, room) { result.allows(place) }
   }
@@ -91,6 +94,7 @@ fn slot_for(shape: Shape, room: Triple) -> Slot {
 }
 
 fn least_of(poses: [Pose]) -> Triple {
+  claim poses.size > 1 or (poses.size == 1 and result == poses[0].size)
   claim every pose in poses {
     every axis in 0..3 { result[axis] <= pose.size[axis] }
   }
@@ -115,6 +119,14 @@ fn Slot.spot(self, ceiling: Inches, is_flipped: Bool) -> Spot {
 
 // Tries each answer to one question, and so on until there are none left to ask.
 fn finish(take sketch: Sketch, edit patience: Patience) -> Sketch? {
+  claim if result is some(done) {
+    done.narrows(old sketch) and done.is_settled(done.slots.size)
+  }
+
+  claim if result is some(done) {
+    every slot in done.slots { slot.is_roomy() }
+  }
+
   claim if old patience is :endless { patience is :endless }
   claim if old patience is :endless and (old sketch).is_possible() { result is not none }
 
@@ -132,6 +144,8 @@ fn finish(take sketch: Sketch, edit patience: Patience) -> Sketch? {
 }
 
 fn Sketch.after(self, choice: Choice) -> Sketch {
+  proved require @offers(choice)
+  claim result.narrows(self)
   claim if @is_possible_with(choice) { result.is_possible() }
 
   var next = self
@@ -146,11 +160,18 @@ fn Sketch.after(self, choice: Choice) -> Sketch {
 // Works out all that follows from the choices so far. Returns false if a piece is left with no
 // room.
 fn Sketch.tighten(edit self) -> Bool {
+  claim @narrows(old self)
+  claim if result {
+    every slot in @slots { slot.is_roomy() }
+  }
+
   claim every layout: Layout {
     if (old self).allows(layout) { result and @allows(layout) }
   }
 
   loop {
+    invariant @narrows(old self)
+
     for edit slot in @slots {
       if not slot.drop_cramped_poses() { return false }
     }
@@ -166,6 +187,8 @@ fn Sketch.tighten(edit self) -> Bool {
 
 // Returns false if there's no room for any.
 fn Slot.drop_cramped_poses(edit self) -> Bool {
+  claim @narrows(old self)
+  claim if result { @is_roomy() }
   claim every place: Place {
     if (old self).allows(place) { result and @allows(place) }
   }
@@ -181,6 +204,8 @@ fn Slot.drop_cramped_poses(edit self) -> Bool {
 }
 
 fn Slot.has_room_for(self, size: Triple) -> Bool {
+  claim result == every axis in 0..3 { @from[axis] + size[axis] <= @to[axis] }
+
   for axis in 0..3 {
     if @from[axis] + size[axis] > @to[axis] { return false }
   }
@@ -196,6 +221,8 @@ fn Sketch.push_apart(edit self, parting: Parting) -> Bool {
   }
 
   claim @partings == old @partings
+  claim @narrows(old self)
+  claim result or identical(self, old self)
 
   Parting { axis, first, second } = parting
   from = @slots[first].from[axis] + @slots[first].least[axis]
@@ -209,15 +236,28 @@ fn Sketch.push_apart(edit self, parting: Parting) -> Bool {
 // The choices for the piece or the pair that has the fewest, so that a dead end shows early. It's
 // none once each piece has one pose, and can start at its `from` without meeting another.
 fn Sketch.hardest_question(self) -> List<Choice>? {
+  claim if result is none { @is_settled(@slots.size) }
+  claim if result is some(choices) {
+    every choice in choices { @offers(choice) }
+  }
+
   claim if result is some(choices) { @is_covered_by(choices) }
 
   var fewest: List<Choice>? = none
   for at, slot in @slots {
+    invariant if fewest is none { @is_settled(at) }
+
     if slot.poses.size > 1 and is_fewer(slot.poses.size, fewest) {
       fewest = slot.poses.map(pose => Choice.pose(at, pose))
     }
 
     for other in 0..at {
+      invariant if fewest is none {
+        @is_settled(at)
+          and slot.poses.size == 1
+          and every done in 0..other { slot.is_clear_of(@slots[done]) }
+      }
+
       if not slot.meets(@slots[other]) { continue }
       ways = @ways_to_part(other, at)
       if is_fewer(ways.size, fewest) { fewest = ways }
@@ -244,6 +284,7 @@ fn Slot.meets_along(self, axis: Axis, other: Slot) -> Bool {
 fn Sketch.ways_to_part(self, a: Int, b: Int) -> List<Choice> {
   proved require 0 <= a < b < @slots.size
   claim @is_covered_by(result)
+  claim every choice in result { @offers(choice) }
 
   (heavy, light) = if @slots[a].weight >= @slots[b].weight { (a, b) } else { (b, a) }
   var ways = List<Choice>()
@@ -313,6 +354,69 @@ spec fn Layout.fits(self, shapes: [Shape], room: Dimensions) -> Bool {
   @places.size == shapes.size
     and @has_no_overlap()
     and every at in 0..shapes.size { @places[at].suits(shapes[at], triple(room)) }
+}
+
+spec fn Spot.place(self, shape: Shape) -> Place {
+  from = [@move.left.units, @move.back.units, @bottom.units]
+  Place { from, size: triple(@move.turn.apply(shape.size)) }
+}
+
+spec fn Place.is_clear_of(self, other: Place) -> Bool {
+  any axis in 0..3 { @is_before(other, axis) or other.is_before(self, axis) }
+}
+
+// Each shape takes one of its own turns, is inside the room, and is clear of the others.
+spec fn are_sound(spots: [Spot], shapes: [Shape], room: Dimensions) -> Bool {
+  spots.size == shapes.size and every at, spot in spots {
+    shapes[at].turns.has(spot.move.turn)
+      and spot.place(shapes[at]).suits(shapes[at], triple(room))
+      and every other in 0..at {
+        spot.place(shapes[at]).is_clear_of(spots[other].place(shapes[other]))
+      }
+  }
+}
+
+spec fn Slot.is_for(self, shape: Shape) -> Bool {
+  every pose in @poses {
+    shape.turns.has(pose.turn) and pose.size == triple(pose.turn.apply(shape.size))
+  }
+}
+
+// The search only ever takes poses and room away from a piece.
+spec fn Slot.narrows(self, wider: Slot) -> Bool {
+  (every pose in @poses { wider.poses.has(pose) }) and every axis in 0..3 {
+    wider.from[axis] <= @from[axis] and @to[axis] <= wider.to[axis]
+  }
+}
+
+spec fn Sketch.narrows(self, wider: Sketch) -> Bool {
+  @slots.size == wider.slots.size and every at, slot in @slots { slot.narrows(wider.slots[at]) }
+}
+
+spec fn Slot.is_roomy(self) -> Bool {
+  every pose in @poses {
+    every axis in 0..3 { @from[axis] + pose.size[axis] <= @to[axis] }
+  }
+}
+
+spec fn Sketch.offers(self, choice: Choice) -> Bool {
+  if choice is :pose(at, pose) { 0 <= at < @slots.size and @slots[at].poses.has(pose) }
+}
+
+spec fn Slot.is_clear_of(self, other: Slot) -> Bool {
+  any axis in 0..3 {
+    @from[axis] + @least[axis] <= other.from[axis]
+      or other.from[axis] + other.least[axis] <= @from[axis]
+  }
+}
+
+// The first `count` pieces have one pose each, and are clear of each other.
+spec fn Sketch.is_settled(self, count: Int) -> Bool {
+  require count <= @slots.size
+
+  every at in 0..count {
+    @slots[at].poses.size == 1 and every other in 0..at { @slots[at].is_clear_of(@slots[other]) }
+  }
 }
 
 spec fn Layout.follows(self, choice: Choice) -> Bool {
