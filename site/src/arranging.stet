@@ -5,7 +5,7 @@ import random { Rng }
 import ./fitting { Patience, Shape, Spot, fit }
 import ./goods { Carton, Item, Padding }
 import ./measures { Dimensions, Inches }
-import ./packing { Face, Move, Packing, Turn }
+import ./packing { Block, Face, Move, Packing, Turn }
 
 // An attempt takes longer with more items, so a large order gets fewer of them.
 table attempts_for(item_count: Int) -> Int {
@@ -47,6 +47,8 @@ pub fn arrange(items: [Item], carton: Carton, padding: Padding) -> Packing? {
 
 // It's quickest with the largest items first.
 fn search(items: [Item], carton: Carton, padding: Padding, patience: Patience) -> Packing? {
+  // The panic below is never reached.
+  claim Packing.lower never returned false
   claim if result is some(packing) { is_permutation(packing.items(), items) }
   claim if result is some(packing) { packing.carton == carton and packing.padding == padding }
 
@@ -60,19 +62,79 @@ fn search(items: [Item], carton: Carton, padding: Padding, patience: Patience) -
   var placed = List<(Item, Spot)>()
   for at, item in items { placed.push((item, spots[at])) }
   prove placed.map(it => it.0) == items
+  prove placed.size == items.size and every at, it in placed { it == (items[at], spots[at]) }
+  prove every it in placed { is_in_box(it, carton, padding) }
+  prove are_clear(placed, padding)
 
   // Going from the bottom up, each item lands no higher than its spot.
   spec unsorted = placed
   placed.sort_by(it => it.1.bottom)
   proof permutation_map(placed, unsorted, it => it.0)
+  prove every it in placed { is_in_box(it, carton, padding) }
+  prove are_clear(placed, padding)
   var packing = Packing(carton, padding)
   for at, (item, spot) in placed {
     invariant packing.items() == placed[..at].map(it => it.0)
+    invariant packing.carton == carton and packing.padding == padding
+    invariant packing.pieces.size == at and every done in 0..at {
+      is_at_or_under(packing.pieces[done].space, placed[done], padding)
+    }
 
     if not packing.lower(item, spot.move) { panic("an item didn't go in its spot") }
   }
 
   packing
+}
+
+// The space that an item would have at its spot. A claim's numbers have no limits, as a Block's do.
+spec data Berth { left: Int, right: Int, back: Int, front: Int, bottom: Int, top: Int }
+
+spec fn berth_of(placed: (Item, Spot), padding: Padding) -> Berth {
+  (item, spot) = placed
+  size = spot.move.turn.apply(item.padded(padding))
+  (left, back, bottom) = (spot.move.left.units, spot.move.back.units, spot.bottom.units)
+  Berth {
+    left,
+    right: left + size.length.units,
+    back,
+    front: back + size.width.units,
+    bottom,
+    top: bottom + size.height.units,
+  }
+}
+
+spec fn is_in_box(placed: (Item, Spot), carton: Carton, padding: Padding) -> Bool {
+  (it, inside) = (berth_of(placed, padding), carton.inside)
+  placed.1.move.turn.suits(placed.0)
+    and 0 <= it.left < it.right <= inside.length.units
+    and 0 <= it.back < it.front <= inside.width.units
+    and 0 <= it.bottom < it.top <= inside.height.units
+}
+
+spec fn are_clear(placed: [(Item, Spot)], padding: Padding) -> Bool {
+  every later in 0..placed.size {
+    every earlier in 0..later {
+      berth_of(placed[later], padding).is_clear_of(berth_of(placed[earlier], padding))
+    }
+  }
+}
+
+spec fn Berth.is_clear_of(self, other: Berth) -> Bool {
+  @right <= other.left
+    or other.right <= @left
+    or @front <= other.back
+    or other.front <= @back
+    or @top <= other.bottom
+    or other.top <= @bottom
+}
+
+spec fn is_at_or_under(space: Block, placed: (Item, Spot), padding: Padding) -> Bool {
+  it = berth_of(placed, padding)
+  space.left.units == it.left
+    and space.right.units == it.right
+    and space.back.units == it.back
+    and space.front.units == it.front
+    and space.top.units <= it.top
 }
 
 // A quick test that saves searching a box that's plainly too small.
@@ -110,6 +172,8 @@ fn turns_for(item: Item, attempt: Int, edit rng: Rng) -> List<Turn> {
 }
 
 fn flattest_first(item: Item) -> List<Turn> {
+  claim every turn: Turn { result.has(turn) == turn.suits(item) }
+
   var turns = List<Turn>()
   for face in Face.all {
     if item.is_upright and face != :base { continue }

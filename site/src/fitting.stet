@@ -324,14 +324,14 @@ fn Sketch.has_room_for(self, parting: Parting) -> Bool {
 }
 
 // What the claims mean by a fit. A place is any space that's square to the box, even in midair.
-spec data Place { from: List<Int>, size: Triple } where from.size == 3
-spec data Layout { places: List<Place> }
+pub spec data Place { from: List<Int>, size: Triple } where from.size == 3
+pub spec data Layout { places: List<Place> }
 
 spec fn Place.is_before(self, other: Place, axis: Axis) -> Bool {
   @from[axis] + @size[axis] <= other.from[axis]
 }
 
-spec fn Place.suits(self, shape: Shape, room: Triple) -> Bool {
+pub spec fn Place.suits(self, shape: Shape, room: Triple) -> Bool {
   (any turn in shape.turns { @size == triple(turn.apply(shape.size)) })
     and every axis in 0..3 { 0 <= @from[axis] and @from[axis] + @size[axis] <= room[axis] }
 }
@@ -350,23 +350,23 @@ spec fn Layout.has_no_overlap(self) -> Bool {
   }
 }
 
-spec fn Layout.fits(self, shapes: [Shape], room: Dimensions) -> Bool {
+pub spec fn Layout.fits(self, shapes: [Shape], room: Dimensions) -> Bool {
   @places.size == shapes.size
     and @has_no_overlap()
     and every at in 0..shapes.size { @places[at].suits(shapes[at], triple(room)) }
 }
 
-spec fn Spot.place(self, shape: Shape) -> Place {
+pub spec fn Spot.place(self, shape: Shape) -> Place {
   from = [@move.left.units, @move.back.units, @bottom.units]
   Place { from, size: triple(@move.turn.apply(shape.size)) }
 }
 
-spec fn Place.is_clear_of(self, other: Place) -> Bool {
+pub spec fn Place.is_clear_of(self, other: Place) -> Bool {
   any axis in 0..3 { @is_before(other, axis) or other.is_before(self, axis) }
 }
 
 // Each shape takes one of its own turns, is inside the room, and is clear of the others.
-spec fn are_sound(spots: [Spot], shapes: [Shape], room: Dimensions) -> Bool {
+pub spec fn are_sound(spots: [Spot], shapes: [Shape], room: Dimensions) -> Bool {
   spots.size == shapes.size and every at, spot in spots {
     shapes[at].turns.has(spot.move.turn)
       and spot.place(shapes[at]).suits(shapes[at], triple(room))

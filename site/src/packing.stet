@@ -20,6 +20,8 @@ pub fn Turn.apply(self, size: Dimensions) -> Dimensions {
   Dimensions { length: along, width: across, height }
 }
 
+pub spec fn Turn.suits(self, item: Item) -> Bool { @face == :base or not item.is_upright }
+
 // A space in a box, measured from the left back corner of its floor.
 pub data Block {
   left: Inches,
@@ -142,8 +144,37 @@ pub fn Packing.layer_count(self) -> Int {
 // Where to lower an item, and which way round.
 pub data Move { left: Inches, back: Inches, turn: Turn }
 
+// Lowered here, something of this size would be within the walls, and stop below the rim.
+pub spec fn Packing.can_take(self, size: Dimensions, left: Inches, back: Inches) -> Bool {
+  (right, front) = (left + size.length, back + size.width)
+  inside = @carton.inside
+  0.0 <= left
+    and right <= inside.length
+    and 0.0 <= back
+    and front <= inside.width
+    and size.height <= inside.height
+    and every piece in @pieces {
+      under = piece.space
+      if under.left < right and left < under.right and under.back < front and back < under.front {
+        under.top + size.height <= inside.height
+      }
+    }
+}
+
+// The space is on the floor, or on a piece.
+pub spec fn Packing.supports(self, space: Block) -> Bool {
+  space.bottom == 0.0 or any piece in @pieces {
+    piece.space.shares_floor(space) and piece.space.top == space.bottom
+  }
+}
+
 // The space that something of this size comes to rest in, or none if it would stick out of the box.
 pub fn Packing.landing(self, size: Dimensions, left: Inches, back: Inches) -> Block? {
+  claim (result is not none) == @can_take(size, left, back)
+  claim if result is some(space) {
+    space.left == left and space.back == back and @supports(space)
+  }
+
   claim if result is some(space) { space.size() == size and is_inside(space, @carton.inside) }
   claim if result is some(space) {
     every piece in @pieces {
@@ -168,6 +199,20 @@ pub fn Packing.landing(self, size: Dimensions, left: Inches, back: Inches) -> Bl
 
 // Wraps the item and lowers it in. Returns false, and changes nothing, if that would break a rule.
 pub fn Packing.lower(edit self, item: Item, move: Move) -> Bool {
+  spec size = move.turn.apply(item.padded(old @padding))
+  claim result == (move.turn.suits(item) and (old self).can_take(size, move.left, move.back))
+  claim if result {
+    @pieces.size == old @pieces.size + 1
+      and @pieces[..@pieces.size - 1] == old @pieces
+      and @pieces.last() is some(Piece { space, .. })
+      and space.left == move.left
+      and space.back == move.back
+      and space.size() == size
+      and (old self).supports(space)
+  } else {
+    identical(self, old self)
+  }
+
   claim @items() == if result { old @items() + [item] } else { old @items() }
   claim @carton == old @carton and @padding == old @padding
 
