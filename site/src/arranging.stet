@@ -2,10 +2,13 @@
 // they fail for a few items, it tries everything. The same items and box always get the same
 // answer.
 import random { Rng }
-import ./fitting { Patience, Shape, Spot, fit }
-import ./goods { Carton, Item, Padding }
+import ./fitting { Layout, Patience, Place, Shape, Spot, fit }
+import ./goods { Carton, Item, Padding, padded_bulk }
 import ./measures { Dimensions, Inches }
-import ./packing { Block, Face, Move, Packing, Turn }
+import ./packing { Block, Face, Move, Packing, Piece, Turn }
+import ./volumes { box_has_the_volume }
+
+part proofs/arranging
 
 // An attempt takes longer with more items, so a large order gets fewer of them.
 table attempts_for(item_count: Int) -> Int {
@@ -32,6 +35,11 @@ pub fn arrange(items: [Item], carton: Carton, padding: Padding) -> Packing? {
   claim if result is some(packing) { is_permutation(packing.items(), items) }
   claim if result is some(packing) { packing.carton == carton and packing.padding == padding }
 
+  // Five pieces or fewer are only refused if there's no way at all to pack them.
+  claim every other: Packing {
+    if items.size <= 5 and other.is_of(items, carton, padding) { result is not none }
+  }
+
   if not might_fit(items, Packing(carton, padding)) { return none }
 
   var rng = random.new(1)
@@ -51,12 +59,23 @@ fn search(items: [Item], carton: Carton, padding: Padding, patience: Patience) -
   claim Packing.lower never returned false
   claim if result is some(packing) { is_permutation(packing.items(), items) }
   claim if result is some(packing) { packing.carton == carton and packing.padding == padding }
+  claim every other: Packing {
+    if patience is :endless and other.is_of(items, carton, padding) { result is not none }
+  }
 
   shapes = items.map(item => Shape {
     size: item.padded(padding),
     turns: flattest_first(item),
     weight: item.weight,
   })
+
+  prove every other: Packing {
+    if other.is_of(items, carton, padding) {
+      any layout: Layout { layout.fits(shapes, carton.inside.dimensions()) }
+    }
+  } by {
+    packing_is_a_layout(other, items, shapes)
+  }
 
   spots = try fit(shapes, carton.inside.dimensions(), patience)
   var placed = List<(Item, Spot)>()
@@ -86,60 +105,25 @@ fn search(items: [Item], carton: Carton, padding: Padding, patience: Patience) -
   packing
 }
 
-// The space that an item would have at its spot. A claim's numbers have no limits, as a Block's do.
-spec data Berth { left: Int, right: Int, back: Int, front: Int, bottom: Int, top: Int }
-
-spec fn berth_of(placed: (Item, Spot), padding: Padding) -> Berth {
-  (item, spot) = placed
-  size = spot.move.turn.apply(item.padded(padding))
-  (left, back, bottom) = (spot.move.left.units, spot.move.back.units, spot.bottom.units)
-  Berth {
-    left,
-    right: left + size.length.units,
-    back,
-    front: back + size.width.units,
-    bottom,
-    top: bottom + size.height.units,
-  }
-}
-
-spec fn is_in_box(placed: (Item, Spot), carton: Carton, padding: Padding) -> Bool {
-  (it, inside) = (berth_of(placed, padding), carton.inside)
-  placed.1.move.turn.suits(placed.0)
-    and 0 <= it.left < it.right <= inside.length.units
-    and 0 <= it.back < it.front <= inside.width.units
-    and 0 <= it.bottom < it.top <= inside.height.units
-}
-
-spec fn are_clear(placed: [(Item, Spot)], padding: Padding) -> Bool {
-  every later in 0..placed.size {
-    every earlier in 0..later {
-      berth_of(placed[later], padding).is_clear_of(berth_of(placed[earlier], padding))
-    }
-  }
-}
-
-spec fn Berth.is_clear_of(self, other: Berth) -> Bool {
-  @right <= other.left
-    or other.right <= @left
-    or @front <= other.back
-    or other.front <= @back
-    or @top <= other.bottom
-    or other.top <= @bottom
-}
-
-spec fn is_at_or_under(space: Block, placed: (Item, Spot), padding: Padding) -> Bool {
-  it = berth_of(placed, padding)
-  space.left.units == it.left
-    and space.right.units == it.right
-    and space.back.units == it.back
-    and space.front.units == it.front
-    and space.top.units <= it.top
-}
-
 // A quick test that saves searching a box that's plainly too small.
 fn might_fit(items: [Item], empty: Packing) -> Bool {
+  proved require empty.pieces.is_empty()
+  claim every other: Packing {
+    if other.is_of(items, empty.carton, empty.padding) { result }
+  }
+
   needed = items.sum(item => item.padded(empty.padding).volume())
+  prove needed == padded_bulk(items, empty.padding)
+  prove every other: Packing {
+    if other.is_of(items, empty.carton, empty.padding) {
+      needed <= empty.carton.inside.bulk(0.0)
+        and every item in items { fits_alone(item, empty.carton, empty.padding) }
+    }
+  } by {
+    box_has_the_volume(other)
+    each_fits_alone(other)
+  }
+
   needed <= empty.carton.inside.dimensions().volume()
     and items.all(item => lowest_move(empty, item, flattest_first(item)) is not none)
 }
@@ -198,14 +182,30 @@ fn lower_all(edit packing: Packing, items: [Item], attempt: Int, edit rng: Rng) 
 
 // The move that lands an item lowest. A tie goes to the earlier turn, and then the earlier corner.
 fn lowest_move(packing: Packing, item: Item, turns: [Turn]) -> Move? {
+  claim every turn in turns {
+    if packing.pieces.is_empty() and fits_turned(item, turn, packing.carton, packing.padding) {
+      result is not none
+    }
+  }
+
   corners = free_corners(packing)
   padded = item.padded(packing.padding)
   inside = packing.carton.inside
   var best: Move? = none
   var lowest: Inches = inside.height
-  for turn in turns {
+  for at, turn in turns {
+    invariant if packing.pieces.is_empty() {
+      every tried in turns[..at] {
+        not fits_turned(item, tried, packing.carton, packing.padding)
+      }
+    }
+
     size = turn.apply(padded)
-    for corner in corners {
+    for corners_tried, corner in corners {
+      invariant if packing.pieces.is_empty() and corners_tried > 0 {
+        not fits_turned(item, turn, packing.carton, packing.padding)
+      }
+
       // An item that would stick out from this corner slides in until it's against the wall.
       back = min(corner.0, inside.width - size.width)
       left = min(corner.1, inside.length - size.length)
@@ -221,6 +221,8 @@ fn lowest_move(packing: Packing, item: Item, turns: [Turn]) -> Move? {
 // The places worth trying are on top of, beside and in front of each piece. Each is its distance
 // from the back and then from the left, so they sort into rows.
 fn free_corners(packing: Packing) -> List<(Inches, Inches)> {
+  claim if packing.pieces.is_empty() { result == [(0.0, 0.0)] }
+
   var corners: List<(Inches, Inches)> = [(0.0, 0.0)]
   for piece in packing.pieces {
     space = piece.space

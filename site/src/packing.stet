@@ -129,6 +129,12 @@ pub fn Packing.items(self) -> List<Item> { @pieces.map(piece => piece.item) }
 // The same for a spec function, which shouldn't call code that builds a list.
 pub spec fn Packing.contents(self) -> List<Item> { @pieces.map(piece => piece.item) }
 
+// A claim about `every packing: Packing` covers all that keep the rules above, even with pieces in
+// midair, and not just those that `lower` could build. So this is what it means for items to fit.
+pub spec fn Packing.is_of(self, items: [Item], carton: Carton, padding: Padding) -> Bool {
+  is_permutation(@contents(), items) and @carton == carton and @padding == padding
+}
+
 pub fn Packing.layer_count(self) -> Int {
   // Drawing the layers from 1 to this leaves out no piece, and doesn't end on an empty one.
   claim every piece in @pieces { 1 <= piece.layer <= result }
