@@ -3,7 +3,7 @@ import json { Json }
 import ./goods { Padding, bare_bulk, padded_bulk, padding_adds_bulk }
 import ./measures { Ounces, Price, Usd, Weight, cubic_inches, cubic_inches_per_foot }
 import ./packing { Packing, spaces_add_up }
-import ./postage { Divisor, Rate, Zone, covers, is_rate_for, rate_for, size_weight }
+import ./postage { Divisor, Rate, Zone, covers, has_no_repeats, is_rate_for, rate_for, size_weight }
 import ./volumes { box_has_the_volume }
 
 pub data Material { cost: Price, weight: Weight }
@@ -147,4 +147,43 @@ pub fn Parcel.packaging_weight(self) -> Ounces {
 
 pub fn Parcel.materials(self) -> Usd { @packing.carton.cost + @wrap.cost + @fill.cost + @tape.cost }
 
-pub fn Parcel.cost(self) -> Usd { @postage + @materials() }
+pub fn Parcel.cost(self) -> Usd {
+  claim result.units == @cents()
+
+  @postage + @materials()
+}
+
+pub spec fn Parcel.cents(self) -> Int {
+  @postage.units
+    + @packing.carton.cost.units
+    + @wrap.cost.units
+    + @fill.cost.units
+    + @tape.cost.units
+}
+
+// How the items lie in a box changes neither whether it can be sent, nor what that costs. So a
+// search can stop at the first packing that it finds.
+pub proof fn any_packing_will_do(known: Parcel, packing: Packing, terms: Terms) {
+  require is_priced_by(known, terms)
+  require known.packing.is_of(packing.contents(), packing.carton, packing.padding)
+  claim not is_beyond_rates(packing, terms)
+  claim every parcel: Parcel {
+    if parcel.packing == packing and is_priced_by(parcel, terms) and has_no_repeats(terms.rates) {
+      parcel.cents() == known.cents()
+    }
+  }
+
+  prove wrap_volume(packing) == wrap_volume(known.packing)
+  prove fill_volume(packing) == fill_volume(known.packing)
+  prove packing.contents().sum(item => item.weight.units)
+    == known.packing.contents().sum(item => item.weight.units)
+  prove packing.pieces.sum(piece => piece.item.weight.units)
+    == known.packing.pieces.sum(piece => piece.item.weight.units)
+  prove known.wrap.weight.units == terms.supplies.wrap.weight_of(wrap_volume(packing))
+  prove known.fill.weight.units == terms.supplies.fill.weight_of(fill_volume(packing))
+  prove every parcel: Parcel {
+    if parcel.packing == packing and is_priced_by(parcel, terms) {
+      parcel.wrap == known.wrap and parcel.fill == known.fill
+    }
+  }
+}

@@ -2,8 +2,11 @@
 import ./arranging { arrange }
 import ./goods { Carton, Item }
 import ./measures { Usd }
-import ./parcel { Parcel, Terms, is_priced_by, seal }
-import ./splits { splits_of }
+import ./parcel { Parcel, Terms, any_packing_will_do, is_beyond_rates, is_priced_by, seal }
+import ./postage { has_no_repeats }
+import ./splits { Split, shares_out, splits_of }
+
+part proofs/plans
 
 pub type Plan = one(Parcel) | two(Parcel, Parcel)
 
@@ -91,11 +94,32 @@ pub fn find_plans(items: [Item], cartons: [Carton], terms: Terms) -> List<Plan> 
 fn parcels_for(items: [Item], cartons: [Carton], terms: Terms) -> List<Parcel> {
   claim every parcel in result { is_permutation(parcel.packing.items(), items) }
   claim every parcel in result { is_made_from(parcel, cartons, terms) }
+  claim every rival: Parcel {
+    if is_small_rival(rival, items, cartons, terms) {
+      any parcel in result { is_as_good(parcel, rival) }
+    }
+  }
 
   var parcels = List<Parcel>()
-  for carton in cartons {
+  for at, carton in cartons {
+    invariant every rival: Parcel {
+      if is_small_rival(rival, items, cartons, terms) and cartons[..at].has(rival.packing.carton) {
+        any parcel in parcels { is_as_good(parcel, rival) }
+      }
+    }
+
     if carton.on_hand == 0 { continue }
     packing = arrange(items, carton, terms.supplies.padding) else continue
+    prove every rival: Parcel {
+      if is_small_rival(rival, items, cartons, terms) and rival.packing.carton == carton {
+        not is_beyond_rates(packing, terms) and every parcel: Parcel {
+          if parcel.packing == packing and is_priced_by(parcel, terms) { is_as_good(parcel, rival) }
+        }
+      }
+    } by {
+      any_packing_will_do(rival, packing, terms)
+    }
+
     parcels.push(seal(packing, terms) else continue)
   }
 

@@ -72,3 +72,6 @@ pub fn size_weight(outside: Dimensions, divisor: Divisor) -> Ounces {
   volume = whole_inches(outside.length) * whole_inches(outside.width) * whole_inches(outside.height)
   Ounces.units((volume * 160).ceil_div(divisor))
 }
+
+// With two rows for one weight, the table wouldn't say what a parcel costs.
+pub spec fn has_no_repeats(rates: [Rate]) -> Bool { rates.all_distinct(rate => rate.up_to.units) }
