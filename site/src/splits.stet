@@ -19,22 +19,25 @@ pub spec fn Split.has(self, first: [Item], second: [Item]) -> Bool {
   is_permutation(@first, first) and is_permutation(@second, second)
 }
 
-// Every way to split a small order, or some promising ways to split a large one.
-pub fn splits_of(items: [Item]) -> List<Split> {
-  claim every split in result { shares_out(split, items) }
-  claim every split in result { not split.first.is_empty() and not split.second.is_empty() }
-
-  // No way of sharing eight pieces or fewer is left out.
-  claim every wanted: Split {
+// No way of sharing eight pieces or fewer is left out.
+pub spec fn has_every_split(splits: [Split], items: [Item]) -> Bool {
+  every wanted: Split {
     if items.size <= 8
         and shares_out(wanted, items)
         and not wanted.first.is_empty()
         and not wanted.second.is_empty() {
-      any split in result {
+      any split in splits {
         split.has(wanted.first, wanted.second) or split.has(wanted.second, wanted.first)
       }
     }
   }
+}
+
+// Every way to split a small order, or some promising ways to split a large one.
+pub fn splits_of(items: [Item]) -> List<Split> {
+  claim every split in result { shares_out(split, items) }
+  claim every split in result { not split.first.is_empty() and not split.second.is_empty() }
+  claim has_every_split(result, items)
 
   splits = all_splits(items) else some_splits(items)
   prove every wanted: Split {
