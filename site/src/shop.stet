@@ -10,6 +10,8 @@ import ./profit { Fees }
 // The search for a packing gets slow beyond this, and the drawing gets hard to follow.
 pub const max_pieces = 40
 
+const max_id = (1 << 32) - 1
+
 pub type Quantity = Int where 0 <= it <= max_pieces
 
 // `quantities` goes by the items' ids, and `shipping` is what the buyer is charged for it.
@@ -41,11 +43,16 @@ pub fn Shop.read(text: Str) -> Shop? {
   shop
 }
 
-fn are_sound(ids: [Int]) -> Bool { are_distinct(ids) and ids.all(id => 1 <= id < 1 << 32) }
+fn are_sound(ids: [Int]) -> Bool { are_distinct(ids) and ids.all(id => 1 <= id <= max_id) }
 
 fn are_distinct(numbers: [Int]) -> Bool { Set.of(numbers).size == numbers.size }
 
-fn id_after(ids: [Int]) -> Int { (ids.max() else 0) + 1 }
+// Only a backup could have the last id, and then this goes round to the first one that's free.
+fn id_after(ids: [Int]) -> Int {
+  var id = (ids.max() else 0).floor_mod(max_id) + 1
+  while ids.has(id) { id = id % max_id + 1 }
+  id
+}
 
 pub fn Shop.quantity(self, id: Int) -> Quantity { @order.quantities.get(id) else 0 }
 
@@ -90,7 +97,13 @@ pub fn Shop.set_quantity(edit self, id: Int, wanted: Int) -> Bool {
 pub fn Shop.save_item(edit self, item: Item) {
   match @items.find_where(it => it.id == item.id) {
     some(at) => @items[at] = item
-    none => @items.push(Item { ..item, id: id_after(@items.map(it => it.id)) })
+    none => {
+      id = id_after(@items.map(it => it.id))
+      @items.push(Item { ..item, id })
+
+      // A backup may have a quantity for an item that it doesn't have.
+      @order.quantities.retain((ordered, _) => ordered != id)
+    }
   }
 }
 

@@ -45,6 +45,24 @@ test "a saved shop reads back, unless it has been tampered with" {
   expect Shop.read(text.replace(`[1,2]`, `[1,40]`)) is none
 }
 
+test "a new item isn't on order, even if a backup had a quantity for its id" {
+  var backup = example_shop()
+  backup.order.quantities[9] = 40
+  var shop = Shop.read(json.encode(backup)) else panic("it's a sound backup")
+  shop.save_item(item(0, 1.0, 1.0, 1.0))
+  expect shop.items.last()?.id == 9 and shop.piece_count() == 5
+  expect Shop.read(json.encode(shop)) == shop
+}
+
+test "a shop still reads back once a backup's ids have run out" {
+  var backup = example_shop()
+  backup.items[1].id = 4_294_967_295
+  var shop = Shop.read(json.encode(backup)) else panic("it's a sound backup")
+  shop.save_item(item(0, 1.0, 1.0, 1.0))
+  expect Shop.read(json.encode(shop)) == shop
+  expect shop.items.last()?.id == 2
+}
+
 test "the largest values that can be entered don't overflow" {
   var shop = Shop { ..example_shop(), divisor: 100_000, items: [], order: Order {} }
   shop.supplies.fill = parcel.Material { cost: 100_000.0, weight: each(0.0, 3200.0) }
