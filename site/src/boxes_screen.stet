@@ -66,7 +66,7 @@ view BoxDialog(carton: Carton?, on.close) {
 
   fn remove() {
     id = carton?.id else return
-    desk.change_and_tell("Removed the box.", it => it.cartons.retain(other => other.id != id))
+    desk.change_and_tell("Removed the box.", it => it.remove_carton(id))
     on.close()
   }
 

@@ -19,6 +19,9 @@ pub live is_unreadable = @saved.is_unreadable
 pub live can_undo = @history.can_undo()
 pub live can_redo = @history.can_redo()
 
+// Shop's own methods are proved to keep this. It's here for a handler that goes around them.
+tested claim @current.is_readable()
+
 // This leaves out what doesn't affect the packing, so that changing it doesn't repeat the search.
 live to_pack = Shop { ..@current, order: Order { ..@current.order, buyer: "", shipping: 0.0 } }
 

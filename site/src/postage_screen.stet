@@ -93,7 +93,7 @@ view RateDialog(rate: Rate?, on.close) {
 
   fn remove() {
     id = rate?.id else return
-    desk.change_and_tell("Removed the rate.", it => it.rates.retain(other => other.id != id))
+    desk.change_and_tell("Removed the rate.", it => it.remove_rate(id))
     on.close()
   }
 

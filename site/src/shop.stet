@@ -3,8 +3,11 @@ import json { Json }
 import ./goods { Carton, Item }
 import ./measures { Price }
 import ./parcel { Supplies, Terms }
-import ./plans { Plan, boxes_used, can_be_sent, find_plans, times_packed }
-import ./postage { Divisor, Rate, Zone }
+import ./plans {
+  Plan, boxes_add_up, boxes_used, can_be_sent, find_plans, has_no_empty_box, is_in_reach,
+  is_matched, is_ranked, is_rival, pieces_add_up, times_packed,
+}
+import ./postage { Divisor, Rate, Zone, has_no_repeats }
 import ./profit { Fees }
 
 // The search for a packing gets slow beyond this, and the drawing gets hard to follow.
@@ -34,21 +37,53 @@ pub data Shop {
 
 pub Shop is Json
 
+// A shop that isn't well formed can't be read back once it's saved.
+pub spec fn Shop.is_well_formed(self) -> Bool {
+  are_ids(@items.map(it => it.id))
+    and are_ids(@cartons.map(it => it.id))
+    and are_ids(@rates.map(it => it.id))
+    and has_no_repeats(@rates)
+    and @pieces_wanted() <= max_pieces
+}
+
+spec fn are_ids(ids: [Int]) -> Bool {
+  ids.all_distinct(id => id) and every id in ids { 1 <= id <= max_id }
+}
+
+pub spec fn Shop.pieces_wanted(self) -> Int { @items.sum(item => @quantity(item.id)) }
+
 // Reads a saved shop. Returns none for one that this page couldn't have written.
 pub fn Shop.read(text: Str) -> Shop? {
+  claim if result is some(shop) { shop.is_well_formed() }
+  claim if json.try_decode<Shop>(text) returns some(shop) and shop.is_well_formed() {
+    result == shop
+  }
+
   shop = try json.try_decode<Shop>(text)
-  ids = [shop.items.map(it => it.id), shop.cartons.map(it => it.id), shop.rates.map(it => it.id)]
-  if not ids.all(list => are_sound(list)) or shop.piece_count() > max_pieces { return none }
-  if not are_distinct(shop.rates.map(rate => rate.up_to.units)) { return none }
-  shop
+  if shop.is_readable() { shop } else { none }
+}
+
+pub fn Shop.is_readable(self) -> Bool {
+  claim result == @is_well_formed()
+
+  ids = [@items.map(it => it.id), @cartons.map(it => it.id), @rates.map(it => it.id)]
+  ids.all(list => are_sound(list))
+    and @piece_count() <= max_pieces
+    and are_distinct(@rates.map(rate => rate.up_to.units))
 }
 
 fn are_sound(ids: [Int]) -> Bool { are_distinct(ids) and ids.all(id => 1 <= id <= max_id) }
 
-fn are_distinct(numbers: [Int]) -> Bool { Set.of(numbers).size == numbers.size }
+fn are_distinct(numbers: [Int]) -> Bool {
+  claim result == numbers.all_distinct(number => number)
+
+  Set.of(numbers).size == numbers.size
+}
 
 // Only a backup could have the last id, and then this goes round to the first one that's free.
 fn id_after(ids: [Int]) -> Int {
+  claim 1 <= result <= max_id and not ids.has(result)
+
   var id = (ids.max() else 0).floor_mod(max_id) + 1
   while ids.has(id) { id = id % max_id + 1 }
   id
@@ -60,6 +95,7 @@ pub fn Shop.piece_count(self) -> Int { @items.sum(item => @quantity(item.id)) }
 
 // Each item, as many times as it was ordered.
 pub fn Shop.ordered(self) -> List<Item> {
+  claim result.size == @pieces_wanted()
   claim every item: Item {
     result.count_of(item) == @items.count_of(item) * @quantity(item.id)
   }
@@ -70,7 +106,17 @@ pub fn Shop.ordered(self) -> List<Item> {
 }
 
 pub fn Shop.terms(self) -> Terms {
+  claim result.supplies == @supplies and result.rates == @rates
+  claim result.divisor == @divisor and result.zone == @order.zone
+
   Terms { supplies: @supplies, rates: @rates, divisor: @divisor, zone: @order.zone }
+}
+
+// The plan keeps every rule, whether or not a search would find it.
+spec fn Shop.could_send(self, plan: Plan) -> Bool {
+  can_be_sent(plan, @cartons, @terms()) and has_no_empty_box(plan) and every item: Item {
+    times_packed(plan, item) == @items.count_of(item) * @quantity(item.id)
+  }
 }
 
 pub fn Shop.plans(self) -> List<Plan> {
@@ -81,12 +127,33 @@ pub fn Shop.plans(self) -> List<Plan> {
   }
 
   claim every plan in result { can_be_sent(plan, @cartons, @terms()) }
+  claim is_ranked(result) and every plan in result { has_no_empty_box(plan) }
+  claim if @is_well_formed() { result.all_distinct(plan => plan.id()) }
+  claim every rival: Plan {
+    if @is_well_formed() and @could_send(rival) and is_in_reach(rival) { is_matched(rival, result) }
+  }
 
-  find_plans(@ordered(), @cartons, @terms())
+  // With five pieces or fewer, the seller is never refused if there's a way, and never overpays.
+  claim every rival: Plan {
+    if @is_well_formed() and @could_send(rival) and @pieces_wanted() <= 5 {
+      result.first() is some(best) and best.cents() <= rival.cents()
+    }
+  }
+
+  items = @ordered()
+  prove every rival: Plan {
+    if @could_send(rival) and @pieces_wanted() <= 5 { is_in_reach(rival) }
+  } by {
+    pieces_add_up(rival, items)
+  }
+
+  find_plans(items, @cartons, @terms())
 }
 
 // Returns false, and changes nothing, if the order would have too many pieces.
 pub fn Shop.set_quantity(edit self, id: Int, wanted: Int) -> Bool {
+  claim if (old self).is_well_formed() { @is_well_formed() }
+
   quantity = Quantity.of(wanted) else return false
   if @piece_count() - @quantity(id) + quantity > max_pieces { return false }
   @order.quantities[id] = quantity
@@ -95,6 +162,8 @@ pub fn Shop.set_quantity(edit self, id: Int, wanted: Int) -> Bool {
 
 // Each of these replaces the one with the same id, or else adds it under a new id.
 pub fn Shop.save_item(edit self, item: Item) {
+  claim if (old self).is_well_formed() { @is_well_formed() }
+
   match @items.find_where(it => it.id == item.id) {
     some(at) => @items[at] = item
     none => {
@@ -108,6 +177,8 @@ pub fn Shop.save_item(edit self, item: Item) {
 }
 
 pub fn Shop.save_carton(edit self, carton: Carton) {
+  claim if (old self).is_well_formed() { @is_well_formed() }
+
   match @cartons.find_where(it => it.id == carton.id) {
     some(at) => @cartons[at] = carton
     none => @cartons.push(Carton { ..carton, id: id_after(@cartons.map(it => it.id)) })
@@ -117,6 +188,8 @@ pub fn Shop.save_carton(edit self, carton: Carton) {
 // A paste changes several rows at once. Returns false, and changes none, if two rows would end up
 // with the same limit.
 pub fn Shop.save_rates(edit self, changed: [Rate]) -> Bool {
+  claim if (old self).is_well_formed() { @is_well_formed() }
+
   var rates = @rates
   for rate in changed {
     match rates.find_where(it => it.id == rate.id) {
@@ -132,8 +205,25 @@ pub fn Shop.save_rates(edit self, changed: [Rate]) -> Bool {
 
 // It leaves the order too, since a later item may be given its id.
 pub fn Shop.remove_item(edit self, id: Int) {
+  claim if (old self).is_well_formed() { @is_well_formed() }
+
+  spec was = self
   @items.retain(item => item.id != id)
+  prove @items.sum(item => was.quantity(item.id)) <= was.pieces_wanted()
   @order.quantities.retain((ordered, _) => ordered != id)
+  prove every item in @items { @quantity(item.id) == was.quantity(item.id) }
+}
+
+pub fn Shop.remove_carton(edit self, id: Int) {
+  claim if (old self).is_well_formed() { @is_well_formed() }
+
+  @cartons.retain(carton => carton.id != id)
+}
+
+pub fn Shop.remove_rate(edit self, id: Int) {
+  claim if (old self).is_well_formed() { @is_well_formed() }
+
+  @rates.retain(rate => rate.id != id)
 }
 
 // Takes the plan's boxes off the shelf, and clears the sheet for the next order.
@@ -148,6 +238,7 @@ pub fn Shop.ship(edit self, plan: Plan) {
   claim @order.quantities.is_empty() and @order.buyer == "" and @order.shipping == 0.0
   claim @order.zone == old @order.zone
   claim identical(self, Shop { ..old self, cartons: @cartons, order: @order })
+  claim if (old self).is_well_formed() { @is_well_formed() }
 
   // One of the shop's own plans takes off just one box for each parcel.
   claim if shelf.all_distinct(it => it.id) and can_be_sent(plan, shelf, (old self).terms()) {
@@ -160,6 +251,14 @@ pub fn Shop.ship(edit self, plan: Plan) {
 
     // Another tab may have just used the last one.
     carton.on_hand = max(0, carton.on_hand - used)
+  }
+
+  prove @cartons.size == shelf.size and every at, was in shelf {
+    @cartons[at].on_hand == max(0, was.on_hand - boxes_used(plan, was.id))
+  }
+
+  proof if shelf.all_distinct(it => it.id) and can_be_sent(plan, shelf, (old self).terms()) {
+    boxes_add_up(plan, shelf, @cartons, (old self).terms())
   }
 
   @order = Order { zone: @order.zone }

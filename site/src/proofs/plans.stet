@@ -127,3 +127,36 @@ proof fn rival_has_the_items(rival: Plan, items: [Item], cartons: [Carton], term
     permutation_size(only.packing.contents(), items)
   }
 }
+
+pub proof fn pieces_add_up(plan: Plan, items: [Item]) {
+  require every item: Item { times_packed(plan, item) == items.count_of(item) }
+  claim items.size == match plan {
+    :one(only) => only.packing.pieces.size
+    :two(first, second) => first.packing.pieces.size + second.packing.pieces.size
+  }
+
+  packed = match plan {
+    :one(only) => only.packing.contents()
+    :two(first, second) => first.packing.contents() + second.packing.contents()
+  }
+
+  prove every item: Item { packed.count_of(item) == times_packed(plan, item) }
+  prove is_permutation(packed, items)
+  permutation_size(packed, items)
+}
+
+pub proof fn boxes_add_up(plan: Plan, shelf: [Carton], left: [Carton], terms: Terms) {
+  require shelf.all_distinct(it => it.id), can_be_sent(plan, shelf, terms), left.size == shelf.size
+  require every at, was in shelf {
+    left[at].on_hand == max(0, was.on_hand - boxes_used(plan, was.id))
+  }
+
+  claim left.sum(it => it.on_hand)
+    == shelf.sum(it => it.on_hand) - (if plan is :one(_) { 1 } else { 2 })
+
+  prove every at, was in shelf { left[at].on_hand == was.on_hand - boxes_used(plan, was.id) }
+  prove left.sum(it => it.on_hand)
+    == shelf.sum(it => it.on_hand) - shelf.sum(it => boxes_used(plan, it.id))
+  prove every carton in shelf { shelf.sum(it => Int(carton.id == it.id)) == 1 }
+  prove shelf.sum(it => boxes_used(plan, it.id)) == if plan is :one(_) { 1 } else { 2 }
+}
