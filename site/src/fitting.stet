@@ -17,6 +17,10 @@ fn triple(size: Dimensions) -> Triple { [size.length.units, size.width.units, si
 // A piece to find room for: its padded size, and the turns that it may take, favorite first.
 pub data Shape { size: Dimensions, turns: List<Turn>, weight: Ounces }
 
+pub spec fn Shape.is_solid(self) -> Bool {
+  @size.length > 0.0 and @size.width > 0.0 and @size.height > 0.0
+}
+
 pub data Spot { move: Move, bottom: Inches }
 
 data Pose { turn: Turn, size: Triple }
@@ -25,6 +29,9 @@ data Pose { turn: Turn, size: Triple }
 // Whichever pose that is, it needs at least `least` along each axis.
 type Slot { weight: Ounces, poses: List<Pose>, least: Triple, from: Triple, to: Triple }
   claim @poses.size > 1 or (@poses.size == 1 and @least == @poses[0].size)
+  claim every pose in @poses {
+    every axis in 0..3 { pose.size[axis] > 0 }
+  }
 
 // Along this axis, the first piece ends before the second starts.
 data Parting { axis: Axis, first: Int, second: Int }
@@ -36,6 +43,7 @@ type Sketch { room: Triple, slots: List<Slot>, partings: List<Parting> }
     @partings.any(it => it.axis == axis)
       or every slot in @slots { slot.from[axis] == 0 and slot.to[axis] == @room[axis] }
   }
+  claim @partings.all_distinct(it => it) and every it in @partings { it.is_among(@slots.size) }
 
 type Choice = pose(Int, Pose) | part(Parting)
 
@@ -52,6 +60,8 @@ fn Patience.spend(edit self) -> Bool {
 
 // A spot for each shape, in the same order.
 pub fn fit(shapes: [Shape], room: Dimensions, patience: Patience) -> List<Spot>? {
+  proved require every shape in shapes { shape.is_solid() }
+  claim terminates
   claim if result is some(spots) { are_sound(spots, shapes, room) }
   claim every layout: Layout {
     if patience is :endless and layout.fits(shapes, room) { result is not none }
@@ -81,6 +91,7 @@ fn is_top_heavy(slots: [Slot]) -> Bool {
 }
 
 fn slot_for(shape: Shape, room: Triple) -> Slot {
+  proved require shape.is_solid()
   claim result.is_for(shape) and result.from == [0, 0, 0] and result.to == room
   claim every place: Place {
     if place.suits(shape, room) { result.allows(place) }
@@ -121,6 +132,7 @@ fn Slot.spot(self, ceiling: Inches, is_flipped: Bool) -> Spot {
 
 // Tries each answer to one question, and so on until there are none left to ask.
 fn finish(take sketch: Sketch, edit patience: Patience) -> Sketch? {
+  decreases sketch.open_questions()
   claim if result is some(done) {
     done.narrows(old sketch) and done.is_settled(done.slots.size)
   }
@@ -133,6 +145,7 @@ fn finish(take sketch: Sketch, edit patience: Patience) -> Sketch? {
   claim if old patience is :endless and (old sketch).is_possible() { result is not none }
 
   if not patience.spend() or not sketch.tighten() { return none }
+  prove sketch.pose_count() <= (old sketch).pose_count()
   choices = sketch.hardest_question() else return sketch
   for at, choice in choices {
     invariant if old patience is :endless {
@@ -147,7 +160,7 @@ fn finish(take sketch: Sketch, edit patience: Patience) -> Sketch? {
 
 fn Sketch.after(self, choice: Choice) -> Sketch {
   proved require @offers(choice)
-  claim result.narrows(self)
+  claim result.narrows(self) and 0 <= result.open_questions() < @open_questions()
   claim if @is_possible_with(choice) { result.is_possible() }
 
   var next = self
@@ -156,12 +169,18 @@ fn Sketch.after(self, choice: Choice) -> Sketch {
     :part(parting) => next.partings.push(parting)
   }
 
+  proof partings_are_few(next)
   next
 }
 
 // Works out all that follows from the choices so far. Returns false if a piece is left with no
 // room.
 fn Sketch.tighten(edit self) -> Bool {
+  claim @partings == old @partings
+  claim if result {
+    every parting in @partings { @obeys(parting) }
+  }
+
   claim @narrows(old self)
   claim if result {
     every slot in @slots { slot.is_roomy() }
@@ -172,14 +191,23 @@ fn Sketch.tighten(edit self) -> Bool {
   }
 
   loop {
-    invariant @narrows(old self)
+    invariant @narrows(old self) and @partings == old @partings
+    decreases @slack()
 
     for edit slot in @slots {
       if not slot.drop_cramped_poses() { return false }
     }
 
+    spec roomy = self
     var has_moved = false
-    for parting in copy @partings {
+    for at, parting in copy @partings {
+      invariant @narrows(roomy) and @partings == roomy.partings
+      invariant if has_moved {
+        @slack() < roomy.slack()
+      } else {
+        identical(self, roomy) and every done in roomy.partings[..at] { @obeys(done) }
+      }
+
       if @push_apart(parting) { has_moved = true }
     }
 
@@ -225,6 +253,9 @@ fn Sketch.push_apart(edit self, parting: Parting) -> Bool {
   claim @partings == old @partings
   claim @narrows(old self)
   claim result or identical(self, old self)
+  claim result or @obeys(parting)
+  claim @slack() <= (old self).slack()
+  claim if result and every slot in old @slots { slot.is_roomy() } { @slack() < (old self).slack() }
 
   Parting { axis, first, second } = parting
   from = @slots[first].from[axis] + @slots[first].least[axis]
@@ -238,6 +269,7 @@ fn Sketch.push_apart(edit self, parting: Parting) -> Bool {
 // The choices for the piece or the pair that has the fewest, so that a dead end shows early. It's
 // none once each piece has one pose, and can start at its `from` without meeting another.
 fn Sketch.hardest_question(self) -> List<Choice>? {
+  proved require every parting in @partings { @obeys(parting) }
   claim if result is none { @is_settled(@slots.size) }
   claim if result is some(choices) {
     every choice in choices { @offers(choice) }
@@ -284,7 +316,8 @@ fn Slot.meets_along(self, axis: Axis, other: Slot) -> Bool {
 
 // They go side by side if they can, or else with the heavier one underneath if they can.
 fn Sketch.ways_to_part(self, a: Int, b: Int) -> List<Choice> {
-  proved require 0 <= a < b < @slots.size
+  proved require 0 <= a < b < @slots.size and not @slots[a].is_clear_of(@slots[b])
+  proved require every parting in @partings { @obeys(parting) }
   claim @is_covered_by(result)
   claim every choice in result { @offers(choice) }
 

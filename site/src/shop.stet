@@ -120,6 +120,7 @@ spec fn Shop.could_send(self, plan: Plan) -> Bool {
 }
 
 pub fn Shop.plans(self) -> List<Plan> {
+  claim terminates
   claim every plan in result {
     every item: Item {
       times_packed(plan, item) == @items.count_of(item) * @quantity(item.id)

@@ -9,9 +9,11 @@ spec fn Slot.is_for(self, shape: Shape) -> Bool {
 
 // The search only ever takes poses and room away from a piece.
 spec fn Slot.narrows(self, wider: Slot) -> Bool {
-  (every pose in @poses { wider.poses.has(pose) }) and every axis in 0..3 {
-    wider.from[axis] <= @from[axis] and @to[axis] <= wider.to[axis]
-  }
+  @poses.size <= wider.poses.size
+    and (every pose in @poses { wider.poses.has(pose) })
+    and every axis in 0..3 {
+      wider.from[axis] <= @from[axis] and @to[axis] <= wider.to[axis]
+    }
 }
 
 spec fn Sketch.narrows(self, wider: Sketch) -> Bool {
@@ -24,8 +26,13 @@ spec fn Slot.is_roomy(self) -> Bool {
   }
 }
 
+// The choice is one that hasn't been made yet.
 spec fn Sketch.offers(self, choice: Choice) -> Bool {
-  if choice is :pose(at, pose) { 0 <= at < @slots.size and @slots[at].poses.has(pose) }
+  match choice {
+    :pose(at, pose) =>
+      0 <= at < @slots.size and @slots[at].poses.size > 1 and @slots[at].poses.has(pose)
+    :part(parting) => parting.is_among(@slots.size) and not @partings.has(parting)
+  }
 }
 
 spec fn Slot.is_clear_of(self, other: Slot) -> Bool {
@@ -99,4 +106,52 @@ proof fn either_way_round(sketch: Sketch, layout: Layout, axis: Axis, first: Int
 
   mirror = Layout { places: layout.places.map(place => place.mirrored(axis, sketch.room)) }
   prove mirror.has_no_overlap()
+}
+
+// The rest is why the search ends. Each push uses up some slack, and each choice closes a question.
+spec fn Sketch.slack(self) -> Int {
+  claim result >= 0
+
+  @slots.sum(slot => slot.slack(0) + slot.slack(1) + slot.slack(2))
+}
+
+spec fn Slot.slack(self, axis: Axis) -> Int { max(0, @to[axis] - @from[axis]) }
+
+spec fn Sketch.pose_count(self) -> Int { @slots.sum(slot => slot.poses.size) }
+
+spec fn Sketch.open_questions(self) -> Int {
+  @pose_count() + 3 * @slots.size * @slots.size - @partings.size
+}
+
+spec fn Parting.is_among(self, count: Int) -> Bool { 0 <= @first < count and 0 <= @second < count }
+
+spec fn Sketch.obeys(self, parting: Parting) -> Bool {
+  Parting { axis, first, second } = parting
+  parting.is_among(@slots.size)
+    and @slots[first].from[axis] + @slots[first].least[axis] <= @slots[second].from[axis]
+}
+
+spec fn Parting.number(self, count: Int) -> Int { 3 * (@first * count + @second) + @axis }
+
+proof fn partings_are_few(sketch: Sketch) {
+  claim sketch.partings.size <= 3 * sketch.slots.size * sketch.slots.size
+
+  count = sketch.slots.size
+  prove every a in sketch.partings {
+    every b in sketch.partings {
+      0 <= a.number(count) < 3 * count * count and (a == b or a.number(count) != b.number(count))
+    }
+  } by {
+    numbers_differ(a, b, count)
+  }
+
+  pigeonhole_in_range(sketch.partings, it => it.number(count), 0, 3 * count * count)
+}
+
+proof fn numbers_differ(a: Parting, b: Parting, count: Int) {
+  require a.is_among(count), b.is_among(count)
+  claim 0 <= a.number(count) < 3 * count * count and (a == b or a.number(count) != b.number(count))
+
+  scaling_keeps_order(a.first, b.first, count)
+  scaling_keeps_order(a.first, count, count)
 }
