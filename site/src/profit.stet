@@ -12,25 +12,39 @@ pub Fees is Json
 
 // It's rounded to the nearest cent, and half a cent goes up.
 pub fn Fees.share_of(self, paid: Usd) -> Usd {
-  claim -5000 < result.units * 10_000 - paid.units * @share.units <= 5000
+  claim @is_share_of(paid, result)
 
   Usd.units((paid.units * @share.units + 5000).floor_div(10_000))
 }
 
+spec fn Fees.is_share_of(self, paid: Usd, fee: Usd) -> Bool {
+  -5000 < fee.units * 10_000 - paid.units * @share.units <= 5000
+}
+
 // The shipping charge that pays back `cost`, once the marketplace has had its share of the charge.
 pub fn Fees.charge_to_cover(self, cost: Usd) -> Usd {
-  spec left = 10_000 - @share.units
-  claim (result.units - 1) * left < cost.units * 10_000 <= result.units * left
+  claim @is_charge_for(cost, result)
 
   Usd.units((cost.units * 10_000).ceil_div(10_000 - @share.units))
 }
 
-// A seller who charges that is never out of pocket on shipping, however the fee gets rounded.
-pub proof fn covers_the_cost(fees: Fees, cost: Usd, sales: Usd, paid: Usd) {
-  require paid.units == sales.units + fees.charge_to_cover(cost).units
+spec fn Fees.is_charge_for(self, cost: Usd, charge: Usd) -> Bool {
+  left = 10_000 - @share.units
+  (charge.units - 1) * left < cost.units * 10_000 <= charge.units * left
+}
 
-  spec extra_fee = fees.share_of(paid).units - fees.share_of(sales).units
-  claim fees.charge_to_cover(cost).units - extra_fee >= cost.units
+// A seller who charges that is never out of pocket on shipping, however the fee gets rounded.
+pub proof fn covers_the_cost(
+  fees: Fees,
+  cost: Usd,
+  charge: Usd,
+  sales: Usd,
+  fee_without: Usd,
+  fee_with: Usd,
+) {
+  require fees.is_charge_for(cost, charge)
+  require fees.is_share_of(sales, fee_without), fees.is_share_of(sales + charge, fee_with)
+  claim charge - (fee_with - fee_without) >= cost
 }
 
 // The part of an order's accounts that's the same however it's packed.
