@@ -95,3 +95,14 @@ test "the search never leaves a box that would be better packed upside down" (se
 
   expect below >= above
 }
+
+// No claim says that more than five pieces are ever packed.
+test "up to forty pieces are packed in a box that's twice the size they need" (seed: u32) {
+  var rng = random.new(seed)
+  for count in [rng.between(6, 8), rng.between(9, 20), 40] {
+    room = [rng.between(4, 20), rng.between(4, 20), rng.between(4, 20)]
+    items = snug_blocks(count, room, edit rng).map(block => item_to_fill(1, block, edit rng))
+    box = carton(1, inches(2 * room[0]), inches(2 * room[1]), inches(2 * room[2]))
+    expect arrange(items, box, padding)?.pieces.size == count
+  }
+}

@@ -29,3 +29,16 @@ test "each setting is kept, and reaches the order" with test_tabs {
   expect tab.texts(css(".receipt .total dd"))
     == ["$72.00", "−$11.00", "−$12.71", "−$7.80", "−$4.60", "$35.89"]
 }
+
+test "padding for sturdy things reaches the order" with test_tabs {
+  tab = open_shop()
+  tab.click("Costs")
+  tab.type("Sturdy (in)", "0.25")
+  tab.press("enter")
+  tab.click("Order")
+  finish_search()
+
+  // The books no longer fit Flat. Each takes 8.5 × 5.5 × 1.5 − 40 cubic inches, and the vase 192.
+  expect tab.texts(css(".parcel h3")) == ["Big"]
+  expect tab.is_visible("Wrap, 253 in³")
+}

@@ -1,5 +1,7 @@
 import test_tabs { BrowserTab, css }
+import ./example { example_shop }
 import ./helpers { open_shop }
+import ./packing { Block }
 
 with test_tabs
 
@@ -48,4 +50,38 @@ test "a layer is drawn to scale, with each item inside its padding" {
 
   number = css(".layer text", text: "3")
   expect tab.attribute(number, "x") == "1000" and tab.attribute(number, "y") == "750"
+}
+
+fn footprint(space: Block, inset: Int) -> Text {
+  (x, y) = (space.left.units + inset, space.back.units + inset)
+  "{x} {y} {space.right.units - inset - x} {space.front.units - inset - y}"
+}
+
+test "each piece of a crowded box is drawn in its own layer, just where the plan has it" {
+  var shop = example_shop()
+  shop.order.quantities = Map.of([(3, 2), (6, 2), (7, 1), (8, 2)], it => it)
+  shop.order.zone = :far
+  packing = shop.plans()[0].parcels()[0].packing
+  expect packing.pieces.size == 7 and packing.layer_count() >= 3
+
+  tab = open_shop(shop)
+  var drawn = List<Text>()
+  for layer in 1..=tab.count(css(".layer")) {
+    drawing = ".layer:nth-child({layer})"
+    names = tab.texts(css("{drawing} .steps strong"))
+    expect tab.count(css("{drawing} .padding")) == names.size
+    for at, name in names {
+      piece = "{drawing} g:nth-of-type({at + 1})"
+      (outer, inner) = (rectangle(tab, "{piece} .padding"), rectangle(tab, "{piece} .bare"))
+      drawn.push("{layer}, {name}, {outer}, {inner}")
+    }
+  }
+
+  planned = packing.pieces.map(it => {
+    wrap = shop.supplies.padding.around(it.item).units
+    "{it.layer}, {it.item.name}, {footprint(it.space, 0)}, {footprint(it.space, wrap)}"
+  })
+
+  expect drawn.sorted() == planned.sorted()
+  expect tab.count(css(".cutaway .piece")) == 7
 }

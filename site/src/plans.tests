@@ -49,6 +49,11 @@ test "an order that's too heavy for one parcel can go in two" {
   expect summaries(weights, [small]) == ["Small + Small 72.00"]
 }
 
+test "an order with too many splits to try can still fill two boxes" {
+  tiles = List.filled_by(14, at => item(at + 1, 7.0, 7.0, 1.0))
+  expect summaries(tiles, [small]) == ["Small + Small 72.00"]
+}
+
 test "one box wins a tie" {
   expect summaries(two_cubes, [small, Carton { ..long, cost: 5.0 }])[..2]
     == ["Long 14.00", "Small + Small 14.00"]

@@ -50,6 +50,20 @@ test "undo can't erase another tab's work" {
   expect tab.is_disabled("Undo the last change")
 }
 
+test "an order that's open in two tabs is shipped once, and its last box goes from both" {
+  tab = open_shop()
+  other = open_tab("/")
+  finish_search()
+  other.click("Mark as shipped")
+  finish_search()
+  expect not tab.is_visible("Mark as shipped")
+  tab.click("One more Vase")
+  finish_search()
+  expect tab.texts(css(".rival-title")) == ["Big"]
+  tab.click("Boxes")
+  expect tab.texts(css("td:nth-child(5)")) == ["None left", "1", "1"]
+}
+
 test "the printed sheet names the buyer, if there is one" {
   expect printed_title(Order { buyer: " Ann ", zone: :far }) == "Packing sheet for Ann · Far zone"
   expect printed_title(Order {}) == "Packing sheet · Midway zone"

@@ -78,3 +78,14 @@ test "the largest values that can be entered don't overflow" {
     plan => sale.kept(plan) < 0.0 and fees.charge_to_cover(plan.cost()) > plan.cost()
   )
 }
+
+test "nor do forty of the largest items, with the most wrap" {
+  var shop = Shop { ..example_shop(), divisor: each(1, 100_000), items: [], order: Order {} }
+  shop.supplies.padding.sturdy = 12.0
+  shop.supplies.wrap = parcel.Material { cost: 100_000.0, weight: 3200.0 }
+  shop.cartons = [Carton { ..helpers.carton(1, 120.0, 120.0, 120.0), wall: 12.0, weight: 3200.0 }]
+  side = helpers.inches(each(6, 96, 120))
+  shop.save_item(Item { ..item(0, side, side, side), weight: 3200.0 })
+  expect shop.set_quantity(1, each(1, 40))
+  expect shop.plans().is_empty()
+}
