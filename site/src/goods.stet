@@ -79,6 +79,4 @@ pub spec fn padded_bulk(items: [Item], padding: Padding) -> Int {
 
 pub proof fn padding_adds_bulk(items: [Item], padding: Padding) {
   claim bare_bulk(items) <= padded_bulk(items, padding)
-
-  prove every item in items { item.size.bulk(0.0) <= item.size.bulk(padding.around(item)) }
 }

@@ -173,6 +173,7 @@ pub proof fn any_packing_will_do(known: Parcel, packing: Packing, terms: Terms) 
     }
   }
 
+  // The volumes and the weight are sums over the items, so their order makes no difference.
   prove wrap_volume(packing) == wrap_volume(known.packing)
   prove fill_volume(packing) == fill_volume(known.packing)
   prove packing.contents().sum(item => item.weight.units)

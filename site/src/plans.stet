@@ -220,12 +220,6 @@ fn parcels_for(items: [Item], cartons: [Carton], terms: Terms) -> List<Parcel> {
       parcels.all_distinct(it => it.packing.carton.id)
     }
 
-    invariant every done in cartons[..at] {
-      if done.on_hand > 0 and arrange(items, done, terms.supplies.padding) returns some(found) {
-        is_beyond_rates(found, terms) or any parcel in parcels { parcel.packing == found }
-      }
-    }
-
     invariant every rival: Parcel {
       if is_small_rival(rival, items, cartons, terms) and cartons[..at].has(rival.packing.carton) {
         any parcel in parcels { is_as_good(parcel, rival) }

@@ -45,16 +45,6 @@ pub fn splits_of(items: [Item]) -> List<Split> {
       is_led_by_first(wanted, items)
         or is_led_by_first(Split { first: wanted.second, second: wanted.first }, items)
     }
-  } by {
-    one_side_leads(wanted, items)
-  }
-
-  prove every wanted: Split {
-    if items.size <= 8 and shares_out(wanted, items) and not wanted.first.is_empty() {
-      any split in splits {
-        split.has(wanted.first, wanted.second) or split.has(wanted.second, wanted.first)
-      }
-    }
   }
 
   splits.filter(split => not split.first.is_empty() and not split.second.is_empty())
@@ -86,16 +76,6 @@ fn all_splits(items: [Item]) -> List<Split>? {
 
     spec before = splits
     splits = splits.flat_map(split => split.ways_to_add(item))
-    prove every way in splits {
-      any split in before {
-        way.adds_to_first(split, item) or way.adds_to_second(split, item)
-      }
-    }
-
-    prove every split in before { split.is_continued_in(splits, item) }
-    prove every way in splits { shares_out(way, items[..at + 1]) } by {
-      still_shares_out(way, before, items, at)
-    }
 
     prove every wanted: Split {
       if is_led_by_first(wanted, items) {

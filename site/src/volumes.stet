@@ -89,9 +89,10 @@ proof fn block_is_cut_cleanly(block: Block, x: Span, y: Span, z: Span) {
   require x.length() >= 1, y.length() >= 1, z.length() >= 1
   claim is_cut_cleanly(block, x, y, z)
 
+  // A cut along one axis splits that side of the block, and leaves the other two alone.
+  span_is_cut_cleanly(z, block.bottom.units, block.top.units)
   span_is_cut_cleanly(x, block.left.units, block.right.units)
   span_is_cut_cleanly(y, block.back.units, block.front.units)
-  span_is_cut_cleanly(z, block.bottom.units, block.top.units)
 }
 
 proof fn span_is_cut_cleanly(span: Span, from: Int, to: Int) {
@@ -107,19 +108,11 @@ proof fn cube_is_taken_once(packing: Packing, count: Int, x: Span, y: Span, z: S
   claim total == 0
     or (total == 1 and any at in 0..count { has_cube(packing.pieces[at].space, x, y, z) })
 
-  if count > 0 {
-    cube_is_taken_once(packing, count - 1, x, y, z)
-    cube_is_in_or_out(packing.pieces[count - 1].space, x, y, z)
-  }
+  if count > 0 { cube_is_taken_once(packing, count - 1, x, y, z) }
 }
 
 spec fn has_cube(block: Block, x: Span, y: Span, z: Span) -> Bool {
   block.left.units <= x.from < block.right.units
     and block.back.units <= y.from < block.front.units
     and block.bottom.units <= z.from < block.top.units
-}
-
-proof fn cube_is_in_or_out(block: Block, x: Span, y: Span, z: Span) {
-  require x.length() == 1, y.length() == 1, z.length() == 1
-  claim part_in(block, x, y, z) == Int(has_cube(block, x, y, z))
 }

@@ -137,21 +137,6 @@ proof fn partings_are_few(sketch: Sketch) {
   claim sketch.partings.size <= 3 * sketch.slots.size * sketch.slots.size
 
   count = sketch.slots.size
-  prove every a in sketch.partings {
-    every b in sketch.partings {
-      0 <= a.number(count) < 3 * count * count and (a == b or a.number(count) != b.number(count))
-    }
-  } by {
-    numbers_differ(a, b, count)
-  }
 
   pigeonhole_in_range(sketch.partings, it => it.number(count), 0, 3 * count * count)
-}
-
-proof fn numbers_differ(a: Parting, b: Parting, count: Int) {
-  require a.is_among(count), b.is_among(count)
-  claim 0 <= a.number(count) < 3 * count * count and (a == b or a.number(count) != b.number(count))
-
-  scaling_keeps_order(a.first, b.first, count)
-  scaling_keeps_order(a.first, count, count)
 }

@@ -88,7 +88,6 @@ proof fn rival_is_a_split(
     wanted = Split { first: first.packing.contents(), second: second.packing.contents() }
     prove shares_out(wanted, items)
     prove is_permutation(wanted.first + wanted.second, items)
-    prove items.size <= 8
     prove are_on_hand(first, second) and are_on_hand(second, first)
     prove every split in splits {
       if split.has(wanted.first, wanted.second) {
@@ -118,14 +117,7 @@ proof fn rival_has_the_items(rival: Plan, items: [Item], cartons: [Carton], term
   }
 
   prove times_packed(rival, parcel.packing.contents()[0]) > 0
-  if rival is :one(only) {
-    prove every item: Item {
-      only.packing.contents().count_of(item) == times_packed(rival, item)
-    }
-
-    prove is_permutation(only.packing.contents(), items)
-    permutation_size(only.packing.contents(), items)
-  }
+  if rival is :one(only) { prove is_permutation(only.packing.contents(), items) }
 }
 
 pub proof fn pieces_add_up(plan: Plan, items: [Item]) {
@@ -140,9 +132,7 @@ pub proof fn pieces_add_up(plan: Plan, items: [Item]) {
     :two(first, second) => first.packing.contents() + second.packing.contents()
   }
 
-  prove every item: Item { packed.count_of(item) == times_packed(plan, item) }
   prove is_permutation(packed, items)
-  permutation_size(packed, items)
 }
 
 pub proof fn boxes_add_up(plan: Plan, shelf: [Carton], left: [Carton], terms: Terms) {
@@ -155,8 +145,5 @@ pub proof fn boxes_add_up(plan: Plan, shelf: [Carton], left: [Carton], terms: Te
     == shelf.sum(it => it.on_hand) - (if plan is :one(_) { 1 } else { 2 })
 
   prove every at, was in shelf { left[at].on_hand == was.on_hand - boxes_used(plan, was.id) }
-  prove left.sum(it => it.on_hand)
-    == shelf.sum(it => it.on_hand) - shelf.sum(it => boxes_used(plan, it.id))
-  prove every carton in shelf { shelf.sum(it => Int(carton.id == it.id)) == 1 }
   prove shelf.sum(it => boxes_used(plan, it.id)) == if plan is :one(_) { 1 } else { 2 }
 }

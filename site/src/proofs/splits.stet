@@ -26,24 +26,6 @@ spec fn Split.is_continued_in(self, ways: [Split], item: Item) -> Bool {
     and (@first.is_empty() or any way in ways { way.adds_to_second(self, item) })
 }
 
-proof fn one_side_leads(split: Split, items: [Item]) {
-  require shares_out(split, items), not split.first.is_empty()
-  claim is_led_by_first(split, items)
-    or is_led_by_first(Split { first: split.second, second: split.first }, items)
-
-  prove items.count_of(split.first[0]) > 0
-  prove split.first.count_of(items[0]) + split.second.count_of(items[0]) > 0
-}
-
-proof fn still_shares_out(way: Split, before: [Split], items: [Item], at: Int) {
-  require 0 <= at < items.size, every split in before { shares_out(split, items[..at]) }
-  require any split in before {
-    way.adds_to_first(split, items[at]) or way.adds_to_second(split, items[at])
-  }
-
-  claim shares_out(way, items[..at + 1])
-}
-
 proof fn still_leads_to(wanted: Split, before: [Split], ways: [Split], items: [Item], at: Int) {
   require 0 <= at < items.size, is_led_by_first(wanted, items)
   require any split in before { split.leads_to(wanted, items[..at]) }
@@ -51,7 +33,6 @@ proof fn still_leads_to(wanted: Split, before: [Split], ways: [Split], items: [I
   claim any way in ways { way.leads_to(wanted, items[..at + 1]) }
 
   (item, done) = (items[at], items[..at])
-  prove items[..at + 1] == done + [item]
   if before.first_where(it => it.leads_to(wanted, done)) is some(split) {
     if done.count_of(item) < wanted.first.count_of(item) {
       prove split.second.count_of(item) == 0
@@ -60,12 +41,7 @@ proof fn still_leads_to(wanted: Split, before: [Split], ways: [Split], items: [I
       }
     } else {
       prove wanted.first.count_of(items[0]) > 0
-      prove at > 0
       prove done.count_of(done[0]) > 0
-      prove split.first.count_of(items[0]) > 0
-      prove every way in ways {
-        if way.adds_to_second(split, item) { way.leads_to(wanted, done + [item]) }
-      }
     }
   }
 }
