@@ -49,6 +49,9 @@ pub fn Block.shares_floor(self, other: Block) -> Bool {
 // other is in the layer after the last one that it lies over.
 pub data Piece { item: Item, turn: Turn, space: Block, layer: Int }
 
+// These claims also say what the search has to find, so one that rules out a real way to pack would
+// weaken that proof. The claims on layers don't, since any packing can be listed from the bottom
+// up.
 pub type Packing {
   pub readonly carton: Carton,
   pub readonly padding: Padding,
