@@ -1,4 +1,4 @@
-import test_tabs { BrowserTab, css }
+import test_tabs { BrowserTab, css, open_tab }
 import ./helpers { fill_in, finish_search, open_shop }
 
 with test_tabs
@@ -52,4 +52,19 @@ test "a smaller divisor makes a bulky parcel dearer" {
   tab.press("enter")
   expect tab.is_visible("A one-foot cube counts as 34 lb 9 oz.")
   expect stamps(tab) == ["$35.00", "$9.00"]
+}
+
+test "typing over a cell keeps a price that another tab has changed in its row" {
+  tab = open_postage()
+  tab.double_click(css("td", text: "$6.00"))
+  tab.type(css("td input"), "6.25")
+
+  other = open_tab("/")
+  other.click(css("[role=tab]", text: "Postage"))
+  other.double_click(css("td", text: "$7.00"))
+  other.type(css("td input"), "17")
+  other.press("enter")
+
+  tab.press("enter")
+  expect other.texts(css("td"))[..4] == ["2 lb", "$5.00", "$6.25", "$17.00"]
 }
