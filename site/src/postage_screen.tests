@@ -1,5 +1,7 @@
+import json
 import test_tabs { BrowserTab, css, open_tab }
-import ./helpers { fill_in, finish_search, open_shop }
+import ./helpers { fill_in, finish_search, open_shop, small_shop }
+import ./shop { Shop }
 
 with test_tabs
 
@@ -67,4 +69,23 @@ test "typing over a cell keeps a price that another tab has changed in its row" 
 
   tab.press("enter")
   expect other.texts(css("td"))[..4] == ["2 lb", "$5.00", "$6.25", "$17.00"]
+}
+
+test "typing over any cell changes that cell alone, whatever has been saved meanwhile" {
+  set_time_limit(2m)
+  tab = open_postage()
+  mine = ["3 lb", "$3.00", "$3.00", "$3.00"]
+  for at, shown in ["2 lb", "$5.00", "$6.00", "$7.00"] {
+    tab.store(:local, "shop", json.encode(small_shop()))
+    tab.double_click(css("td", text: shown))
+    tab.type(css("td input"), "3")
+
+    theirs = Rate { id: 3, up_to: 1.0, near: 1.1, mid: 1.2, far: 1.3 }
+    tab.store(:local, "shop", json.encode(Shop { ..small_shop(), rates: [theirs] }))
+    tab.press("enter")
+
+    var expected: List<Text> = ["1 lb", "$1.10", "$1.20", "$1.30"]
+    expected[at] = mine[at]
+    expect tab.texts(css("td:not(:last-child)")) == expected
+  }
 }
