@@ -37,7 +37,7 @@ view RateTable() {
   live cursor = grid.cursor(
     @table,
     can_edit: (_, field) => field != "actions",
-    on.edit: save_cells(value.map(change => change.after)),
+    on.edit: save_cells(value),
     on.open: @open_id = value.id,
   )
 
@@ -76,8 +76,20 @@ view RateTable() {
   </section>
 }
 
-fn save_cells(rates: List<Rate>) {
-  if not desk.change(it => it.save_rates(rates)) { toasts.show(repeated_limit, kind: :warning) }
+fn save_cells(changes: List<grid.Edit<Rate>>) {
+  is_saved = desk.change(it => it.save_rates(changes.map(change => merged(change, it.rates))))
+  if not is_saved { toasts.show(repeated_limit, kind: :warning) }
+}
+
+// Only the edited cells are taken, since another tab may have changed the rest of the row.
+fn merged(change: grid.Edit<Rate>, rates: [Rate]) -> Rate {
+  typed = change.after
+  var rate = rates.first_where(it => it.id == typed.id) else return typed
+  if change.fields.has("up_to") { rate.up_to = typed.up_to }
+  if change.fields.has("near") { rate.near = typed.near }
+  if change.fields.has("mid") { rate.mid = typed.mid }
+  if change.fields.has("far") { rate.far = typed.far }
+  rate
 }
 
 view RateDialog(rate: Rate?, on.close) {
