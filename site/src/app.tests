@@ -19,6 +19,12 @@ test "the seller is told if what he saved can't be read" {
   expect tab.count(css("main > .alert")) == 1
 }
 
+test "the warning about made-up rates stays once a single price has been entered" {
+  var shop = example.example_shop()
+  shop.rates[0].near = 5.2
+  expect open_shop(shop).count(css(".example-note")) == 1
+}
+
 test "every screen fits a phone" {
   set_time_limit(2m)
   tab = open_tab("/")
