@@ -1,5 +1,7 @@
 import test_tabs { css, open_tab }
 import ./helpers { finish_search, open_shop }
+import ./postage { Rate, Zone }
+import ./shop { Order }
 
 with test_tabs
 
@@ -23,6 +25,33 @@ test "the warning about made-up rates stays once a single price has been entered
   var shop = example.example_shop()
   shop.rates[0].near = 5.2
   expect open_shop(shop).count(css(".example-note")) == 1
+}
+
+// The seller's own prices are a cent more than the example's.
+fn own_rate(rate: Rate, but_for: Zone? = none) -> Rate {
+  price = Zone.all.map(zone => rate.to(zone) + if zone == but_for { 0.0 } else { 0.01 })
+  Rate { ..rate, near: price[0], mid: price[1], far: price[2] }
+}
+
+test "an order has the warning just when a made-up price is behind one of its plans" {
+  // A cookbook goes at the 8 lb rate in a Small, and the 30 lb in a Large, but never at half a
+  // pound.
+  (row, is_used) = each((0, false), (5, true), (9, true))
+  left_over = each(Zone.near, Zone.mid, Zone.far)
+  var shop = example.example_shop()
+  shop.order = Order { quantities: Map.of([3], id => (id, 1)), zone: each(Zone.near, Zone.far) }
+  shop.rates = example.rates.map(rate => own_rate(rate))
+  shop.rates[row] = own_rate(example.rates[row], but_for: left_over)
+  expect open_shop(shop).count(css(".example-note"))
+    == Int(is_used and left_over == shop.order.zone)
+}
+
+test "with nothing on order, the warning stays until each of the example's rows has been changed" {
+  var shop = example.example_shop()
+  shop.order.quantities.clear()
+  entered = each(0, 1, 10, 11)
+  for at in 0..entered { shop.rates[at] = own_rate(shop.rates[at]) }
+  expect open_shop(shop).count(css(".example-note")) == Int(entered < 11)
 }
 
 test "every screen fits a phone" {
