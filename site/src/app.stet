@@ -7,8 +7,9 @@ import ./backup_screen { BackupScreen }
 import ./boxes_screen { BoxesScreen }
 import ./costs_screen { CostsScreen }
 import ./desk
-import ./example
+import ./example { is_made_up }
 import ./items_screen { ItemsScreen }
+import ./postage { Zone }
 import ./postage_screen { PostageScreen }
 import ./sheet { Sheet }
 
@@ -36,9 +37,7 @@ view Page() {
       >
         view label(each) { {each.label} }
       </tabs.Tabs>
-      if desk.current.rates == example.rates {
-        <p class="example-note">"The example's rates are made up. Enter yours under Postage."</p>
-      }
+      <ExampleNote/>
       <UndoButtons/>
     </header>
     <main class.settings={@screen != :order}>
@@ -61,6 +60,18 @@ view Page() {
     <toasts.ToastList/>
     <tooltips.Tooltips/>
   </div>
+}
+
+// A single price may match the example's by chance, so that only counts while a plan uses it.
+view ExampleNote() {
+  live has_row = desk.current.rates.any(rate => Zone.all.all(zone => is_made_up(rate, zone)))
+  live is_in_a_plan = desk.options.any(
+    plan => plan.parcels().any(parcel => is_made_up(parcel.rate, desk.planned.order.zone))
+  )
+
+  if @has_row or @is_in_a_plan {
+    <p class="example-note">"You still have made-up rates. Enter yours under Postage."</p>
+  }
 }
 
 view UndoButtons() {

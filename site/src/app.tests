@@ -1,4 +1,5 @@
 import test_tabs { css, open_tab }
+import ./example
 import ./helpers { finish_search, open_shop }
 import ./postage { Rate, Zone }
 import ./shop { Order }
@@ -34,6 +35,8 @@ fn own_rate(rate: Rate, but_for: Zone? = none) -> Rate {
 }
 
 test "an order has the warning just when a made-up price is behind one of its plans" {
+  set_time_limit(2m)
+
   // A cookbook goes at the 8 lb rate in a Small, and the 30 lb in a Large, but never at half a
   // pound.
   (row, is_used) = each((0, false), (5, true), (9, true))

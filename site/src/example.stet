@@ -2,7 +2,7 @@
 import ./goods { Carton, Fragility, Item, Padding, Stock }
 import ./measures { Measured, Price, Side, Weight }
 import ./parcel { Material, Supplies }
-import ./postage { Rate }
+import ./postage { Rate, Zone }
 import ./profit { Fees }
 import ./shop { Order, Shop }
 
@@ -66,6 +66,11 @@ pub const rates: List<Rate> = [
   Rate { id: 10, up_to: 30.0, near: 19.4, mid: 36.2, far: 56.9 },
   Rate { id: 11, up_to: 50.0, near: 34.5, mid: 58.4, far: 88.0 },
 ]
+
+// Whether this row still has the price that it came with.
+pub fn is_made_up(rate: Rate, zone: Zone) -> Bool {
+  rates.any(it => it.id == rate.id and it.to(zone) == rate.to(zone))
+}
 
 pub fn example_shop() -> Shop {
   Shop {
