@@ -37,3 +37,11 @@ test "the page warns while it has the example's made-up rates" {
   tab.click("Undo")
   expect saved_shop(tab) == small_shop()
 }
+
+test "a stray press on Load the example doesn't lose the shop" {
+  tab = open_shop()
+  tab.click("Backup")
+  tab.click("Load the example")
+  tab.reload()
+  expect saved_shop(tab) == small_shop()
+}
