@@ -45,3 +45,21 @@ test "a stray press on Load the example doesn't lose the shop" {
   tab.reload()
   expect saved_shop(tab) == small_shop()
 }
+
+test "no single press on this screen loses anything, and nor does picking the wrong backup" {
+  set_time_limit(2m)
+  tab = open_shop()
+  tab.click("Backup")
+  labels = tab.texts(css("[role=tabpanel] button"))
+  expect labels.size >= 3
+  for label in labels {
+    tab.click(label)
+    tab.reload()
+    expect saved_shop(tab) == small_shop()
+    tab.click("Backup")
+  }
+
+  open_file(tab, json.encode(example_shop()))
+  tab.reload()
+  expect saved_shop(tab) == small_shop()
+}
