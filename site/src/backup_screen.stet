@@ -3,6 +3,7 @@ import browser
 import icons { Icon }
 import json
 import uploads
+import widgets/dialog
 import ./desk
 import ./example { example_shop }
 import ./shop { Order, Shop }
@@ -12,6 +13,12 @@ pub view BackupScreen() {
     <BackupCard/>
     <StartOverCard/>
   </div>
+  <dialog.ConfirmDialog/>
+}
+
+fn is_sure(question: Str, accept: Str) -> Bool {
+  detail = "This can't be undone once you reload or close the page."
+  await dialog.confirm(question, detail: detail, accept: accept, is_destructive: true)
 }
 
 view BackupCard() {
@@ -22,7 +29,8 @@ view BackupCard() {
 
     found = Shop.read((await Files.read_text(file)) else "")
     @was_refused = found is none
-    if found is some(backup) {
+    backup = found else return
+    if await is_sure("Replace your whole shop with this backup?", "Replace") {
       desk.change_and_tell("Opened the backup.", it => it = copy backup)
     }
   }
@@ -51,13 +59,23 @@ view BackupCard() {
 }
 
 view StartOverCard() {
-  fn clear() {
+  action clear() {
+    skip if running
+
+    if not await is_sure("Remove every item and box, and the order?", "Remove") { return }
     desk.change_and_tell("Removed every item and box.", it => it = Shop {
       ..it,
       items: [],
       cartons: [],
       order: Order {},
     })
+  }
+
+  action load_example() {
+    skip if running
+
+    if not await is_sure("Replace your whole shop with the example?", "Replace") { return }
+    desk.change_and_tell("Loaded the example.", it => it = example_shop())
   }
 
   <section class="card stack">
@@ -67,9 +85,7 @@ view StartOverCard() {
     </hgroup>
     <div class="row">
       <button on.click={clear()}>"Remove all items and boxes"</button>
-      <button on.click={desk.change_and_tell("Loaded the example.", it => it = example_shop())}>
-        "Load the example"
-      </button>
+      <button on.click={load_example()}>"Load the example"</button>
     </div>
   </section>
 }

@@ -15,8 +15,10 @@ test "a backup brings back what starting over removed" {
   tab.click("Backup")
   tab.click("Download a backup")
   tab.click("Remove all items and boxes")
+  tab.click("Remove")
   expect saved_shop(tab) == Shop { ..small_shop(), items: [], cartons: [], order: Order {} }
   open_file(tab, tab.downloads()[0].body)
+  tab.click("Replace")
   expect saved_shop(tab) == small_shop()
 }
 
@@ -33,6 +35,7 @@ test "the page warns while it has the example's made-up rates" {
   expect tab.count(css(".example-note")) == 0
   tab.click("Backup")
   tab.click("Load the example")
+  tab.click("Replace")
   expect tab.count(css(".example-note")) == 1
   tab.click("Undo")
   expect saved_shop(tab) == small_shop()
@@ -61,5 +64,18 @@ test "no single press on this screen loses anything, and nor does picking the wr
 
   open_file(tab, json.encode(example_shop()))
   tab.reload()
+  expect saved_shop(tab) == small_shop()
+}
+
+test "saying no changes nothing" {
+  tab = open_shop()
+  tab.click("Backup")
+  for label in ["Remove all items and boxes", "Load the example"] {
+    tab.click(label)
+    tab.click("Cancel")
+  }
+
+  open_file(tab, json.encode(example_shop()))
+  tab.click("Cancel")
   expect saved_shop(tab) == small_shop()
 }
