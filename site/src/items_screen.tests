@@ -57,3 +57,11 @@ test "editing or removing an item changes the order that has it" {
   expect tab.texts(css(".steps strong")) == ["Book", "Book"]
   expect tab.texts(css(".receipt dd")).first() == "$42.00"
 }
+
+test "a reload doesn't throw away a half-entered item without asking" {
+  tab = open_items()
+  tab.click("Add an item")
+  fill_in(tab, [("Name", "Jam"), ("Length (in)", "2"), ("Width (in)", "2.5")])
+  tab.reload()
+  expect tab.browser_messages() == ["Leave site?"]
+}
