@@ -1,4 +1,4 @@
-import test_tabs { css, open_tab }
+import test_tabs { BrowserTab, css, open_tab }
 import ./example
 import ./helpers { finish_search, open_shop }
 import ./postage { Rate, Zone }
@@ -55,6 +55,66 @@ test "with nothing on order, the warning stays until each of the example's rows 
   entered = each(0, 1, 10, 11)
   for at in 0..entered { shop.rates[at] = own_rate(shop.rates[at]) }
   expect open_shop(shop).count(css(".example-note")) == Int(entered < 11)
+}
+
+// Each kind of place where the seller types.
+table Entry | screen: Str | opener: Str          | field: Str {
+  quantity  | "Order"     | ""                   | "Quantity of Book"
+  buyer     | "Order"     | ""                   | "Buyer"
+  item      | "Items"     | "Edit Vase"          | "Price ($)"
+  carton    | "Boxes"     | "Edit Flat"          | "Cost ($)"
+  rate      | "Postage"   | "Edit the 2 lb rate" | "Far ($)"
+  cell      | "Postage"   | ""                   | ""
+  divisor   | "Postage"   | ""                   | "Cubic inches to a pound"
+  fee       | "Costs"     | ""                   | "Share (%)"
+}
+
+fn begin_typing(tab: BrowserTab, entry: Entry) {
+  tab.click(css("[role=tab]", text: entry.screen))
+  if entry == :cell {
+    tab.double_click(css("td", text: "$5.00"))
+    tab.type(css("td input"), "3")
+    return
+  }
+
+  if entry.opener == "" {
+    tab.type(entry.field, "3")
+    return
+  }
+
+  // A dialog's entry still isn't saved once its field has been left.
+  tab.click(entry.opener)
+  tab.type(entry.field, "3")
+  tab.press("tab")
+}
+
+test "the browser asks before a reload loses anything that's been typed" {
+  set_time_limit(2m)
+  tab = open_shop()
+  for at, entry in Entry.all {
+    begin_typing(tab, entry)
+    tab.reload()
+    expect tab.browser_messages().size == at + 1
+  }
+}
+
+test "it doesn't ask once an entry has been saved or given up" {
+  set_time_limit(2m)
+  tab = open_shop()
+  for entry in Entry.all {
+    if entry.opener != "" or entry == :cell {
+      begin_typing(tab, entry)
+      tab.press("escape")
+      tab.reload()
+    }
+
+    begin_typing(tab, entry)
+    before = tab.stored(:local, "shop")
+    if entry.opener == "" { tab.press("enter") } else { tab.click("Save") }
+    tab.reload()
+    expect tab.stored(:local, "shop") != before
+    expect tab.browser_messages().is_empty()
+  }
 }
 
 test "every screen fits a phone" {
