@@ -1,5 +1,7 @@
 // An order packing sheet, which fits items into the boxes on hand and shows what the seller keeps.
+import form_state
 import icons { Icon }
+import router
 import widgets/tabs
 import widgets/toasts
 import widgets/tooltips
@@ -24,6 +26,14 @@ table Screen | label: Str {
 
 view Page() {
   var screen = Screen.order
+  var is_typing = false
+
+  // A field isn't saved until it's left, nor a dialog's form until Save is pressed.
+  task keep_entries {
+    run while @is_typing or form_state.is_dirty("editor")
+
+    await router.ask_before_leaving("Leave without saving?")
+  }
 
   <div class="app">
     <header class="masthead screen-only">
@@ -40,7 +50,12 @@ view Page() {
       <ExampleNote/>
       <UndoButtons/>
     </header>
-    <main class.settings={@screen != :order}>
+    <main
+      class.settings={@screen != :order}
+      on.input={@is_typing = true}
+      on.change={@is_typing = false}
+      on.focusin={@is_typing = false}
+    >
       if desk.is_unreadable {
         <p class="alert warning" role="alert">
           "Your saved shop couldn't be read, so this is the example."

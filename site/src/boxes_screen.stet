@@ -71,7 +71,7 @@ view BoxDialog(carton: Carton?, on.close) {
   }
 
   <dialog.AlertDialog aria-label={@title} on.close={on.close()}>
-    <form edits={edit @draft} key="box" on.submit={save(form)}>
+    <form id="editor" edits={edit @draft} key="box" on.submit={save(form)}>
       <h2>{@title}</h2>
       <label>"Name" <input value={edit @draft.name}/></label>
       <p class="muted">"Measure inside, with the opening at the top."</p>

@@ -74,7 +74,7 @@ view ItemDialog(item: Item?, on.close) {
   }
 
   <dialog.AlertDialog aria-label={@title} on.close={on.close()}>
-    <form edits={edit @draft} key="item" on.submit={save(form)}>
+    <form id="editor" edits={edit @draft} key="item" on.submit={save(form)}>
       <h2>{@title}</h2>
       <label>"Name" <input value={edit @draft.name}/></label>
       <SizeFields size={edit @draft.size}/>
