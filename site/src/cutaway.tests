@@ -31,3 +31,10 @@ test "an item is drawn where it sits inside its padding" {
 test "the floor of an 8 × 5 box is drawn to scale" {
   expect points(open_shop(), 2, ".carton :first-child") == "0,0 700,400 262,650 -437,250"
 }
+
+test "the printed box has all its pieces, though the slider was left at the first" {
+  tab = open_shop()
+  tab.type("Pieces shown in parcel 2", "1")
+  tab.set_printing(true)
+  expect tab.texts(css(".parcel:nth-of-type(2) .cutaway text")) == ["1", "2"]
+}
