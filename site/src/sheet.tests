@@ -68,3 +68,23 @@ test "the printed sheet names the buyer, if there is one" {
   expect printed_title(Order { buyer: " Ann ", zone: :far }) == "Packing sheet for Ann · Far zone"
   expect printed_title(Order {}) == "Packing sheet · Midway zone"
 }
+
+test "the printed sheet has the whole of the chosen plan, however the screen was left" {
+  set_time_limit(2m)
+  tab = open_shop()
+  tab.click(css(".rival-title", text: "Big"))
+  tab.click("Compare all 4 ways to send it")
+  for shown in 0..=3 {
+    tab.type("Pieces shown in parcel 1", "{shown}")
+    expect tab.texts(css(".cutaway text")).size == shown
+
+    tab.set_printing(true)
+    expect tab.texts(css("h2, h3"))
+      == ["Packing sheet · Midway zone", "Big", "Where the money goes"]
+    expect tab.texts(css(".cutaway text")).sorted() == ["1", "2", "3"]
+    expect tab.texts(css(".layer text")) == ["1↑", "2", "3"]
+    expect tab.texts(css(".steps strong")) == ["Vase", "Book", "Book"]
+    expect tab.texts(css(".stamp strong, .kept dd")) == ["$35.00", "$12.78"]
+    tab.set_printing(false)
+  }
+}
