@@ -17,8 +17,12 @@ figcaption { display: flex; align-items: center; gap: 0.75rem; color: var(--mute
 figcaption input { flex: 1; min-width: 0 }
 figcaption span { min-width: 7.5em; text-align: end; font-variant-numeric: tabular-nums }
 
+@media screen {
+  .piece:not(.packed) { visibility: hidden }
+}
+
 @media screen and (prefers-reduced-motion: no-preference) {
-  .piece { animation: lower 0.3s ease-out }
+  .packed { animation: lower 0.3s ease-out }
 }
 
 @keyframes lower {

@@ -22,9 +22,11 @@ pub view Cutaway(packing: Packing, label: Str) {
     <svg viewBox={frame(@room, @flap)} role="img" aria-label="Inside {label}">
       <FarWalls room={@room} flap={@flap}/>
       for step in @steps {
-        if step.number <= @shown {
-          <Wrapped step={step} largest_text={(@room.right + @room.front).units / 18}/>
-        }
+        <Wrapped
+          step={step}
+          is_packed={step.number <= @shown}
+          largest_text={(@room.right + @room.front).units / 18}
+        />
       }
       <polygon class="near-wall" points={front_face(@room)}/>
       <polygon class="near-wall" points={right_face(@room)}/>
@@ -82,7 +84,8 @@ view FarWalls(room: Block, flap: Inches) {
   </g>
 }
 
-view Wrapped(step: Step, largest_text: Int) {
+// Paper has no slider, so a piece is printed even if it isn't packed yet.
+view Wrapped(step: Step, is_packed: Bool, largest_text: Int) {
   live bare = step.bare()
   live middle = project(
     (@bare.left + @bare.right).div(2, :down),
@@ -91,7 +94,7 @@ view Wrapped(step: Step, largest_text: Int) {
   )
   live narrowest = min(step.piece.space.size().length, step.piece.space.size().width).units
 
-  <g class="piece" style.--hue="{hue_of(step.piece.item)}">
+  <g class="piece" class.packed={is_packed} style.--hue="{hue_of(step.piece.item)}">
     <Solid class="bare" block={@bare}/>
     <Solid class="padding" block={step.piece.space}/>
     <text x={@middle.x} y={@middle.y} font-size={min(largest_text, @narrowest * 6 / 10)}>
