@@ -110,7 +110,13 @@ view RateDialog(rate: Rate?, on.close) {
   }
 
   <dialog.AlertDialog aria-label={@title} on.close={on.close()}>
-    <form id="editor" edits={edit @draft} key="rate" on.submit={save(form)} on.input={@was_refused = false}>
+    <form
+      id="editor"
+      edits={edit @draft}
+      key="rate"
+      on.submit={save(form)}
+      on.input={@was_refused = false}
+    >
       <h2>{@title}</h2>
       <label>"Up to (lb)" <input inputmode="decimal" value={edit @draft.up_to}/></label>
       <div class="fields">
