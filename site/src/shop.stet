@@ -154,6 +154,13 @@ pub fn Shop.plans(self) -> List<Plan> {
 // Returns false, and changes nothing, if the order would have too many pieces.
 pub fn Shop.set_quantity(edit self, id: Int, wanted: Int) -> Bool {
   claim if (old self).is_well_formed() { @is_well_formed() }
+  claim result == (0 <= wanted <= 40 and old @pieces_wanted() - old @quantity(id) + wanted <= 40)
+  claim if result { @quantity(id) == wanted } else { identical(self, old self) }
+  claim every other: Int { other == id or @quantity(other) == old @quantity(other) }
+  claim identical(self, Shop {
+    ..old self,
+    order: Order { ..old @order, quantities: @order.quantities },
+  })
 
   quantity = Quantity.of(wanted) else return false
   if @piece_count() - @quantity(id) + quantity > max_pieces { return false }
@@ -164,6 +171,18 @@ pub fn Shop.set_quantity(edit self, id: Int, wanted: Int) -> Bool {
 // Each of these replaces the one with the same id, or else adds it under a new id.
 pub fn Shop.save_item(edit self, item: Item) {
   claim if (old self).is_well_formed() { @is_well_formed() }
+  claim any saved in @items { saved == Item { ..item, id: saved.id } }
+  claim @items.size == old @items.size + Int(not (old @items).any(it => it.id == item.id))
+  claim every at, was in old @items {
+    @items[at] == was or (was.id == item.id and @items[at] == item)
+  }
+
+  claim every was in old @items { @quantity(was.id) == old @quantity(was.id) }
+  claim identical(self, Shop {
+    ..old self,
+    items: @items,
+    order: Order { ..old @order, quantities: @order.quantities },
+  })
 
   match @items.find_where(it => it.id == item.id) {
     some(at) => @items[at] = item
@@ -179,6 +198,13 @@ pub fn Shop.save_item(edit self, item: Item) {
 
 pub fn Shop.save_carton(edit self, carton: Carton) {
   claim if (old self).is_well_formed() { @is_well_formed() }
+  claim any saved in @cartons { saved == Carton { ..carton, id: saved.id } }
+  claim @cartons.size == old @cartons.size + Int(not (old @cartons).any(it => it.id == carton.id))
+  claim every at, was in old @cartons {
+    @cartons[at] == was or (was.id == carton.id and @cartons[at] == carton)
+  }
+
+  claim identical(self, Shop { ..old self, cartons: @cartons })
 
   match @cartons.find_where(it => it.id == carton.id) {
     some(at) => @cartons[at] = carton
@@ -190,6 +216,12 @@ pub fn Shop.save_carton(edit self, carton: Carton) {
 // with the same limit.
 pub fn Shop.save_rates(edit self, changed: [Rate]) -> Bool {
   claim if (old self).is_well_formed() { @is_well_formed() }
+  claim result or identical(self, old self)
+  claim @rates.size >= old @rates.size and every at, was in old @rates {
+    @rates[at] == was or (@rates[at].id == was.id and changed.has(@rates[at]))
+  }
+
+  claim identical(self, Shop { ..old self, rates: @rates })
 
   var rates = @rates
   for rate in changed {
@@ -207,6 +239,19 @@ pub fn Shop.save_rates(edit self, changed: [Rate]) -> Bool {
 // It leaves the order too, since a later item may be given its id.
 pub fn Shop.remove_item(edit self, id: Int) {
   claim if (old self).is_well_formed() { @is_well_formed() }
+  claim every item: Item {
+    @items.has(item) == ((old @items).has(item) and item.id != id)
+  }
+
+  claim every other: Int {
+    @quantity(other) == if other == id { 0 } else { old @quantity(other) }
+  }
+
+  claim identical(self, Shop {
+    ..old self,
+    items: @items,
+    order: Order { ..old @order, quantities: @order.quantities },
+  })
 
   spec was = self
   @items.retain(item => item.id != id)
@@ -217,12 +262,22 @@ pub fn Shop.remove_item(edit self, id: Int) {
 
 pub fn Shop.remove_carton(edit self, id: Int) {
   claim if (old self).is_well_formed() { @is_well_formed() }
+  claim every carton: Carton {
+    @cartons.has(carton) == ((old @cartons).has(carton) and carton.id != id)
+  }
+
+  claim identical(self, Shop { ..old self, cartons: @cartons })
 
   @cartons.retain(carton => carton.id != id)
 }
 
 pub fn Shop.remove_rate(edit self, id: Int) {
   claim if (old self).is_well_formed() { @is_well_formed() }
+  claim every rate: Rate {
+    @rates.has(rate) == ((old @rates).has(rate) and rate.id != id)
+  }
+
+  claim identical(self, Shop { ..old self, rates: @rates })
 
   @rates.retain(rate => rate.id != id)
 }
