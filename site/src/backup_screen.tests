@@ -30,6 +30,16 @@ test "any other file is refused, and changes nothing" {
   expect saved_shop(tab) == small_shop()
 }
 
+test "a shop that isn't well formed is neither opened as a backup nor read from a save" {
+  var odd = small_shop()
+  odd.items[1].id = 1
+  tab = open_shop()
+  tab.click("Backup")
+  open_file(tab, json.encode(odd))
+  expect tab.is_visible("That file isn't a backup from this page.")
+  expect open_shop(odd).is_visible("Your saved shop couldn't be read, so this is the example.")
+}
+
 test "the page warns while it has the example's made-up rates" {
   tab = open_shop()
   expect tab.count(css(".example-note")) == 0
