@@ -22,6 +22,7 @@ main.settings { max-width: 68rem }
 [role="tabpanel"] { margin: 0; padding: 0 }
 h1, h2, h3 { margin: 0; font-family: var(--font-heading) }
 h2, h3, strong { overflow-wrap: anywhere }
+dialog h2:has(+ p) { margin-bottom: 1rem }
 .card { padding: 1rem; background: var(--paper) }
 .card > header { margin: 0 }
 .columns { align-items: start }
