@@ -1,5 +1,5 @@
 import test_tabs { css }
-import ./helpers { open_shop }
+import ./helpers { finish_search, open_shop }
 import ./postage { Zone }
 import ./profit { sale_of }
 
@@ -77,4 +77,33 @@ test "three lampshades need two boxes, though a Large has the volume" {
 
 test "the order that the page opens on goes in a Small and a Medium" {
   expect cheapest(example_shop()) == "Small + Medium for 30.48, keeping 69.48"
+}
+
+const all_but_the_skillet: List<Ware> = [:mug, :honey, :book, :shade, :brass, :cactus, :throw]
+
+const doubt = "With more than five pieces, there may be a cheaper way to pack this."
+
+test "seven pieces that the search doesn't get in one Large aren't plainly the cheapest"
+    with test_tabs {
+  tab = open_shop(ordering(all_but_the_skillet, :mid))
+  expect tab.texts(css(".rival[aria-pressed=true] .rival-cost")) == ["$50.30 to pack and send"]
+  expect tab.texts(css(".rival .badge")) == ["Cheapest found"]
+  expect tab.is_visible(doubt)
+}
+
+test "the opening order is the cheapest, until a sixth piece is added" with test_tabs {
+  tab = open_shop(example_shop())
+  marked = css(".rival:has(.badge) :is(.badge, .rival-title, .rival-cost)")
+  expect tab.texts(marked) == ["Cheapest", "Small + Medium", "$30.48 to pack and send"]
+  expect not tab.is_visible(doubt)
+
+  tab.click("One more Cookbook")
+  finish_search()
+  expect tab.texts(marked) == ["Cheapest found", "Medium + Medium", "$35.29 to pack and send"]
+  expect tab.is_visible(doubt)
+
+  // The six pieces' plan stays in view during the next search, and so does the doubt about it.
+  tab.click("One less Cookbook")
+  expect tab.texts(marked) == ["Cheapest found", "Medium + Medium", "$35.29 to pack and send"]
+  expect tab.is_visible(doubt)
 }
