@@ -43,8 +43,8 @@ view Rival(label: Str, plan: Plan?, children: view()) {
     >
       <span class="row">
         <span class="eyebrow">{label}</span>
-        if desk.options.first()?.cost() == found.cost() {
-          <span class="badge success end">"Cheapest"</span>
+        if desk.planned.mark_for(found, desk.options) is some(mark) {
+          <span class="badge success end">{mark.label}</span>
         }
       </span>
       <strong class="rival-title">{found.title()}</strong>

@@ -151,6 +151,25 @@ pub fn Shop.plans(self) -> List<Plan> {
   find_plans(items, @cartons, @terms())
 }
 
+pub table Mark | label: Str {
+  cheapest     | "Cheapest"
+}
+
+// What a plan may be called, given all the plans that were found for this shop.
+pub fn Shop.mark_for(self, plan: Plan, found: [Plan]) -> Mark? {
+  claim (result is not none) == (found.first() is some(best) and best.cents() == plan.cents())
+
+  // The seller is never told that a plan is the cheapest if he could pay less.
+  claim if result == :cheapest and @is_well_formed() and @plans() returns plans and plans == found {
+    every rival: Plan {
+      if @could_send(rival) { plan.cents() <= rival.cents() }
+    }
+  }
+
+  if found.first()?.cost() != plan.cost() { return none }
+  :cheapest
+}
+
 // Returns false, and changes nothing, if the order would have too many pieces.
 pub fn Shop.set_quantity(edit self, id: Int, wanted: Int) -> Bool {
   claim if (old self).is_well_formed() { @is_well_formed() }
