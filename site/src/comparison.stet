@@ -20,6 +20,9 @@ pub view Comparison() {
         }
       </Rival>
     </div>
+    if desk.planned.may_miss_a_plan() {
+      <p class="muted">"With more than five pieces, there may be a cheaper way to pack this."</p>
+    }
     if desk.options.size > 1 { <AllPlans/> }
   </section>
 }

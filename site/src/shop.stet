@@ -151,13 +151,22 @@ pub fn Shop.plans(self) -> List<Plan> {
   find_plans(items, @cartons, @terms())
 }
 
+// Whether the order is too large for the search to be sure of finding its cheapest plan.
+pub fn Shop.may_miss_a_plan(self) -> Bool {
+  claim result == (@pieces_wanted() > 5)
+
+  @piece_count() > 5
+}
+
 pub table Mark | label: Str {
-  cheapest     | "Cheapest"
+  cheapest | "Cheapest"
+  cheapest_found | "Cheapest found"
 }
 
 // What a plan may be called, given all the plans that were found for this shop.
 pub fn Shop.mark_for(self, plan: Plan, found: [Plan]) -> Mark? {
   claim (result is not none) == (found.first() is some(best) and best.cents() == plan.cents())
+  claim if result is some(mark) { (mark == :cheapest_found) == (@pieces_wanted() > 5) }
 
   // The seller is never told that a plan is the cheapest if he could pay less.
   claim if result == :cheapest and @is_well_formed() and @plans() returns plans and plans == found {
@@ -167,7 +176,7 @@ pub fn Shop.mark_for(self, plan: Plan, found: [Plan]) -> Mark? {
   }
 
   if found.first()?.cost() != plan.cost() { return none }
-  :cheapest
+  if @may_miss_a_plan() { :cheapest_found } else { :cheapest }
 }
 
 // Returns false, and changes nothing, if the order would have too many pieces.
