@@ -1,9 +1,10 @@
 // A packing as a person follows it: numbered steps, a layer at a time.
+import ./cautions { Cautions, are_called_for, cautions_for }
 import ./goods { Item }
 import ./measures { Inches, plain }
 import ./packing { Block, Packing, Piece }
 
-pub data Step { key number: Int, piece: Piece, padding: Inches }
+pub data Step { key number: Int, piece: Piece, padding: Inches, cautions: Cautions }
 
 // Each layer is read like a page, from the back left corner.
 pub fn steps_of(packing: Packing) -> List<Step> {
@@ -11,6 +12,7 @@ pub fn steps_of(packing: Packing) -> List<Step> {
   claim every at, step in result { step.number == at + 1 }
   claim every step in result { step.padding == packing.padding.around(step.piece.item) }
   claim every step in result { is_true_to_size(step.bare(), step.piece.item) }
+  claim every step in result { are_called_for(step.cautions, step.piece, packing.pieces) }
 
   // Following the numbers never means sliding a piece under one that's already in.
   claim every later in 0..result.size {
@@ -20,7 +22,9 @@ pub fn steps_of(packing: Packing) -> List<Step> {
   pieces = packing.pieces.sorted_by(it => (it.layer, it.space.back, it.space.left))
   var steps = List<Step>()
   for at, piece in pieces {
-    steps.push(Step { number: at + 1, piece, padding: packing.padding.around(piece.item) })
+    padding = packing.padding.around(piece.item)
+    cautions = cautions_for(piece, packing.pieces)
+    steps.push(Step { number: at + 1, piece, padding, cautions })
   }
 
   steps
