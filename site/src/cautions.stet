@@ -33,6 +33,22 @@ fn resting_area(upper: Block, lower: Block) -> Int {
   max(length.units, 0) * max(width.units, 0)
 }
 
+pub fn Cautions.sentences(self) -> List<Text> {
+  claim result.size == Int(not @could_crush.is_empty()) + Int(@could_topple)
+
+  var sentences = List<Text>()
+  if not @could_crush.is_empty() {
+    names = @could_crush.map(item => item.name).join(", ")
+    sentences.push("It rests on something lighter and fragile: {names}. Add padding between them.")
+  }
+
+  if @could_topple {
+    sentences.push("Less than half of its base is supported. Prop it up with fill.")
+  }
+
+  sentences
+}
+
 // Each item that's at risk is named once, and no other is. Exactly half of a base is enough.
 pub spec fn are_called_for(cautions: Cautions, piece: Piece, pieces: [Piece]) -> Bool {
   space = piece.space

@@ -90,3 +90,14 @@ test "every step of a random heap has the cautions that the slow model finds" (s
       == (top.item.is_upright and top.layer > 1 and below.size * 2 < squares.size)
   }
 }
+
+test "a step can have both cautions" {
+  expect Cautions {
+    could_crush: [Item { ..glass, name: "Vase" }, Item { ..glass, name: "Bowl" }],
+    could_topple: true,
+  }.sentences()
+    == [
+      "It rests on something lighter and fragile: Vase, Bowl. Add padding between them.",
+      "Less than half of its base is supported. Prop it up with fill.",
+    ]
+}

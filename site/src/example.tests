@@ -1,4 +1,4 @@
-import test_tabs { css }
+import test_tabs { BrowserTab, css }
 import ./helpers { finish_search, open_shop }
 import ./postage { Zone }
 import ./profit { sale_of }
@@ -106,4 +106,34 @@ test "the opening order is the cheapest, until a sixth piece is added" with test
   tab.click("One less Cookbook")
   expect tab.texts(marked) == ["Cheapest found", "Medium + Medium", "$35.29 to pack and send"]
   expect tab.is_visible(doubt)
+}
+
+// The name of each step that has a caution, and then what it says.
+fn cautions(tab: BrowserTab) -> List<Text> {
+  tab.texts(css(".steps li:has(.caution) :is(strong, .caution)"))
+}
+
+const prop_it_up = "Less than half of its base is supported. Prop it up with fill."
+
+test "a skillet on a mug has the only caution, on screen and in print" with test_tabs {
+  tab = open_shop(ordering([:mug, :book, :pan, :throw, :throw], :mid))
+  expect tab.texts(css(".rival[aria-pressed=true] :is(.rival-title, .rival-cost)"))
+    == ["Large", "$39.49 to pack and send"]
+  tab.set_printing(each(false, true))
+  expect cautions(tab) == [
+    "Iron skillet",
+    "It rests on something lighter and fragile: Stoneware mug. Add padding between them.",
+  ]
+}
+
+test "a cactus on a fifth of its base has the only caution, on screen and in print" with test_tabs {
+  tab = open_shop(ordering([:book, :shade, :cactus, :pan, :throw], :mid))
+  expect tab.texts(css(".rival[aria-pressed=true] :is(.rival-title, .rival-cost)"))
+    == ["Large", "$39.69 to pack and send"]
+  tab.set_printing(each(false, true))
+  expect cautions(tab) == ["Potted cactus", prop_it_up]
+}
+
+test "in the opening order only the honey has a caution" with test_tabs {
+  expect cautions(open_shop(example_shop())) == ["Jar of honey", prop_it_up]
 }

@@ -14,3 +14,4 @@ text { fill: #211a13; font-weight: 700; text-anchor: middle; dominant-baseline: 
 .steps { flex: 1 1 15rem }
 .steps li { display: flex; gap: 0.5rem; margin: 0 0 0.5rem; line-height: 1.3 }
 .steps small { display: block; color: var(--muted-foreground) }
+.caution { display: flex; gap: 0.35rem; margin: 0.25rem 0 0; font-size: 0.85rem; font-weight: 600 }

@@ -1,4 +1,5 @@
 // A box from above, once for each layer, with the list of what goes in that layer.
+import icons { Icon }
 import ./measures { Measured }
 import ./packing { Block, Packing }
 import ./steps { Step, steps_of }
@@ -47,7 +48,13 @@ view Layer(layer: Int, steps: List<Step>, inside: Measured) {
       for step in @own_steps {
         <li>
           <Swatch item={step.piece.item} label="{step.number}"/>
-          <div><strong>{step.piece.item.name}</strong><small>{step.instruction()}</small></div>
+          <div>
+            <strong>{step.piece.item.name}</strong>
+            <small>{step.instruction()}</small>
+            for sentence in step.cautions.sentences() {
+              <p class="caution warning"><Icon name={icons.triangle_alert}/>{sentence}</p>
+            }
+          </div>
         </li>
       }
     </ul>
