@@ -1,4 +1,4 @@
-import test_tabs { BrowserTab, css }
+import test_tabs { BrowserTab, css, open_tab }
 import ./helpers { open_shop, small_shop }
 
 with test_tabs
@@ -88,4 +88,45 @@ test "saying no changes nothing" {
   open_file(tab, json.encode(example_shop()))
   tab.click("Cancel")
   expect saved_shop(tab) == small_shop()
+}
+
+fn open_damaged(text: Str) -> BrowserTab {
+  tab = open_tab("/")
+  tab.store(:local, "shop", text)
+  tab.reload()
+  tab
+}
+
+const download_damaged = "Download the damaged save"
+
+// What Backup offers as the damaged save, if anything.
+fn offered(tab: BrowserTab) -> Text? {
+  tab.click(css("[role=tab]", text: "Backup"))
+  if not tab.is_visible(download_damaged) { return none }
+  tab.click(download_damaged)
+  tab.downloads().last()?.text()
+}
+
+fn discard(tab: BrowserTab) {
+  tab.click("Discard the damaged save")
+  tab.click("Discard")
+}
+
+test "a save that has lost its end can be downloaded, until it's discarded" {
+  whole = json.encode(Shop { ..small_shop(), order: Order { buyer: "Zoë 🌵" } })
+  damaged = whole.first_bytes(whole.size - 20)
+  tab = open_damaged(damaged)
+  expect tab.has_text(css("main > .alert"), "under Backup")
+  tab.click("One more Cookbook")
+  expect tab.has_text(css("main > .alert"), "under Backup")
+  tab.reload()
+  tab.click("Backup")
+  tab.click("Load the example")
+  tab.click("Replace")
+  expect offered(tab) == damaged
+
+  discard(tab)
+  expect offered(tab) is none
+  tab.reload()
+  expect offered(tab) is none and tab.count(css("main > .alert")) == 0
 }
