@@ -1,3 +1,4 @@
+import random
 import test_tabs { BrowserTab, css, open_tab }
 import ./helpers { open_shop, small_shop }
 
@@ -129,4 +130,58 @@ test "a save that has lost its end can be downloaded, until it's discarded" {
   expect offered(tab) is none
   tab.reload()
   expect offered(tab) is none and tab.count(css("main > .alert")) == 0
+}
+
+type Happening = damage | change | reload | start_over | open_backup | discard | think_better
+
+const damaged_texts: List<Text> = [`{"items":[{"id":1,"na`, "\u{feff} é\r\n\t\"🌵\" \n", ""]
+
+test "whatever happens, every tab offers the latest damaged save until it's discarded" {
+  set_time_limit(3m)
+  var rng = random.new(1)
+  var happenings =
+    List.filled_by(63, at => Happening.all[at % 7]) + List.filled(9, Happening.damage)
+  rng.shuffle(edit happenings)
+
+  tabs = [open_shop(), open_tab("/")]
+  var latest: Text? = none
+  for happening in happenings {
+    tab = tabs[rng.below(2)]
+    tab.click(css("[role=tab]", text: "Backup"))
+    match happening {
+      :damage => {
+        latest = damaged_texts[rng.below(3)]
+        tab.store(:local, "shop", latest)
+      }
+      :change => {
+        tab.click("Costs")
+        tab.type("Share (%)", if tab.value("Share (%)") == "1.00" { "2.00" } else { "1.00" })
+        tab.press("enter")
+      }
+      :reload => tab.reload()
+      :start_over => {
+        tab.click("Remove all items and boxes")
+        tab.click("Remove")
+      }
+      :open_backup => {
+        open_file(tab, json.encode(small_shop()))
+        tab.click("Replace")
+      }
+      :discard => if latest is not none {
+        sound = saved_shop(tab)
+        discard(tab)
+        latest = none
+        expect saved_shop(tab) == sound
+      }
+      :think_better => if latest is not none {
+        tab.click("Discard the damaged save")
+        tab.click("Cancel")
+      }
+    }
+
+    for each_tab in tabs {
+      expect offered(each_tab) == latest
+      expect each_tab.count(css("main > .alert")) == Int(latest is not none)
+    }
+  }
 }
