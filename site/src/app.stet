@@ -8,6 +8,7 @@ import widgets/tooltips
 import ./backup_screen { BackupScreen }
 import ./boxes_screen { BoxesScreen }
 import ./costs_screen { CostsScreen }
+import ./damaged_save
 import ./desk
 import ./example { is_made_up }
 import ./items_screen { ItemsScreen }
@@ -58,7 +59,12 @@ view Page() {
     >
       if desk.is_unreadable {
         <p class="alert warning" role="alert">
-          "Your saved shop couldn't be read, so this is the example."
+          "Your saved shop couldn't be read, so this is the example. "
+          "You can download the damaged save under Backup."
+        </p>
+      } else if damaged_save.text is not none {
+        <p class="alert warning screen-only" role="status">
+          "An earlier save couldn't be read. You can download or discard it under Backup."
         </p>
       }
       <tabs.Panel id="screens">

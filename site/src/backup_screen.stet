@@ -4,12 +4,14 @@ import icons { Icon }
 import json
 import uploads
 import widgets/dialog
+import ./damaged_save
 import ./desk
 import ./example { example_shop }
 import ./shop { Order, Shop }
 
 pub view BackupScreen() {
   <div class="columns">
+    if damaged_save.text is some(text) { <DamagedSaveCard text={text}/> }
     <BackupCard/>
     <StartOverCard/>
   </div>
@@ -19,6 +21,35 @@ pub view BackupScreen() {
 fn is_sure(question: Str, accept: Str) -> Bool {
   detail = "This can't be undone once you reload or close the page."
   await dialog.confirm(question, detail: detail, accept: accept, is_destructive: true)
+}
+
+view DamagedSaveCard(text: Text) {
+  action discard(seen: Text) {
+    skip if running
+
+    is_confirmed = await dialog.confirm(
+      "Discard the damaged save?",
+      detail: "This can't be undone.",
+      accept: "Discard",
+      is_destructive: true,
+    )
+    if is_confirmed { damaged_save.discard(seen) }
+  }
+
+  <section class="card stack">
+    <hgroup>
+      <h2>"A damaged save"</h2>
+      <p>
+        "This page couldn't read it, but has kept it as it was. Once mended, it opens as a backup."
+      </p>
+    </hgroup>
+    <div class="row">
+      <button on.click={Files.download(File([text], "pack-and-price-damaged.json"))}>
+        <Icon name={icons.download}/>"Download the damaged save"
+      </button>
+      <button class="ghost danger" on.click={discard(text)}>"Discard the damaged save"</button>
+    </div>
+  </section>
 }
 
 view BackupCard() {

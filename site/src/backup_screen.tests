@@ -1,5 +1,5 @@
 import random
-import test_tabs { BrowserTab, css, open_tab }
+import test_tabs { BrowserTab, css, open_tab, wait }
 import ./helpers { open_shop, small_shop }
 
 with test_tabs
@@ -38,7 +38,9 @@ test "a shop that isn't well formed is neither opened as a backup nor read from 
   tab.click("Backup")
   open_file(tab, json.encode(odd))
   expect tab.is_visible("That file isn't a backup from this page.")
-  expect open_shop(odd).is_visible("Your saved shop couldn't be read, so this is the example.")
+  expect open_shop(odd).texts(css("main > .alert")) == [
+    "Your saved shop couldn't be read, so this is the example. You can download the damaged save under Backup.",
+  ]
 }
 
 test "the page warns while it has the example's made-up rates" {
@@ -104,8 +106,12 @@ const download_damaged = "Download the damaged save"
 fn offered(tab: BrowserTab) -> Text? {
   tab.click(css("[role=tab]", text: "Backup"))
   if not tab.is_visible(download_damaged) { return none }
+
+  // Chromium drops a page's downloads after ten in a second.
+  wait(200ms)
+  earlier = tab.downloads().size
   tab.click(download_damaged)
-  tab.downloads().last()?.text()
+  tab.downloads()[earlier].text()
 }
 
 fn discard(tab: BrowserTab) {
@@ -184,4 +190,32 @@ test "whatever happens, every tab offers the latest damaged save until it's disc
       expect each_tab.count(css("main > .alert")) == Int(latest is not none)
     }
   }
+}
+
+test "of the saves that an earlier version of the page set aside, the latest is offered" {
+  tab = open_shop()
+  tab.store(:local, "shop.unread", "damage 1")
+  for number in 2..=10 { tab.store(:local, "shop.unread.{number}", "damage {number}") }
+  tab.reload()
+  expect offered(tab) == "damage 10"
+  discard(tab)
+  expect tab.stored_keys(:local) == ["shop"] and saved_shop(tab) == small_shop()
+}
+
+test "a damaged save is offered even if there's no room to copy it" {
+  tab = open_damaged("older")
+  tab.set_storage_full(true)
+  tab.store(:local, "shop", "newer")
+  tab.click("One more Cookbook")
+  tab.reload()
+  expect offered(tab) == "newer"
+}
+
+test "saying yes doesn't discard a save that was damaged after the question" {
+  tab = open_damaged("older")
+  tab.click("Backup")
+  tab.click("Discard the damaged save")
+  tab.store(:local, "shop", "newer")
+  tab.click("Discard")
+  expect offered(tab) == "newer"
 }

@@ -8,11 +8,13 @@ import ./plans { Plan, PlanId }
 import ./profit { sale_of }
 import ./shop { Order, Shop }
 
+pub const shop_key = "shop"
+
 var history = History<Shop>.new(max_steps: 100)
 
 // Undoing past another tab's change would erase it.
 live saved =
-  storage.slot("shop", example_shop(), from_text: Shop.read, on.outside_change: forget_history())
+  storage.slot(shop_key, example_shop(), from_text: Shop.read, on.outside_change: forget_history())
 
 pub live current = @saved.value
 pub live is_unreadable = @saved.is_unreadable
