@@ -1,6 +1,7 @@
 // The rate table, which is edited like a spreadsheet, and the divisor for bulky parcels.
 import calls
 import editing { Draft }
+import fields { Fields }
 import form_state
 import extra/data_table { actions_column, column }
 import extra/data_table/grid
@@ -8,10 +9,41 @@ import widgets/dialog
 import widgets/toasts
 import ./desk
 import ./editor { EditButton, FormButtons, ListHeader }
-import ./measures { Dimensions, dollars, plain, pounds_and_ounces }
-import ./postage { Rate, Zone, size_weight }
+import ./measures { Dimensions, Price, dollars, plain, pounds_and_ounces }
+import ./postage { Limit, Rate, Zone, size_weight }
+import ./written { read_dollars }
 
 const repeated_limit = "Two rates can't have the same weight."
+
+// A price that the grid reads with or without a dollar sign.
+data Dollars { price: Price }
+
+pub Dollars is Shown {
+  fn text(self) -> Text { @price.text() }
+}
+
+pub Dollars is FromText {
+  misfit = "Enter from $0 to $100,000, with at most two decimal places."
+
+  fn read(text: Str) -> Dollars? { Dollars { price: try Price.of(try read_dollars(text)) } }
+}
+
+data Row { key id: Int, up_to: Limit, near: Dollars, mid: Dollars, far: Dollars }
+pub Row is Fields
+
+fn row_for(rate: Rate) -> Row {
+  Row {
+    id: rate.id,
+    up_to: rate.up_to,
+    near: Dollars { price: rate.near },
+    mid: Dollars { price: rate.mid },
+    far: Dollars { price: rate.far },
+  }
+}
+
+fn Row.rate(self) -> Rate {
+  Rate { id: @id, up_to: @up_to, near: @near.price, mid: @mid.price, far: @far.price }
+}
 
 pub view PostageScreen() {
   <div class="columns">
@@ -25,11 +57,11 @@ view RateTable() {
   var open_id: Int? = none
 
   live columns = [column("up_to", "Up to")]
-    + Zone.all.map(zone => column(zone.name, zone.label, sortable: false))
+    + Zone.all.map(zone => column(zone.name, zone.label, sortable: false, numeric: true))
     + [actions_column("Edit")]
   live table = data_table.table(
-    desk.current.rates,
-    rate => "{rate.id}",
+    desk.current.rates.map(rate => row_for(rate)),
+    row => "{row.id}",
     @columns,
     default_sort: "up_to",
     is_paged: false,
@@ -53,7 +85,8 @@ view RateTable() {
       empty="You have no rates yet."
       style.max-height="70vh"
     >
-      view cell(rate, field) {
+      view cell(row, field) {
+        rate = row.rate()
         if Zone.from_name(field) is some(zone) {
           "{dollars(rate.to(zone))}"
         } else if field == "up_to" {
@@ -76,14 +109,14 @@ view RateTable() {
   </section>
 }
 
-fn save_cells(changes: List<grid.Edit<Rate>>) {
+fn save_cells(changes: List<grid.Edit<Row>>) {
   is_saved = desk.change(it => it.save_rates(changes.map(change => merged(change, it.rates))))
   if not is_saved { toasts.show(repeated_limit, kind: :warning) }
 }
 
 // Only the edited cells are taken, since another tab may have changed the rest of the row.
-fn merged(change: grid.Edit<Rate>, rates: [Rate]) -> Rate {
-  typed = change.after
+fn merged(change: grid.Edit<Row>, rates: [Rate]) -> Rate {
+  typed = change.after.rate()
   var rate = rates.first_where(it => it.id == typed.id) else return typed
   if change.fields.has("up_to") { rate.up_to = typed.up_to }
   if change.fields.has("near") { rate.near = typed.near }
@@ -120,14 +153,29 @@ view RateDialog(rate: Rate?, on.close) {
       <h2>{@title}</h2>
       <label>"Up to (lb)" <input inputmode="decimal" value={edit @draft.up_to}/></label>
       <div class="fields">
-        <label>"Near ($)" <input inputmode="decimal" value={edit @draft.near}/></label>
-        <label>"Midway ($)" <input inputmode="decimal" value={edit @draft.mid}/></label>
-        <label>"Far ($)" <input inputmode="decimal" value={edit @draft.far}/></label>
+        <PriceField label="Near ($)" price={edit @draft.near}/>
+        <PriceField label="Midway ($)" price={edit @draft.mid}/>
+        <PriceField label="Far ($)" price={edit @draft.far}/>
       </div>
       if @was_refused { <p class="alert danger" role="alert">{repeated_limit}</p> }
       <FormButtons can_remove={rate is not none} on.remove={remove()} on.close={on.close()}/>
     </form>
   </dialog.AlertDialog>
+}
+
+// The form reads a plain number by itself, in the seller's own language.
+view PriceField(label: Str, edit price: Draft<Price>) {
+  fn read_dollar_sign() {
+    typed = Text(@price.text())
+    if typed.has('$') and read_dollars(typed) is some(amount) {
+      editing.enter(edit @price, amount.text(), shown: typed)
+    }
+  }
+
+  <label>
+    {label}
+    <input inputmode="decimal" value={edit @price} on.input={read_dollar_sign()}/>
+  </label>
 }
 
 const foot_cube = Dimensions { length: 12.0, width: 12.0, height: 12.0 }

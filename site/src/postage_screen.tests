@@ -1,12 +1,13 @@
 import json
 import test_tabs { BrowserTab, css, open_tab }
+import ./example { example_shop }
 import ./helpers { fill_in, finish_search, open_shop, small_shop }
 import ./shop { Shop }
 
 with test_tabs
 
-fn open_postage() -> BrowserTab {
-  tab = open_shop()
+fn open_postage(shop: Shop = small_shop()) -> BrowserTab {
+  tab = open_shop(shop)
   tab.click(css("[role=tab]", text: "Postage"))
   tab
 }
@@ -88,4 +89,55 @@ test "typing over any cell changes that cell alone, whatever has been saved mean
     expected[at] = mine[at]
     expect tab.texts(css("td:not(:last-child)")) == expected
   }
+}
+
+fn saved_rates(tab: BrowserTab) -> List<Rate>? { Shop.read(try tab.stored(:local, "shop"))?.rates }
+
+// The chosen plan's boxes and cost, and what the seller keeps.
+fn outcome(tab: BrowserTab) -> List<Text> {
+  tab.click("Order")
+  finish_search()
+  tab.texts(css(".rival[aria-pressed=true] :is(.rival-title, .rival-cost, .rival-kept)"))
+}
+
+test "prices with dollar signs can be pasted on a cell, and change only their own cells" {
+  tab = open_postage(example_shop())
+  tab.click(css("td", text: "$10.30"))
+  tab.paste(css("[role=grid]"), "$9.50\t$12.00\t$18.00")
+
+  var expected = example_shop().rates
+  expected[5] = Rate { id: 6, up_to: 8.0, near: 9.5, mid: 12.0, far: 18.0 }
+  expect saved_rates(tab) == expected
+  expect outcome(tab) == ["Small + Medium", "$27.68 to pack and send", "You keep $72.28"]
+}
+
+test "a price can be typed with a dollar sign, in a cell or in the dialog" {
+  tab = open_postage()
+  tab.double_click(css("td", text: "$6.00"))
+  tab.type(css("td input"), "$6.25")
+  tab.press("enter")
+  tab.click("Edit the 2 lb rate")
+  fill_in(tab, [("Near ($)", "$4.5"), ("Far ($)", "$1,234.50")])
+  expect tab.value("Near ($)") == "$4.5"
+  tab.click("Save")
+  expect tab.texts(css("td"))[..4] == ["2 lb", "$4.50", "$6.25", "$1,234.50"]
+}
+
+test "a dollar sign doesn't let in a weight, or a price that a rate can't have" {
+  set_time_limit(2m)
+  tab = open_postage()
+  for (cell, text) in [("2 lb", "$3"), ("$5.00", "$4.555"), ("$5.00", "$-1"), ("$5.00", "$1\t$")] {
+    tab.click(css("td", text: cell))
+    tab.paste(css("[role=grid]"), text)
+    expect tab.has_text(css("main"), "Nothing was changed.")
+  }
+
+  tab.click("Edit the 2 lb rate")
+  for text in ["$4.555", "$-1", "$"] {
+    tab.type("Near ($)", text)
+    tab.click("Save")
+    expect tab.count(css(".field-error")) == 1
+  }
+
+  expect saved_rates(tab) == small_shop().rates
 }
