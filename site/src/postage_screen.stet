@@ -11,7 +11,7 @@ import ./desk
 import ./editor { EditButton, FormButtons, ListHeader }
 import ./measures { Dimensions, Price, dollars, plain, pounds_and_ounces }
 import ./postage { Limit, Rate, Zone, size_weight }
-import ./written { read_dollars }
+import ./written { price_rule, read_dollars, read_price }
 
 const repeated_limit = "Two rates can't have the same weight."
 
@@ -23,9 +23,9 @@ pub Dollars is Shown {
 }
 
 pub Dollars is FromText {
-  misfit = "Enter from $0 to $100,000, with at most two decimal places."
+  misfit = price_rule
 
-  fn read(text: Str) -> Dollars? { Dollars { price: try Price.of(try read_dollars(text)) } }
+  fn read(text: Str) -> Dollars? { Dollars { price: try read_price(text) } }
 }
 
 data Row { key id: Int, up_to: Limit, near: Dollars, mid: Dollars, far: Dollars }

@@ -1,4 +1,5 @@
-import ./measures { dollars }
+import ./measures { dollars, plain }
+import ./postage { Limit }
 
 test "a price reads back as it's shown, with or without its dollar sign" (price: Price) {
   shown = dollars(price)
@@ -10,4 +11,12 @@ test "a price reads back as it's shown, with or without its dollar sign" (price:
 test "nothing else passes for a sum of money" {
   text = each("", "$", "$$5", "5$", "4.555", "4,50", "0,500", "1,23,456", ",500", "1 000", "n/a")
   expect read_dollars(text) is none
+}
+
+test "a weight reads back as it's shown, with or without its unit" (limit: Limit) {
+  expect read_pounds("{plain(limit)}{each("", "lb", " lb ")}") == limit
+}
+
+test "nothing else passes for a weight" {
+  expect read_pounds(each("", "lb", "$5", "5 oz", "5 kg", "0.0625 lb", "1/2", "0,500")) is none
 }
