@@ -58,15 +58,16 @@ test "with nothing on order, the warning stays until each of the example's rows 
 }
 
 // Each kind of place where the seller types.
-table Entry | screen: Str | opener: Str          | field: Str {
-  quantity  | "Order"     | ""                   | "Quantity of Book"
-  buyer     | "Order"     | ""                   | "Buyer"
-  item      | "Items"     | "Edit Vase"          | "Price ($)"
-  carton    | "Boxes"     | "Edit Flat"          | "Cost ($)"
-  rate      | "Postage"   | "Edit the 2 lb rate" | "Far ($)"
-  cell      | "Postage"   | ""                   | ""
-  divisor   | "Postage"   | ""                   | "Cubic inches to a pound"
-  fee       | "Costs"     | ""                   | "Share (%)"
+table Entry | screen: Str | opener: Str           | field: Str {
+  quantity  | "Order"     | ""                    | "Quantity of Book"
+  buyer     | "Order"     | ""                    | "Buyer"
+  item      | "Items"     | "Edit Vase"           | "Price ($)"
+  carton    | "Boxes"     | "Edit Flat"           | "Cost ($)"
+  rate      | "Postage"   | "Edit the 2 lb rate"  | "Far ($)"
+  rates     | "Postage"   | "Paste a whole table" | "Your carrier's table"
+  cell      | "Postage"   | ""                    | ""
+  divisor   | "Postage"   | ""                    | "Cubic inches to a pound"
+  fee       | "Costs"     | ""                    | "Share (%)"
 }
 
 fn begin_typing(tab: BrowserTab, entry: Entry) {
@@ -84,7 +85,7 @@ fn begin_typing(tab: BrowserTab, entry: Entry) {
 
   // A dialog's entry still isn't saved once its field has been left.
   tab.click(entry.opener)
-  tab.type(entry.field, "3")
+  tab.type(entry.field, if entry == :rates { "2\t5\t6\t8" } else { "3" })
   tab.press("tab")
 }
 
@@ -110,7 +111,7 @@ test "it doesn't ask once an entry has been saved or given up" {
 
     begin_typing(tab, entry)
     before = tab.stored(:local, "shop")
-    if entry.opener == "" { tab.press("enter") } else { tab.click("Save") }
+    if entry.opener == "" { tab.press("enter") } else { tab.click(css("dialog .primary")) }
     tab.reload()
     expect tab.stored(:local, "shop") != before
     expect tab.browser_messages().is_empty()

@@ -3,6 +3,7 @@ import calls
 import editing { Draft }
 import fields { Fields }
 import form_state
+import icons { Icon }
 import extra/data_table { actions_column, column }
 import extra/data_table/grid
 import widgets/dialog
@@ -10,6 +11,7 @@ import widgets/toasts
 import ./desk
 import ./editor { EditButton, FormButtons, ListHeader }
 import ./measures { Dimensions, Price, dollars, plain, pounds_and_ounces }
+import ./paste_dialog { PasteDialog }
 import ./postage { Limit, Rate, Zone, size_weight }
 import ./written { price_rule, read_dollars, read_price }
 
@@ -55,6 +57,7 @@ pub view PostageScreen() {
 view RateTable() {
   // The id of the rate that's being edited in a dialog, which is 0 for a new one.
   var open_id: Int? = none
+  var is_pasting = false
 
   live columns = [column("up_to", "Up to")]
     + Zone.all.map(zone => column(zone.name, zone.label, sortable: false, numeric: true))
@@ -77,6 +80,11 @@ view RateTable() {
     <ListHeader title="Rate table" add_label="Add a rate" on.add={@open_id = 0}>
       "Type over a cell, or paste from a spreadsheet."
     </ListHeader>
+    <div class="row">
+      <button on.click={@is_pasting = true}>
+        <Icon name={icons.clipboard_paste}/>"Paste a whole table"
+      </button>
+    </div>
     <grid.Grid
       table={@table}
       cursor={@cursor}
@@ -100,6 +108,7 @@ view RateTable() {
         }
       }
     </grid.Grid>
+    if @is_pasting { <PasteDialog on.close={@is_pasting = false}/> }
     if @open_id is some(id) {
       <RateDialog
         rate={desk.current.rates.first_where(it => it.id == id)}

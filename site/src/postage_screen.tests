@@ -141,3 +141,90 @@ test "a dollar sign doesn't let in a weight, or a price that a rate can't have" 
 
   expect saved_rates(tab) == small_shop().rates
 }
+
+const table_field = "Your carrier's table"
+
+// In these tests | stands for a tab.
+fn table_text(lines: [Text]) -> Text { lines.join("\n").replace("|", "\t") }
+
+fn paste_table(tab: BrowserTab, lines: [Text]) {
+  if not tab.is_visible(table_field) { tab.click("Paste a whole table") }
+  tab.type(table_field, table_text(lines))
+  tab.click("Replace every row")
+}
+
+test "a whole table replaces every row, as one step of Undo" {
+  set_time_limit(2m)
+  tab = open_postage(example_shop())
+  expect tab.count(css(".example-note")) == 1
+  paste_table(tab, [
+    "Weight|Zone 1|Zone 5|Zone 8",
+    "25 lb|$15.00|$20.00|$30.00",
+    "1|4.5|5|6",
+    "8 lb|$9|$12|$15",
+  ])
+  expect tab.texts(css("td:not(:last-child)")) == [
+    "1 lb", "$4.50", "$5.00", "$6.00",
+    "8 lb", "$9.00", "$12.00", "$15.00",
+    "25 lb", "$15.00", "$20.00", "$30.00",
+  ]
+  expect outcome(tab) == ["Large", "$23.86 to pack and send", "You keep $76.10"]
+  expect tab.count(css(".example-note")) == 0
+
+  tab.click("Undo the last change")
+  expect saved_rates(tab) == example_shop().rates
+  expect outcome(tab)[1] == "$30.48 to pack and send"
+}
+
+fn seventy_lines() -> List<Text> {
+  List.filled_by(70, at => "{at + 1}|{at + 6}|{at + 7}|{at + 8}")
+}
+
+test "a table of seventy rows is kept, and prices the order" {
+  set_time_limit(2m)
+  tab = open_postage(example_shop())
+  paste_table(tab, seventy_lines())
+  tab.reload()
+  rates = saved_rates(tab) else panic("the shop was saved")
+  expect rates.map(it => "{plain(it.up_to)}|{plain(it.near)}|{plain(it.mid)}|{plain(it.far)}")
+    == seventy_lines()
+  expect outcome(tab) == ["Small + Medium", "$30.68 to pack and send", "You keep $69.28"]
+  expect tab.texts(css(".stamp strong")) == ["$13.00", "$14.00"]
+}
+
+test "one wrong line changes nothing, and the text stays to be corrected" {
+  set_time_limit(2m)
+  tab = open_postage(example_shop())
+  with_line_40 = ["40|45|46|n/a", "39|45|46|47"].map(
+    line => seventy_lines()[..39] + [Text(line)] + seventy_lines()[40..]
+  )
+  pastes = with_line_40 + [["1|5|six|7", "2|6|7|8"], [""]]
+  for at, told in [
+    "Line 40: The Far price can't be “n/a”. {price_rule}",
+    "Line 40: An earlier line already has the weight 39 lb.",
+    "Line 1: The Midway price can't be “six”. {price_rule}",
+    "There are no rates in this. Each line needs a weight and three prices, with tabs between them.",
+  ] {
+    paste_table(tab, pastes[at])
+    expect tab.texts(css("dialog [role=alert]")) == [told]
+    expect tab.value(table_field) == table_text(pastes[at])
+    expect saved_rates(tab) == example_shop().rates
+  }
+
+  paste_table(tab, seventy_lines())
+  expect saved_rates(tab)?.size == 70
+}
+
+test "a cell that's being typed over keeps to its weight when another tab pastes a table" {
+  set_time_limit(2m)
+  tab = open_postage()
+  tab.double_click(css("td", text: "$6.00"))
+  tab.type(css("td input"), "6.25")
+
+  other = open_tab("/")
+  other.click(css("[role=tab]", text: "Postage"))
+  paste_table(other, ["2|1|1|1", "3|2|2|2", "4|3|3|3"])
+
+  tab.press("enter")
+  expect other.texts(css("td:nth-child(3)")) == ["$6.25", "$2.00", "$3.00"]
+}

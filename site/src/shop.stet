@@ -3,6 +3,7 @@ import json { Json }
 import ./goods { Carton, Item }
 import ./measures { Price }
 import ./parcel { Supplies, Terms }
+import ./pasted_table { PastedTable }
 import ./plans {
   Plan, boxes_add_up, boxes_used, can_be_sent, find_plans, has_no_empty_box, is_in_reach,
   is_matched, is_ranked, is_rival, pieces_add_up, times_packed,
@@ -262,6 +263,26 @@ pub fn Shop.save_rates(edit self, changed: [Rate]) -> Bool {
   if not are_distinct(rates.map(rate => rate.up_to.units)) { return false }
   @rates = rates
   true
+}
+
+// A row keeps the id that its weight had, and no other weight gets that id. So an edit that's under
+// way in another tab can't land on the wrong weight.
+pub fn Shop.replace_rates(edit self, pasted: PastedTable) {
+  claim if (old self).is_well_formed() { @is_well_formed() }
+  claim @rates.size == pasted.rates.size and every at, rate in pasted.rates {
+    @rates[at] == Rate { ..rate, id: @rates[at].id }
+  }
+
+  claim identical(self, Shop { ..old self, rates: @rates })
+
+  var rates = List<Rate>(), ids = @rates.map(it => it.id)
+  for rate in pasted.rates {
+    id = @rates.first_where(it => it.up_to == rate.up_to)?.id else id_after(ids)
+    ids.push(id)
+    rates.push(Rate { ..rate, id })
+  }
+
+  @rates = rates
 }
 
 // It leaves the order too, since a later item may be given its id.
