@@ -1,4 +1,5 @@
 import test_tabs { BrowserTab, css }
+import ./example { example_shop }
 import ./helpers { open_shop, small_shop }
 
 with test_tabs
@@ -44,4 +45,28 @@ test "a charge that isn't a sum of money changes nothing" {
   tab.type("Shipping charged ($)", each("-3", "free", "1.234", "100001"))
   tab.press("enter")
   expect lines(tab).last() == "You keep $34.44"
+}
+
+fn charge(tab: BrowserTab, text: Str) {
+  tab.type("Shipping charged ($)", text)
+  tab.press(each("enter", "tab"))
+}
+
+test "an emptied charge is free shipping" {
+  tab = open_shop(example_shop())
+  charge(tab, each("", " "))
+  expect lines(tab).has("Shipping $0.00") and lines(tab).last() == "You keep $46.86"
+}
+
+test "a charge may begin with a dollar sign" {
+  tab = open_shop(example_shop())
+  charge(tab, "$12")
+  expect lines(tab).has("Shipping $12.00") and lines(tab).last() == "You keep $57.72"
+}
+
+test "a charge that's refused stays as it was, and the seller is told what's allowed" {
+  tab = open_shop(example_shop())
+  charge(tab, each("-1", "$"))
+  expect tab.has_text(css("body"), "Enter from $0 to $100,000")
+  expect lines(tab).has("Shipping $25.00") and tab.value("Shipping charged ($)") == "25.00"
 }
