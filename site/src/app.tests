@@ -1,4 +1,4 @@
-import test_tabs { BrowserTab, css, open_tab }
+import test_tabs { BrowserTab, css, open_blank_tab, open_tab }
 import ./example
 import ./helpers { finish_search, open_shop }
 import ./postage { Rate, Zone }
@@ -116,6 +116,44 @@ test "it doesn't ask once an entry has been saved or given up" {
     expect tab.stored(:local, "shop") != before
     expect tab.browser_messages().is_empty()
   }
+}
+
+test "no number field ignores an entry: it's saved, or the page says what's allowed" {
+  set_time_limit(3m)
+  tab = open_shop()
+  screen = each(Screen.order, Screen.postage, Screen.costs)
+  tab.click(css("[role=tab]", text: screen.label))
+  var labels = tab.texts(css("label:has(input[inputmode])"))
+  if screen == :order { labels += ["Quantity of Vase", "Quantity of Book"] }
+  expect labels.size == tab.count(css("input[inputmode]"))
+
+  for label in labels {
+    for entry in ["", "-1", "some", "0.125", "1000000"] {
+      (before, shown) = (tab.stored(:local, "shop"), tab.value(label))
+      tab.type(label, entry)
+      tab.press("enter")
+      if entry == "" and label == "Shipping charged ($)" {
+        expect tab.stored(:local, "shop") != before
+        continue
+      }
+
+      expect tab.stored(:local, "shop") == before and tab.value(label) == shown
+      expect ["from 0 to", "from $0 to", "from 1 to"].any(it => tab.has_text(css("body"), it))
+      expect not tab.has_text(css("body"), "isn't valid")
+      tab.click("Dismiss")
+    }
+  }
+}
+
+test "a plain number is still read in the seller's own language" {
+  tab = open_blank_tab()
+  (language, entry) = each(("en", "1,234.5"), ("de", "1234,5"))
+  tab.set_language(language)
+  tab.visit("/")
+  tab.type("Shipping charged ($)", entry)
+  tab.press("enter")
+  finish_search()
+  expect tab.texts(css(".receipt dd")).has("$1,234.50")
 }
 
 test "every screen fits a phone" {
