@@ -1,5 +1,6 @@
 // The settings for padding, packing materials and the marketplace's fees.
 import ./desk
+import ./number_field { NumberField }
 import ./parcel { Material }
 
 pub view CostsScreen() {
@@ -20,24 +21,21 @@ view PaddingCard() {
     <div class="fields">
       <label>
         "Sturdy (in)"
-        <input
-          inputmode="decimal"
+        <NumberField
           value={@padding.sturdy}
           on.change={desk.change(it => it.supplies.padding.sturdy = value)}
         />
       </label>
       <label>
         "Delicate (in)"
-        <input
-          inputmode="decimal"
+        <NumberField
           value={@padding.delicate}
           on.change={desk.change(it => it.supplies.padding.delicate = value)}
         />
       </label>
       <label>
         "Fragile (in)"
-        <input
-          inputmode="decimal"
+        <NumberField
           value={@padding.fragile}
           on.change={desk.change(it => it.supplies.padding.fragile = value)}
         />
@@ -57,19 +55,11 @@ view FeesCard() {
     <div class="fields">
       <label>
         "Share (%)"
-        <input
-          inputmode="decimal"
-          value={@fees.share}
-          on.change={desk.change(it => it.fees.share = value)}
-        />
+        <NumberField value={@fees.share} on.change={desk.change(it => it.fees.share = value)}/>
       </label>
       <label>
         "Per order ($)"
-        <input
-          inputmode="decimal"
-          value={@fees.flat}
-          on.change={desk.change(it => it.fees.flat = value)}
-        />
+        <NumberField value={@fees.flat} on.change={desk.change(it => it.fees.flat = value)}/>
       </label>
     </div>
   </section>
@@ -110,16 +100,14 @@ view MaterialFields(name: Str, material: Material, children: view(), on.change: 
     <div class="fields">
       <label>
         "{name} cost ($)"
-        <input
-          inputmode="decimal"
+        <NumberField
           value={material.cost}
           on.change={on.change(Material { ..material, cost: value })}
         />
       </label>
       <label>
         "{name} weight (oz)"
-        <input
-          inputmode="decimal"
+        <NumberField
           value={material.weight}
           on.change={on.change(Material { ..material, weight: value })}
         />

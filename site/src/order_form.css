@@ -20,5 +20,5 @@
 
 .stepper { display: flex; align-items: center; border: 1px solid var(--border); border-radius: var(--radius) }
 .picked .stepper { background: var(--kraft-light); border-color: var(--kraft) }
-.stepper input { width: 1.8rem; min-height: 0; padding: 0.2rem 0; border: 0; background: none; box-shadow: none; text-align: center }
-.picked .stepper input { font-weight: 700 }
+.quantity { width: 1.8rem; min-height: 0; padding: 0.2rem 0; border: 0; background: none; box-shadow: none; text-align: center }
+.picked .quantity { font-weight: 700 }

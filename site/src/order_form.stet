@@ -4,6 +4,7 @@ import widgets/toasts
 import ./desk
 import ./goods { Item }
 import ./measures { dollars, pounds_and_ounces }
+import ./number_field { NumberField }
 import ./postage { Zone }
 import ./shop { max_pieces }
 import ./swatch { Swatch }
@@ -42,9 +43,10 @@ pub view OrderForm() {
       </label>
       <label>
         "Shipping charged ($)"
-        <input
-          inputmode="decimal"
+        <NumberField
           value={@order.shipping}
+          blank_is_zero={true}
+          takes_dollar_sign={true}
           on.change={desk.change(it => it.order.shipping = value)}
         />
       </label>
@@ -72,10 +74,11 @@ view Pick(item: Item) {
       >
         <Icon name={icons.minus}/>
       </button>
-      <input
+      <NumberField
+        class="quantity"
         inputmode="numeric"
         aria-label="Quantity of {item.name}"
-        value={@quantity}
+        value={desk.current.quantity(item.id)}
         on.change={set_quantity(item.id, value)}
       />
       <button

@@ -38,7 +38,9 @@ pub view PasteDialog(on.close) {
         "Each line has a weight in pounds and the Near, Midway and Far prices, with tabs between "
         "them, as a spreadsheet copies them. The first line may be a heading."
       </small>
-      if @refusal is some(refusal) { <p class="alert danger" role="alert">{refusal.message()}</p> }
+      if @refusal is some(refusal) {
+        <p class="alert danger" role="alert">{refusal.message()}</p>
+      }
       <footer>
         <button type="button" on.click={on.close()}>"Cancel"</button>
         <button class="primary">"Replace every row"</button>

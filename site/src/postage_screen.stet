@@ -11,6 +11,7 @@ import widgets/toasts
 import ./desk
 import ./editor { EditButton, FormButtons, ListHeader }
 import ./measures { Dimensions, Price, dollars, plain, pounds_and_ounces }
+import ./number_field { NumberField }
 import ./paste_dialog { PasteDialog }
 import ./postage { Limit, Rate, Zone, size_weight }
 import ./written { price_rule, read_dollars, read_price }
@@ -201,7 +202,7 @@ view BulkyParcels() {
     </p>
     <label>
       "Cubic inches to a pound"
-      <input
+      <NumberField
         inputmode="numeric"
         value={@divisor}
         on.change={desk.change(it => it.divisor = value)}

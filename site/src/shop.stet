@@ -16,7 +16,7 @@ pub const max_pieces = 40
 
 const max_id = (1 << 32) - 1
 
-pub type Quantity = Int where 0 <= it <= max_pieces
+pub type Quantity = Int where 0 <= it <= max_pieces, "An order can have from 0 to 40 pieces."
 
 // `quantities` goes by the items' ids, and `shipping` is what the buyer is charged for it.
 pub data Order {
@@ -159,8 +159,8 @@ pub fn Shop.may_miss_a_plan(self) -> Bool {
   @piece_count() > 5
 }
 
-pub table Mark | label: Str {
-  cheapest | "Cheapest"
+pub table Mark   | label: Str {
+  cheapest       | "Cheapest"
   cheapest_found | "Cheapest found"
 }
 
@@ -269,9 +269,8 @@ pub fn Shop.save_rates(edit self, changed: [Rate]) -> Bool {
 // way in another tab can't land on the wrong weight.
 pub fn Shop.replace_rates(edit self, pasted: PastedTable) {
   claim if (old self).is_well_formed() { @is_well_formed() }
-  claim @rates.size == pasted.rates.size and every at, rate in pasted.rates {
-    @rates[at] == Rate { ..rate, id: @rates[at].id }
-  }
+  claim @rates.size == pasted.rates.size
+    and every at, rate in pasted.rates { @rates[at] == Rate { ..rate, id: @rates[at].id } }
 
   claim identical(self, Shop { ..old self, rates: @rates })
 
