@@ -13,53 +13,116 @@ pub type Fault = cell_count(Int) | weight(Text) | price(Zone, Text) | repeat(Lim
 // Lines are numbered from 1, and blank ones count.
 pub type Refusal = no_rates | line(number: Int, fault: Fault)
 
-pub fn read_table(text: Str) -> PastedTable { table_of(read_lines(text)) }
+pub fn read_table(text: Str) -> PastedTable {
+  spec lines = text.lines()
 
-// What a line says by itself.
-type Line = skipped | rate(Rate) | wrong(Fault)
-
-fn read_lines(text: Str) -> List<Line> {
-  var lines = List<Line>(), is_first = true
-  for line in text.lines() {
-    is_blank = unicode.trim(line).is_empty()
-    cells = line.split('\t').list()
-    is_heading = is_first and not cells.any(cell => is_amount(cell))
-    lines.push(if is_blank or is_heading { :skipped } else { read_line(cells) })
-    is_first = is_first and is_blank
+  // It's taken whole: each line that isn't blank or the heading is a rate, and there's no other.
+  claim if succeeds {
+    every at, line in lines {
+      is_skipped(lines, at) or (read_line(line) returns rate and result.rates.has(rate))
+    }
   }
 
-  lines
-}
-
-fn read_line(cells: [Str]) -> Line {
-  [weight, near, mid, far] = cells else return :wrong(:cell_count(cells.size))
-  :rate(Rate {
-    up_to: read_limit(weight) else return :wrong(:weight(weight)),
-    near: read_price(near) else return :wrong(:price(:near, near)),
-    mid: read_price(mid) else return :wrong(:price(:mid, mid)),
-    far: read_price(far) else return :wrong(:price(:far, far)),
-  })
-}
-
-fn read_limit(cell: Str) -> Limit? { Limit.of(try read_pounds(cell)) }
-
-fn table_of(lines: [Line]) -> PastedTable {
-  var rates = List<Rate>(), limits = Set<Int>()
-  for at, line in lines {
-    match line {
-      :skipped => {}
-      :wrong(fault) => fail Refusal.line(at + 1, fault)
-      :rate(rate) => {
-        if limits.has(rate.up_to.units) { fail Refusal.line(at + 1, :repeat(rate.up_to)) }
-        limits.add(rate.up_to.units)
-        rates.push(rate)
-      }
+  claim if succeeds {
+    every rate in result.rates {
+      any at in 0..lines.size { gives(lines, at, rate) }
     }
+  }
+
+  // It's only refused for a reason, and the line that's named is the first that's wrong.
+  claim if fails :no_rates {
+    every at in 0..lines.size { is_skipped(lines, at) }
+  }
+
+  claim if fails :line(number, _) {
+    1 <= number <= lines.size
+      and is_wrong(lines, number - 1)
+      and every at in 0..number - 1 { not is_wrong(lines, at) }
+  }
+
+  var rates = List<Rate>(), limits = Set<Int>(), is_first = true
+  for at, line in text.lines() {
+    invariant is_first == every earlier in 0..at { is_blank(lines[earlier]) }
+    invariant every earlier in 0..at { not is_wrong(lines, earlier) }
+    invariant every earlier in 0..at {
+      is_skipped(lines, earlier) or (read_line(lines[earlier]) returns read and rates.has(read))
+    }
+
+    invariant every taken in rates {
+      any earlier in 0..at { gives(lines, earlier, taken) }
+    }
+
+    invariant every limit: Int {
+      limits.has(limit) == rates.any(it => it.up_to.units == limit)
+    }
+
+    invariant has_no_repeats(rates)
+
+    if is_blank(line) { continue }
+    is_heading = is_first and not has_an_amount(line)
+    is_first = false
+    if is_heading { continue }
+
+    rate = read_line(line) catch fault { fail Refusal.line(at + 1, fault) }
+    if limits.has(rate.up_to.units) { fail Refusal.line(at + 1, :repeat(rate.up_to)) }
+    limits.add(rate.up_to.units)
+    rates.push(rate)
   }
 
   if rates.is_empty() { fail Refusal.no_rates }
   PastedTable { rates }
 }
+
+spec fn is_skipped(lines: [Str], at: Int) -> Bool {
+  is_first = every earlier in 0..at { is_blank(lines[earlier]) }
+  is_blank(lines[at]) or (is_first and not has_an_amount(lines[at]))
+}
+
+spec fn gives(lines: [Str], at: Int, rate: Rate) -> Bool {
+  not is_skipped(lines, at) and read_line(lines[at]) returns read and read == rate
+}
+
+spec fn is_wrong(lines: [Str], at: Int) -> Bool {
+  if is_skipped(lines, at) { return false }
+  if read_line(lines[at]) returns rate {
+    any earlier in 0..at {
+      not is_skipped(lines, earlier)
+        and read_line(lines[earlier]) returns other
+        and other.up_to == rate.up_to
+    }
+  } else {
+    true
+  }
+}
+
+fn is_blank(line: Str) -> Bool { unicode.trim(line).is_empty() }
+
+fn has_an_amount(line: Str) -> Bool { line.split('\t').list().any(cell => is_amount(cell)) }
+
+fn read_line(line: Str) -> Rate {
+  spec parts = line.split('\t').list()
+  claim succeeds
+    == (parts.size == 4
+      and read_limit(parts[0]) is not none
+      and every at in 1..4 { read_price(parts[at]) is not none })
+  claim if succeeds {
+    read_pounds(parts[0]) == result.up_to
+      and read_price(parts[1]) == result.near
+      and read_price(parts[2]) == result.mid
+      and read_price(parts[3]) == result.far
+  }
+
+  cells = line.split('\t').list()
+  [weight, near, mid, far] = cells else fail Fault.cell_count(cells.size)
+  Rate {
+    up_to: read_limit(weight) else fail Fault.weight(weight),
+    near: read_price(near) else fail Fault.price(:near, near),
+    mid: read_price(mid) else fail Fault.price(:mid, mid),
+    far: read_price(far) else fail Fault.price(:far, far),
+  }
+}
+
+fn read_limit(cell: Str) -> Limit? { Limit.of(try read_pounds(cell)) }
 
 pub fn Refusal.message(self) -> Text {
   match self {

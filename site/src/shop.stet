@@ -269,19 +269,33 @@ pub fn Shop.save_rates(edit self, changed: [Rate]) -> Bool {
 // way in another tab can't land on the wrong weight.
 pub fn Shop.replace_rates(edit self, pasted: PastedTable) {
   claim if (old self).is_well_formed() { @is_well_formed() }
+  claim if (old self).is_well_formed() { keeps_ids(@rates, old @rates) }
   claim @rates.size == pasted.rates.size
     and every at, rate in pasted.rates { @rates[at] == Rate { ..rate, id: @rates[at].id } }
 
   claim identical(self, Shop { ..old self, rates: @rates })
 
   var rates = List<Rate>(), ids = @rates.map(it => it.id)
-  for rate in pasted.rates {
+  for at, rate in pasted.rates {
+    invariant rates.size == at and every done in 0..at {
+      rates[done] == Rate { ..pasted.rates[done], id: rates[done].id }
+    }
+
+    invariant every was in @rates { ids.has(was.id) } and every row in rates { ids.has(row.id) }
+    invariant if @is_well_formed() { are_ids(rates.map(it => it.id)) and keeps_ids(rates, @rates) }
+
     id = @rates.first_where(it => it.up_to == rate.up_to)?.id else id_after(ids)
     ids.push(id)
     rates.push(Rate { ..rate, id })
   }
 
   @rates = rates
+}
+
+spec fn keeps_ids(rates: [Rate], before: [Rate]) -> Bool {
+  every rate in rates {
+    every was in before { (rate.id == was.id) == (rate.up_to == was.up_to) }
+  }
 }
 
 // It leaves the order too, since a later item may be given its id.
