@@ -2,6 +2,7 @@
 import form_state
 import icons { Icon }
 import router
+import widgets/dialog
 import widgets/tabs
 import widgets/toasts
 import widgets/tooltips
@@ -15,6 +16,9 @@ import ./items_screen { ItemsScreen }
 import ./postage { Zone }
 import ./postage_screen { PostageScreen }
 import ./sheet { Sheet }
+
+// Nothing can bring it back.
+claim before damaged_save.discard(_) { dialog.confirm returned true }
 
 table Screen | label: Str {
   order      | "Order"
