@@ -32,6 +32,6 @@ fn without_lb(text: Str) -> Str {
 fn digits_of(number: Str) -> Text? {
   if not number.has(',') { return number }
   digits = number.replace(",", "")
-  if digits.starts_with("0") or digits.with_commas() != number { return none }
+  if number[0] is not '1'..='9' or digits.with_commas() != number { return none }
   digits
 }

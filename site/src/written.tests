@@ -10,7 +10,7 @@ test "a price reads back as it's shown, with or without its dollar sign" (price:
 
 test "nothing else passes for a sum of money" {
   text = each("", "$", "$$5", "5$", "4.555", "4,50", "0,500", "1,23,456", ",500", "1 000", "n/a")
-  expect read_dollars(text) is none
+  expect read_dollars(text) is none and read_dollars("+{text}") is none
 }
 
 test "a weight reads back as it's shown, with or without its unit" (limit: Limit) {
