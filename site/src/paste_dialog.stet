@@ -1,4 +1,5 @@
 // Where the seller pastes his carrier's whole table, in place of the rates that he has.
+import browser
 import router
 import widgets/dialog
 import ./desk
@@ -19,6 +20,7 @@ pub view PasteDialog(on.close) {
   fn replace_rates() {
     pasted = read_table(@text) catch refused {
       @refusal = refused
+      if refused is :line(number, _) { select_line(number) }
       return
     }
 
@@ -32,7 +34,7 @@ pub view PasteDialog(on.close) {
       <h2>"Paste your rates"</h2>
       <label>
         "Your carrier's table"
-        <textarea wrap="off" spellcheck="false" value={edit @text}></textarea>
+        <textarea id="pasted" wrap="off" spellcheck="false" value={edit @text}></textarea>
       </label>
       <small class="muted">
         "Each line has a weight in pounds and the Near, Midway and Far prices, with tabs between "
@@ -47,4 +49,20 @@ pub view PasteDialog(on.close) {
       </footer>
     </form>
   </dialog.AlertDialog>
+}
+
+fn select_line(number: Int) {
+  field = document.get_element_by_id("pasted")?.as<HTMLTextAreaElement>() else return
+  text = field.value
+
+  // The browser counts in UTF-16 units, and ends each line with a single one.
+  sizes = text.split('\n').list().map(line => line.utf16_size())
+  start = sizes[..number - 1].sum(size => size + 1)
+  field.focus()
+  field.set_selection_range(start, start + sizes[number - 1])
+
+  // Lines don't wrap, so they're all the same height. This brings it to the middle.
+  middle = (F64(number) - 0.5) / F64(sizes.size) * F64(field.scroll_height)
+  field.scroll_to(0, middle - F64(field.client_height) / 2.0)
+  Window.scroll_into_view("pasted")
 }

@@ -215,6 +215,40 @@ test "one wrong line changes nothing, and the text stays to be corrected" {
   expect saved_rates(tab)?.size == 70
 }
 
+test "the line that's refused is selected, and in view" {
+  set_time_limit(2m)
+  tab = open_postage(example_shop())
+  var lines = seventy_lines()
+  lines[39] = "40|45|46|n/a"
+  paste_table(tab, lines)
+  expect saved_rates(tab) == example_shop().rates
+
+  // The line is found again after he has gone elsewhere in the text.
+  tab.press("ctrl+home")
+  tab.click("Replace every row")
+  tab.press("x")
+  lines[39] = "x"
+  expect tab.value(table_field) == table_text(lines)
+
+  // A press in the middle of the box puts the caret on the line that shows there.
+  tab.press("ctrl+home")
+  tab.click("Replace every row")
+  tab.click(table_field)
+  tab.press("y")
+  lines[39] = "xy"
+  expect tab.value(table_field) == table_text(lines)
+}
+
+test "the right line is selected after a heading, blank lines and letters of any size" {
+  set_time_limit(2m)
+  tab = open_postage()
+  above: List<Text> = ["Größe 📦|Near|Midway|Far", "", "1|2|3|4"]
+  below: List<Text> = each([], ["3|4|5|6", ""])
+  paste_table(tab, above + ["2|🌵|4|5"] + below)
+  tab.press("x")
+  expect tab.value(table_field) == table_text(above + ["x"] + below)
+}
+
 test "a cell that's being typed over keeps to its weight when another tab pastes a table" {
   set_time_limit(2m)
   tab = open_postage()
