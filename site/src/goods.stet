@@ -30,7 +30,8 @@ pub Item is Fields
 
 pub fn Item.volume(self) -> Int { @size.dimensions().volume() }
 
-// One size of box. The page calls it a box, but that name is taken in Stet.
+// One size of box. The page calls it a box, but that name is taken in Stet. `owner` is the id of
+// the service that it belongs to.
 pub data Carton {
   key id: Int = 0,
   name: Name,
@@ -39,6 +40,7 @@ pub data Carton {
   weight: Weight,
   cost: Price,
   on_hand: Stock = 1,
+  owner: Int? = none,
 }
 
 pub Carton is Json
