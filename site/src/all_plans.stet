@@ -11,7 +11,7 @@ data Row { rank: Int, boxes: Text, postage: Usd, materials: Usd, kept: Usd }
 pub Row is Fields
 
 fn row_for(plan: Plan, rank: Int, sale: Sale) -> Row {
-  postage = plan.parcels().sum(parcel => Usd(parcel.postage))
+  postage = plan.parcels().sum(parcel => parcel.quote.postage)
   Row {
     rank,
     boxes: plan.title(),

@@ -89,9 +89,12 @@ view Page() {
 
 // A single price may match the example's by chance, so that only counts while a plan uses it.
 view ExampleNote() {
-  live has_row = desk.current.rates.any(rate => Zone.all.all(zone => is_made_up(rate, zone)))
+  live has_row = desk.current.services.any(
+    service => service.rates.any(rate => Zone.all.all(zone => is_made_up(rate, service.id, zone)))
+  )
   live is_in_a_plan = desk.options.any(
-    plan => plan.parcels().any(parcel => is_made_up(parcel.rate, desk.planned.order.zone))
+    plan => plan.parcels()
+      .any(it => is_made_up(it.quote.rate, it.quote.service_id, desk.planned.order.zone))
   )
 
   if @has_row or @is_in_a_plan {

@@ -2,6 +2,7 @@ import test_tabs { BrowserTab, css, open_blank_tab, open_tab }
 import ./example
 import ./helpers { finish_search, open_shop }
 import ./postage { Rate, Zone }
+import ./services { Service }
 import ./shop { Order }
 
 with test_tabs
@@ -24,7 +25,7 @@ test "the seller is told if what he saved can't be read" {
 
 test "the warning about made-up rates stays once a single price has been entered" {
   var shop = example.example_shop()
-  shop.rates[0].near = 5.2
+  shop.services[0].rates[0].near = 5.2
   expect open_shop(shop).count(css(".example-note")) == 1
 }
 
@@ -43,8 +44,8 @@ test "an order has the warning just when a made-up price is behind one of its pl
   left_over = each(Zone.near, Zone.mid, Zone.far)
   var shop = example.example_shop()
   shop.order = Order { quantities: Map.of([3], id => (id, 1)), zone: each(Zone.near, Zone.far) }
-  shop.rates = example.rates.map(rate => own_rate(rate))
-  shop.rates[row] = own_rate(example.rates[row], but_for: left_over)
+  shop.services[0].rates = example.rates.map(rate => own_rate(rate))
+  shop.services[0].rates[row] = own_rate(example.rates[row], but_for: left_over)
   expect open_shop(shop).count(css(".example-note"))
     == Int(is_used and left_over == shop.order.zone)
 }
@@ -53,8 +54,23 @@ test "with nothing on order, the warning stays until each of the example's rows 
   var shop = example.example_shop()
   shop.order.quantities.clear()
   entered = each(0, 1, 10, 11)
-  for at in 0..entered { shop.rates[at] = own_rate(shop.rates[at]) }
+  for at in 0..entered {
+    shop.services[0].rates[at] = own_rate(shop.services[0].rates[at])
+  }
+
   expect open_shop(shop).count(css(".example-note")) == Int(entered < 11)
+}
+
+test "the warning looks at every service, whatever order its rows were entered in" {
+  var shop = example.example_shop()
+  shop.services[0].rates = example.rates.map(rate => own_rate(rate))
+
+  // The 8 lb row has all of the example's prices, only the one that's used, or none.
+  row = example.rates[5]
+  (copied, count) = each((row, 1), (own_rate(row, but_for: :mid), 1), (own_rate(row), 0))
+  shop.services.push(Service { id: 2, name: "Copy", rates: [Rate { ..copied, id: 1 }] })
+  if copied == row { shop.order = Order {} }
+  expect open_shop(shop).count(css(".example-note")) == count
 }
 
 // Each kind of place where the seller types.

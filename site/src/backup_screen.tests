@@ -1,6 +1,6 @@
 import random
 import test_tabs { BrowserTab, css, open_tab, wait }
-import ./helpers { open_shop, small_shop }
+import ./helpers { finish_search, older_save, open_shop, small_shop }
 
 with test_tabs
 
@@ -21,6 +21,31 @@ test "a backup brings back what starting over removed" {
   open_file(tab, tab.downloads()[0].body)
   tab.click("Replace")
   expect saved_shop(tab) == small_shop()
+}
+
+test "an older save, or an older backup, opens with no word of damage" {
+  set_time_limit(2m)
+  tab = open_shop()
+  if each(false, true) {
+    tab.store(:local, "shop", older_save)
+    tab.reload()
+  } else {
+    tab.click("Backup")
+    open_file(tab, older_save)
+    tab.click("Replace")
+    tab.click("Order")
+  }
+
+  finish_search()
+  expect tab.count(css(".alert")) == 0 and saved_shop(tab) == example_shop()
+  expect tab.texts(css(".rival[aria-pressed=true] :is(.rival-title, .rival-cost, .rival-kept)"))
+    == ["Small + Medium", "$30.48 to pack and send", "You keep $69.48"]
+
+  // The first change saves it in the new form.
+  tab.click("One more Cookbook")
+  tab.click("Undo the last change")
+  tab.reload()
+  expect tab.count(css(".alert")) == 0 and saved_shop(tab) == example_shop()
 }
 
 test "any other file is refused, and changes nothing" {

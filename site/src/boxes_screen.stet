@@ -60,8 +60,7 @@ view BoxDialog(carton: Carton?, on.close) {
 
   fn save(change: calls.Edit<Carton?>) {
     entered = form_state.typed(change) else return
-    desk.change(it => it.save_carton(entered))
-    on.close()
+    if desk.change(it => it.save_carton(entered)) { on.close() }
   }
 
   fn remove() {

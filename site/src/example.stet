@@ -4,6 +4,7 @@ import ./measures { Measured, Price, Side, Weight }
 import ./parcel { Material, Supplies }
 import ./postage { Rate, Zone }
 import ./profit { Fees }
+import ./services { Service }
 import ./shop { Order, Shop }
 
 table Ware | title: Str | size: Measured | weight: Weight | care: Fragility | price: Price
@@ -67,17 +68,22 @@ pub const rates: List<Rate> = [
   Rate { id: 11, up_to: 50.0, near: 34.5, mid: 58.4, far: 88.0 },
 ]
 
-// Whether this row still has the price that it came with.
-pub fn is_made_up(rate: Rate, zone: Zone) -> Bool {
-  rates.any(it => it.id == rate.id and it.to(zone) == rate.to(zone))
+const standard_id = 1
+
+// Whether this row still has the price that it came with. A copy in another service has an id of
+// its own, so there it's known by its weight.
+pub fn is_made_up(rate: Rate, service_id: Int, zone: Zone) -> Bool {
+  rates.any(it => {
+    is_same_row = if service_id == standard_id { it.id == rate.id } else { it.up_to == rate.up_to }
+    is_same_row and it.to(zone) == rate.to(zone)
+  })
 }
 
 pub fn example_shop() -> Shop {
   Shop {
     items: Ware.all.map(ware => ware.item()),
     cartons: Shelf.all.map(shelf => shelf.carton()),
-    rates,
-    divisor: 166,
+    services: [Service { id: standard_id, name: "Standard", rates }],
     supplies: Supplies {
       padding: Padding { sturdy: 0.1, delicate: 0.5, fragile: 1.0 },
       wrap: Material { cost: 2.4, weight: 8.0 },

@@ -41,7 +41,7 @@ test "they go in a Large that they meet exactly each way" {
   shop.cartons[Int(Shelf.large)].inside = sides(17.2, 13.2, 10.6)
   plan = shop.plans()[0]
   expect plan.title() == "Large"
-  expect plan.parcels()[0].postage == 28.7 and plan.parcels()[0].rate.up_to == 20.0
+  expect plan.parcels()[0].quote.postage == 28.7 and plan.parcels()[0].quote.rate.up_to == 20.0
 }
 
 test "the page shows them in one Large, as the cheapest" with test_tabs {

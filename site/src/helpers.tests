@@ -7,6 +7,7 @@ import ./measures { Inches, Measured, Ounces, Side }
 import ./parcel { Material, Supplies, Terms }
 import ./postage { Rate }
 import ./profit { Fees }
+import ./services { Delivery, Service }
 import ./shop { Order, Shop }
 
 pub const padding = Padding { sturdy: 0.0, delicate: 0.5, fragile: 1.0 }
@@ -86,7 +87,9 @@ pub const supplies = Supplies {
   tape: Material { cost: 0.25, weight: 1.0 },
 }
 
-pub const terms = Terms { supplies, rates, divisor: 200, zone: :mid }
+pub const post = Service { id: 1, name: "Post", rates, divisor: 200 }
+
+pub const terms = Terms { supplies, services: [post], delivery: Delivery { zone: :mid } }
 
 // A shop that's small enough to work out by hand. Its order is a vase and two books.
 pub fn small_shop() -> Shop {
@@ -109,13 +112,15 @@ pub fn small_shop() -> Shop {
       Carton { ..carton(2, 8.0, 5.0, 3.0), name: "Flat", cost: 0.6 },
       Carton { ..carton(3, 16.0, 12.0, 10.0), name: "Big", cost: 2.0, weight: 10.0, on_hand: 1 },
     ],
-    rates,
-    divisor: 200,
+    services: [post],
     supplies,
     fees: Fees { share: 10.0, flat: 0.3 },
     order: Order { quantities: Map.of([1, 2], id => (id, id)), shipping: 12.0 },
   }
 }
+
+// The example, as the page saved it before there were services.
+pub const older_save: Str = embed "example_v1.json"
 
 pub fn finish_search() { wait(50ms) }
 

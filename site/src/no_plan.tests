@@ -12,7 +12,7 @@ fn heading_after(make_change: fn(edit Shop)) -> Text {
 test "it says when something is missing" {
   expect heading_after(it => it.order.quantities.clear()) == "What did they order?"
   expect heading_after(it => it.cartons.clear()) == "You have no boxes on hand."
-  expect heading_after(it => it.rates.clear()) == "Your rate table is empty."
+  expect heading_after(it => it.services[0].rates.clear()) == "Your rate table is empty."
 }
 
 test "it names an item that fits no box, with the room that it needs" {

@@ -2,7 +2,7 @@
 import ./arranging { arrange }
 import ./goods { Item }
 import ./packing { Packing }
-import ./parcel { Parcel, any_packing_will_do, is_beyond_rates, is_priced_by, seal }
+import ./parcel { Parcel, any_packing_will_do, is_priced_by, is_turned_down, seal }
 import ./shop { Shop }
 
 pub type Obstacle =
@@ -20,7 +20,9 @@ pub fn obstacle_for(shop: Shop) -> Obstacle {
     every carton in shop.cartons { carton.on_hand == 0 }
   }
 
-  claim if result is :no_rates { shop.rates.is_empty() }
+  claim if result is :no_rates {
+    every service in shop.services { service.rates.is_empty() }
+  }
 
   // An item is only blamed if it was ordered, and there's no way at all to box it or to send it.
   claim if result is :too_big(item) | :beyond_rates(item) { shop.ordered().has(item) }
@@ -37,7 +39,7 @@ pub fn obstacle_for(shop: Shop) -> Obstacle {
   items = shop.ordered()
   if items.is_empty() { return :nothing_ordered }
   if shop.cartons.all(carton => carton.on_hand == 0) { return :no_boxes }
-  if shop.rates.is_empty() { return :no_rates }
+  if shop.services.all(service => service.rates.is_empty()) { return :no_rates }
 
   for item in items {
     alone = packings_of([item], shop)
@@ -47,7 +49,7 @@ pub fn obstacle_for(shop: Shop) -> Obstacle {
         if is_alone_in(item, parcel.packing, shop)
             and is_priced_by(parcel, shop.terms())
             and found.carton == parcel.packing.carton {
-          not is_beyond_rates(found, shop.terms())
+          not is_turned_down(found, shop.terms())
         }
       }
     } by {

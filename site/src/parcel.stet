@@ -3,7 +3,8 @@ import json { Json }
 import ./goods { Padding, bare_bulk, padded_bulk, padding_adds_bulk }
 import ./measures { Ounces, Price, Usd, Weight, cubic_inches, cubic_inches_per_foot }
 import ./packing { Packing, spaces_add_up }
-import ./postage { Divisor, Rate, Zone, covers, has_no_repeats, is_rate_for, rate_for, size_weight }
+import ./postage { covers }
+import ./services { Delivery, Quote, Service, best_quote, have_no_repeats }
 import ./volumes { box_has_the_volume }
 
 pub data Material { cost: Price, weight: Weight }
@@ -13,7 +14,7 @@ pub data Supplies { padding: Padding, wrap: Material, fill: Material, tape: Mate
 pub Supplies is Json
 
 // All that a parcel's price depends on, apart from what's in it.
-pub data Terms { supplies: Supplies, rates: List<Rate>, divisor: Divisor, zone: Zone }
+pub data Terms { supplies: Supplies, services: List<Service>, delivery: Delivery }
 
 // How much of a material one parcel takes.
 pub data Usage { cubic_inches: Int, cost: Usd, weight: Ounces }
@@ -49,12 +50,10 @@ pub type Parcel {
   pub readonly fill: Usage,
   pub readonly tape: Material,
   pub readonly real_weight: Ounces,
-  pub readonly size_weight: Ounces,
-  pub readonly rate: Rate,
-  pub readonly postage: Price,
+  pub readonly quote: Quote,
 }
   // No parcel comes back for more postage, whichever way the carrier weighs it.
-  claim covers(@rate, @real_weight) and covers(@rate, @size_weight)
+  claim covers(@quote.rate, @real_weight) and covers(@quote.rate, @quote.size_weight)
   // Packaging never makes a parcel lighter or cheaper.
   claim @wrap.cubic_inches >= 0 and @wrap.weight >= 0.0 and @wrap.cost >= 0.0
   claim @fill.cubic_inches >= 0 and @fill.weight >= 0.0 and @fill.cost >= 0.0
@@ -71,23 +70,25 @@ spec fn fill_volume(packing: Packing) -> Int {
   packing.carton.inside.bulk(0.0) - padded_bulk(packing.contents(), packing.padding)
 }
 
-// What the carrier would charge for: the greater of the two weights, in tenths of an ounce.
-pub spec fn billed_weight(packing: Packing, terms: Terms) -> Int {
+// What it would weigh once it was sealed, in tenths of an ounce.
+pub spec fn sealed_weight(packing: Packing, terms: Terms) -> Int {
   Supplies { wrap, fill, tape, .. } = terms.supplies
   goods = packing.pieces.sum(piece => piece.item.weight.units)
   filling = wrap.weight_of(wrap_volume(packing)) + fill.weight_of(fill_volume(packing))
-  real = goods + packing.carton.weight.units + filling + tape.weight.units
-  max(real, size_weight(packing.carton.outside(), terms.divisor).units)
+  goods + packing.carton.weight.units + filling + tape.weight.units
 }
 
 spec fn Material.weight_of(self, volume: Int) -> Int {
   (volume.ceil_div(100 * 100 * 100) * @weight.units).ceil_div(12 * 12 * 12)
 }
 
-pub spec fn is_beyond_rates(packing: Packing, terms: Terms) -> Bool {
-  every rate in terms.rates { rate.up_to.units * 16 < billed_weight(packing, terms) * 10 }
+pub spec fn is_turned_down(packing: Packing, terms: Terms) -> Bool {
+  every service in terms.services {
+    not service.takes(packing.carton, sealed_weight(packing, terms), terms.delivery)
+  }
 }
 
+// The parcel goes by some service that takes it, at that service's own price.
 pub spec fn is_priced_by(parcel: Parcel, terms: Terms) -> Bool {
   carton = parcel.packing.carton
   goods = parcel.packing.pieces.sum(piece => piece.item.weight.units)
@@ -98,15 +99,23 @@ pub spec fn is_priced_by(parcel: Parcel, terms: Terms) -> Bool {
     and parcel.fill.is_for(fill_volume(parcel.packing), terms.supplies.fill)
     and parcel.tape == terms.supplies.tape
     and parcel.real_weight.units == goods + packaging
-    and parcel.size_weight == size_weight(carton.outside(), terms.divisor)
-    and is_rate_for(parcel.rate, terms.rates, max(parcel.real_weight, parcel.size_weight))
-    and parcel.postage == parcel.rate.to(terms.zone)
+    and any service in terms.services {
+      parcel.quote.is_from(service, carton, parcel.real_weight, terms.delivery)
+    }
 }
 
-// Returns none if the parcel is too heavy or too bulky for every row of the rate table.
+pub spec fn goes_by_the_best(parcel: Parcel, terms: Terms) -> Bool {
+  (carton, real) = (parcel.packing.carton, parcel.real_weight)
+  any chosen in 0..terms.services.size {
+    parcel.quote.wins(chosen, terms.services, carton, real, terms.delivery)
+  }
+}
+
+// Returns none if no service takes the parcel.
 pub fn seal(packing: Packing, terms: Terms) -> Parcel? {
-  claim (result is none) == is_beyond_rates(packing, terms)
+  claim (result is none) == is_turned_down(packing, terms)
   claim if result is some(parcel) { parcel.packing == packing and is_priced_by(parcel, terms) }
+  claim if result is some(parcel) { goes_by_the_best(parcel, terms) }
 
   (carton, tape) = (packing.carton, terms.supplies.tape)
   bare = packing.pieces.sum(piece => piece.item.volume())
@@ -121,25 +130,14 @@ pub fn seal(packing: Packing, terms: Terms) -> Parcel? {
 
   goods = Ounces.units(packing.pieces.sum(piece => piece.item.weight.units))
   real_weight = goods + carton.weight + wrap.weight + fill.weight + tape.weight
-  by_size = size_weight(carton.outside(), terms.divisor)
   prove wrap.weight.units == terms.supplies.wrap.weight_of(wrap_volume(packing))
   prove fill.weight.units == terms.supplies.fill.weight_of(fill_volume(packing))
-  prove max(real_weight, by_size).units == billed_weight(packing, terms)
-  rate = try rate_for(terms.rates, max(real_weight, by_size))
-
-  Parcel {
-    packing,
-    wrap,
-    fill,
-    tape,
-    real_weight,
-    size_weight: by_size,
-    rate,
-    postage: rate.to(terms.zone),
-  }
+  prove real_weight.units == sealed_weight(packing, terms)
+  quote = try best_quote(terms.services, carton, real_weight, terms.delivery)
+  Parcel { packing, wrap, fill, tape, real_weight, quote }
 }
 
-pub fn Parcel.is_charged_by_size(self) -> Bool { @size_weight > @real_weight }
+pub fn Parcel.is_charged_by_size(self) -> Bool { @quote.size_weight > @real_weight }
 
 pub fn Parcel.packaging_weight(self) -> Ounces {
   @packing.carton.weight + @wrap.weight + @fill.weight + @tape.weight
@@ -150,26 +148,29 @@ pub fn Parcel.materials(self) -> Usd { @packing.carton.cost + @wrap.cost + @fill
 pub fn Parcel.cost(self) -> Usd {
   claim result.units == @cents()
 
-  @postage + @materials()
+  @quote.postage + @materials()
 }
 
 pub spec fn Parcel.cents(self) -> Int {
-  @postage.units
+  @quote.postage.units
     + @packing.carton.cost.units
     + @wrap.cost.units
     + @fill.cost.units
     + @tape.cost.units
 }
 
-// How the items lie in a box changes neither whether it can be sent, nor what that costs. So a
-// search can stop at the first packing that it finds.
+// How the items lie in a box changes neither whether it can be sent, nor the least that it can
+// cost. So a search can stop at the first packing that it finds.
 pub proof fn any_packing_will_do(known: Parcel, packing: Packing, terms: Terms) {
   require is_priced_by(known, terms)
   require known.packing.is_of(packing.contents(), packing.carton, packing.padding)
-  claim not is_beyond_rates(packing, terms)
+  claim not is_turned_down(packing, terms)
   claim every parcel: Parcel {
-    if parcel.packing == packing and is_priced_by(parcel, terms) and has_no_repeats(terms.rates) {
-      parcel.cents() == known.cents()
+    if parcel.packing == packing
+        and is_priced_by(parcel, terms)
+        and goes_by_the_best(parcel, terms)
+        and have_no_repeats(terms.services) {
+      parcel.cents() <= known.cents()
     }
   }
 

@@ -17,19 +17,19 @@ test "the real weight has the box, the wrap, the fill and the tape" {
 
   // The vase alone would have gone at the 2 lb rate.
   expect not parcel.is_charged_by_size()
-  expect parcel.postage == 9.0
+  expect parcel.quote.postage == 9.0
 }
 
 test "a bulky parcel is charged by the outside of its box" {
   (hat, box) = (item(1, 9.0, 9.0, 9.0), carton(1, 10.0, 10.0, 10.0))
   expect parcel_of(hat, box)?.is_charged_by_size() == true
-  expect parcel_of(hat, box)?.postage == 9.0
-  expect parcel_of(hat, Carton { ..box, wall: 0.1 })?.postage == 35.0
+  expect parcel_of(hat, box)?.quote.postage == 9.0
+  expect parcel_of(hat, Carton { ..box, wall: 0.1 })?.quote.postage == 35.0
 }
 
 test "a parcel that's off the end of the table has no price" {
   anvil = Item { ..item(1, 4.0, 4.0, 4.0), weight: 315.0 }
-  expect parcel_of(anvil, carton(1, 4.0, 4.0, 4.0))?.postage == 35.0
+  expect parcel_of(anvil, carton(1, 4.0, 4.0, 4.0))?.quote.postage == 35.0
   expect parcel_of(Item { ..anvil, weight: 315.1 }, carton(1, 4.0, 4.0, 4.0)) is none
   expect parcel_of(item(1, 4.0, 4.0, 4.0), carton(1, 20.0, 20.0, 11.0)) is none
 }

@@ -3,9 +3,9 @@ import ./cutaway { Cutaway }
 import ./layers { Layers }
 import ./measures { Ounces, dollars, plain, pounds_and_ounces }
 import ./parcel { Parcel }
-import ./postage { Divisor, whole_inches }
+import ./postage { whole_inches }
 
-pub view ParcelCard(parcel: Parcel, number: Int, count: Int, divisor: Divisor) {
+pub view ParcelCard(parcel: Parcel, number: Int, count: Int) {
   live carton = parcel.packing.carton
 
   <article class="parcel card stack">
@@ -16,27 +16,32 @@ pub view ParcelCard(parcel: Parcel, number: Int, count: Int, divisor: Divisor) {
     </header>
     <div class="overview">
       <Cutaway packing={parcel.packing} label="parcel {number}"/>
-      <Weighing parcel={parcel} divisor={divisor}/>
+      <Weighing parcel={parcel}/>
     </div>
     <Layers packing={parcel.packing}/>
   </article>
 }
 
-view Weighing(parcel: Parcel, divisor: Divisor) {
+view Weighing(parcel: Parcel) {
   live is_by_size = parcel.is_charged_by_size()
-  live most = max(parcel.real_weight, parcel.size_weight)
+  live most = max(parcel.real_weight, parcel.quote.size_weight)
   live basis = if @is_by_size { "size" } else { "weight" }
 
   <div class="weighing">
     <Gauge label="Real weight" weight={parcel.real_weight} most={@most} counts={not @is_by_size}>
       "Includes {pounds_and_ounces(parcel.packaging_weight())} of packaging"
     </Gauge>
-    <Gauge label="Size-based weight" weight={parcel.size_weight} most={@most} counts={@is_by_size}>
-      "{measured_by_carrier(parcel)} in outside, ÷ {divisor}"
+    <Gauge
+      label="Size-based weight"
+      weight={parcel.quote.size_weight}
+      most={@most}
+      counts={@is_by_size}
+    >
+      "{measured_by_carrier(parcel)} in outside, ÷ {parcel.quote.divisor}"
     </Gauge>
     <p class="stamp">
-      <strong>{dollars(parcel.postage)}</strong>
-      <span>"Charged by {@basis}, at the {plain(parcel.rate.up_to)} lb rate"</span>
+      <strong>{dollars(parcel.quote.postage)}</strong>
+      <span>"Charged by {@basis}, at the {plain(parcel.quote.rate.up_to)} lb rate"</span>
     </p>
   </div>
 }

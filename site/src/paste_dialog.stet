@@ -4,8 +4,9 @@ import router
 import widgets/dialog
 import ./desk
 import ./pasted_table { Refusal, read_table }
+import ./services { Service }
 
-pub view PasteDialog(on.close) {
+pub view PasteDialog(service: Service, on.close) {
   var text = ""
 
   // It stays in view while he corrects the line that it names.
@@ -24,8 +25,9 @@ pub view PasteDialog(on.close) {
       return
     }
 
+    id = service.id
     count = pasted.rates.size.with_noun("rate", "rates")
-    desk.change_and_tell("Replaced the table with {count}.", it => it.replace_rates(pasted))
+    desk.change_and_tell("Replaced the table with {count}.", it => it.replace_rates(id, pasted))
     on.close()
   }
 

@@ -2,8 +2,10 @@
 import ./arranging { arrange }
 import ./goods { Carton, Item }
 import ./measures { Usd }
-import ./parcel { Parcel, Terms, any_packing_will_do, is_beyond_rates, is_priced_by, seal }
-import ./postage { has_no_repeats }
+import ./parcel {
+  Parcel, Terms, any_packing_will_do, goes_by_the_best, is_priced_by, is_turned_down, seal,
+}
+import ./services { have_no_repeats }
 import ./splits { Split, has_every_split, shares_out, splits_of }
 
 part proofs/plans
@@ -63,7 +65,8 @@ pub spec fn boxes_used(plan: Plan, id: Int) -> Int {
   }
 }
 
-// The parcel is in a box that's on hand, with the seller's own padding and rates.
+// The parcel is in a box that's on hand, with the seller's own padding, and goes by any
+// service that takes it.
 spec fn is_made_from(parcel: Parcel, cartons: [Carton], terms: Terms) -> Bool {
   cartons.has(parcel.packing.carton)
     and parcel.packing.carton.on_hand >= 1
@@ -79,6 +82,13 @@ pub spec fn can_be_sent(plan: Plan, cartons: [Carton], terms: Terms) -> Bool {
         and is_made_from(second, cartons, terms)
         and (first.packing.carton != second.packing.carton or first.packing.carton.on_hand >= 2)
     }
+  }
+}
+
+pub spec fn uses_the_best_services(plan: Plan, terms: Terms) -> Bool {
+  match plan {
+    :one(only) => goes_by_the_best(only, terms)
+    :two(first, second) => goes_by_the_best(first, terms) and goes_by_the_best(second, terms)
   }
 }
 
@@ -103,7 +113,7 @@ pub spec fn is_in_reach(plan: Plan) -> Bool {
 // A way to send the order that the search has to match, if the boxes and rates can be told apart.
 pub spec fn is_rival(plan: Plan, items: [Item], cartons: [Carton], terms: Terms) -> Bool {
   cartons.all_distinct(carton => carton.id)
-    and has_no_repeats(terms.rates)
+    and have_no_repeats(terms.services)
     and is_in_reach(plan)
     and can_be_sent(plan, cartons, terms)
     and every item: Item { times_packed(plan, item) == items.count_of(item) }
@@ -143,11 +153,13 @@ pub fn find_plans(items: [Item], cartons: [Carton], terms: Terms) -> List<Plan> 
   }
 
   claim every plan in result { can_be_sent(plan, cartons, terms) }
+  claim every plan in result { uses_the_best_services(plan, terms) }
   claim every at in 1..result.size { result[at - 1].cost() <= result[at].cost() }
   claim is_ranked(result) and every plan in result { has_no_empty_box(plan) }
   claim if cartons.all_distinct(carton => carton.id) { result.all_distinct(plan => plan.id()) }
 
-  // The rival is any plan at all that keeps the rules, wherever it puts the pieces.
+  // The rival is any plan at all that keeps the rules, wherever it puts the pieces and
+  // whichever services it uses.
   claim every rival: Plan {
     if is_rival(rival, items, cartons, terms) { is_matched(rival, result) }
   }
@@ -197,6 +209,7 @@ pub fn find_plans(items: [Item], cartons: [Carton], terms: Terms) -> List<Plan> 
 fn parcels_for(items: [Item], cartons: [Carton], terms: Terms) -> List<Parcel> {
   claim every parcel in result { is_permutation(parcel.packing.items(), items) }
   claim every parcel in result { is_made_from(parcel, cartons, terms) }
+  claim every parcel in result { goes_by_the_best(parcel, terms) }
   claim if cartons.all_distinct(carton => carton.id) {
     result.all_distinct(parcel => parcel.packing.carton.id)
   }
@@ -209,7 +222,7 @@ fn parcels_for(items: [Item], cartons: [Carton], terms: Terms) -> List<Parcel> {
 
   claim every carton in cartons {
     if carton.on_hand > 0 and arrange(items, carton, terms.supplies.padding) returns some(packing) {
-      is_beyond_rates(packing, terms) or any parcel in result { parcel.packing == packing }
+      is_turned_down(packing, terms) or any parcel in result { parcel.packing == packing }
     }
   }
 
@@ -230,8 +243,12 @@ fn parcels_for(items: [Item], cartons: [Carton], terms: Terms) -> List<Parcel> {
     packing = arrange(items, carton, terms.supplies.padding) else continue
     prove every rival: Parcel {
       if is_small_rival(rival, items, cartons, terms) and rival.packing.carton == carton {
-        not is_beyond_rates(packing, terms) and every parcel: Parcel {
-          if parcel.packing == packing and is_priced_by(parcel, terms) { is_as_good(parcel, rival) }
+        not is_turned_down(packing, terms) and every parcel: Parcel {
+          if parcel.packing == packing
+              and is_priced_by(parcel, terms)
+              and goes_by_the_best(parcel, terms) {
+            is_as_good(parcel, rival)
+          }
         }
       }
     } by {
@@ -251,6 +268,7 @@ fn two_box_plans(items: [Item], cartons: [Carton], terms: Terms) -> List<Plan> {
   }
 
   claim every plan in result { can_be_sent(plan, cartons, terms) }
+  claim every plan in result { uses_the_best_services(plan, terms) }
   claim result.all_distinct(plan => plan.id())
     and every plan in result { plan is :two(_, _) and has_no_empty_box(plan) }
   claim every rival: Plan {

@@ -1,6 +1,9 @@
 import random
 import ./helpers { carton, inches, item, item_to_fill, snug_blocks }
+import ./measures { Percent, Pounds }
 import ./parcel { Material, Supplies }
+import ./postage { Rate }
+import ./services { Days, Delivery, LongestSide, Service, Surcharge }
 
 // With these, a plan costs only its postage and a dollar a box.
 const free = Material { cost: 0.0, weight: 0.0 }
@@ -66,7 +69,7 @@ test "there's no plan without items, or without boxes" {
 
 // A slow model of the cheapest plan, in cents. It's for whole inches, and boxes of up to 64 cubic
 // inches, so that a space can be a bit for each inch that it takes.
-fn least_cost(items: [Item], cartons: [Carton]) -> Int? {
+fn least_cost(items: [Item], cartons: [Carton], offered: Terms) -> Int? {
   var costs = List<Int>()
   for share in 0..1 << items.size {
     var first = List<Item>(), second = List<Item>()
@@ -76,11 +79,11 @@ fn least_cost(items: [Item], cartons: [Carton]) -> Int? {
 
     for one in cartons {
       if one.on_hand == 0 or first.is_empty() { continue }
-      cost = cost_in(one, first) else continue
+      cost = cost_in(one, first, offered) else continue
       if second.is_empty() { costs.push(cost) }
       for other in cartons {
         if second.is_empty() or other.on_hand < (if other == one { 2 } else { 1 }) { continue }
-        costs.push(cost + (cost_in(other, second) else continue))
+        costs.push(cost + (cost_in(other, second, offered) else continue))
       }
     }
   }
@@ -88,13 +91,29 @@ fn least_cost(items: [Item], cartons: [Carton]) -> Int? {
   costs.min()
 }
 
-fn cost_in(box: Carton, items: [Item]) -> Int? {
+fn cost_in(box: Carton, items: [Item], offered: Terms) -> Int? {
   if not can_all_go(items.map(it => spaces_for(it, box))) { return none }
+  postages = offered.services.filter_map(it => postage_by(it, box, items, offered.delivery))
+  box.cost.units + try postages.min()
+}
 
-  // A box this small is in the lightest row by size, so only the real weight matters.
-  tenths = box.weight.units + items.sum(it => it.weight.units)
-  row = try [(320, 600), (800, 900), (3200, 3500)].first_where(it => tenths <= it.0)
-  box.cost.units + row.1
+// The box has no walls, and its packaging weighs nothing.
+fn postage_by(service: Service, box: Carton, items: [Item], asked: Delivery) -> Int? {
+  sides = [box.inside.length, box.inside.width, box.inside.height].map(it => it.units / 100)
+  if asked.send_by is not none and asked.send_by != service.id { return none }
+  if asked.within is some(most) and (try service.days) > most { return none }
+  if box.owner != service.id and (box.owner is not none or service.takes_only_its_own) {
+    return none
+  }
+
+  if service.longest_side is some(most) and sides.any(side => side > most) { return none }
+
+  real = box.weight.units + items.sum(it => it.weight.units)
+  by_size = (sides[0] * sides[1] * sides[2] * 160).ceil_div(service.divisor)
+  rows = service.rates.sorted_by(it => it.up_to.units)
+  row = try rows.first_where(it => it.up_to.units * 16 >= max(real, by_size) * 10)
+  exact = row.mid.units * (10_000 + (service.surcharge?.units else 0))
+  exact / 10_000 + Int(exact % 10_000 >= 5000)
 }
 
 // Tries every space for every item, beginning with the item that has the fewest.
@@ -151,6 +170,59 @@ test "an order of up to five pieces gets the cheapest plan that exists" (seed: u
       items.push(if is_copy { items[at - 1] } else { item_to_fill(at + 1, block, edit rng) })
     }
 
-    expect find_plans(items, cartons, terms).first()?.cost().units == least_cost(items, cartons)
+    expect find_plans(items, cartons, terms).first()?.cost().units
+      == least_cost(items, cartons, terms)
+  }
+}
+
+// Prices are from a short list, so that services often tie.
+fn any_service(id: Int, edit rng: random.Rng) -> Service {
+  var rates = List<Rate>()
+  for pounds in [9, 1, 30, 4] {
+    if rng.chance(0.3) { continue }
+    mid = Usd.units(404 * rng.between(1, 4))
+    rates.push(Rate { id: pounds, up_to: Pounds.units(pounds * 100), near: 0.0, mid, far: 0.0 })
+  }
+
+  Service {
+    id,
+    name: "Service {id}",
+    rates,
+    divisor: [5, 20, 166][rng.below(3)],
+    days: Days.of(rng.below(4)),
+    longest_side: if rng.chance(0.4) { LongestSide.of(rng.between(3, 8)) } else { none },
+    surcharge: if rng.chance(0.4) { Surcharge.of(Percent.units(1250)) } else { none },
+    takes_only_its_own: rng.chance(0.2),
+  }
+}
+
+test "it does over any services, and each parcel goes by the best that takes it" (seed: u32) {
+  var rng = random.new(seed)
+  var services = List<Service>(), cartons = List<Carton>(), items = List<Item>()
+  for id in [3, 1, 4, 2] { services.push(any_service(id, edit rng)) }
+  rooms = [[4, 4, 4], [3, 5, 4], [2, 5, 6], [8, 8, 1]]
+  for at, room in rooms {
+    box = carton(at + 1, inches(room[0]), inches(room[1]), inches(room[2]))
+    cartons.push(Carton { ..box, owner: if rng.chance(0.3) { 1 + rng.below(4) } else { none } })
+  }
+
+  for at, block in snug_blocks(1 + rng.below(5), rooms[rng.below(3)], edit rng) {
+    items.push(item_to_fill(at + 1, block, edit rng))
+  }
+
+  delivery = Delivery {
+    zone: :mid,
+    send_by: if rng.chance(0.2) { 1 + rng.below(4) } else { none },
+    within: if rng.chance(0.3) { Days.of(1 + rng.below(3)) } else { none },
+  }
+
+  offered = Terms { ..terms, services, delivery }
+  plans = find_plans(items, cartons, offered)
+  expect plans.first()?.cost().units == least_cost(items, cartons, offered)
+  for parcel in plans.flat_map(plan => plan.parcels()) {
+    (box, inside) = (parcel.packing.carton, parcel.packing.items())
+    takers = services.filter_map(it => (try postage_by(it, box, inside, delivery), it))
+    (postage, best) = takers.sorted_by(it => (it.0, it.1.days.map(days => Int(days)) else 61))[0]
+    expect parcel.quote.service_id == best.id and parcel.quote.postage.units == postage
   }
 }

@@ -13,7 +13,8 @@ import ./editor { EditButton, FormButtons, ListHeader }
 import ./measures { Dimensions, Price, dollars, plain, pounds_and_ounces }
 import ./number_field { NumberField }
 import ./paste_dialog { PasteDialog }
-import ./postage { Limit, Rate, Zone, size_weight }
+import ./postage { Divisor, Limit, Rate, Zone, size_weight }
+import ./services { Service }
 import ./written { price_rule, read_dollars, read_price }
 
 const repeated_limit = "Two rates can't have the same weight."
@@ -49,13 +50,15 @@ fn Row.rate(self) -> Rate {
 }
 
 pub view PostageScreen() {
+  live service = desk.current.services[0]
+
   <div class="columns">
-    <RateTable/>
-    <BulkyParcels/>
+    <RateTable service={@service}/>
+    <BulkyParcels service={@service}/>
   </div>
 }
 
-view RateTable() {
+view RateTable(service: Service) {
   // The id of the rate that's being edited in a dialog, which is 0 for a new one.
   var open_id: Int? = none
   var is_pasting = false
@@ -64,7 +67,7 @@ view RateTable() {
     + Zone.all.map(zone => column(zone.name, zone.label, sortable: false, numeric: true))
     + [actions_column("Edit")]
   live table = data_table.table(
-    desk.current.rates.map(rate => row_for(rate)),
+    service.rates.map(rate => row_for(rate)),
     row => "{row.id}",
     @columns,
     default_sort: "up_to",
@@ -73,7 +76,7 @@ view RateTable() {
   live cursor = grid.cursor(
     @table,
     can_edit: (_, field) => field != "actions",
-    on.edit: save_cells(value),
+    on.edit: save_cells(service.id, value),
     on.open: @open_id = value.id,
   )
 
@@ -109,18 +112,23 @@ view RateTable() {
         }
       }
     </grid.Grid>
-    if @is_pasting { <PasteDialog on.close={@is_pasting = false}/> }
+    if @is_pasting {
+      <PasteDialog service={service} on.close={@is_pasting = false}/>
+    }
     if @open_id is some(id) {
       <RateDialog
-        rate={desk.current.rates.first_where(it => it.id == id)}
+        service={service}
+        rate={service.rates.first_where(it => it.id == id)}
         on.close={@open_id = none}
       />
     }
   </section>
 }
 
-fn save_cells(changes: List<grid.Edit<Row>>) {
-  is_saved = desk.change(it => it.save_rates(changes.map(change => merged(change, it.rates))))
+fn save_cells(service_id: Int, changes: List<grid.Edit<Row>>) {
+  is_saved = desk.change(
+    it => it.save_rates(service_id, changes.map(change => merged(change, it.rates_of(service_id))))
+  )
   if not is_saved { toasts.show(repeated_limit, kind: :warning) }
 }
 
@@ -135,7 +143,7 @@ fn merged(change: grid.Edit<Row>, rates: [Rate]) -> Rate {
   rate
 }
 
-view RateDialog(rate: Rate?, on.close) {
+view RateDialog(service: Service, rate: Rate?, on.close) {
   var draft = Draft.of(rate)
   var was_refused = false
 
@@ -143,12 +151,18 @@ view RateDialog(rate: Rate?, on.close) {
 
   fn save(change: calls.Edit<Rate?>) {
     entered = form_state.typed(change) else return
-    if desk.change(it => it.save_rates([entered])) { on.close() } else { @was_refused = true }
+    service_id = service.id
+    if desk.change(it => it.save_rates(service_id, [entered])) {
+      on.close()
+    } else {
+      @was_refused = true
+    }
   }
 
   fn remove() {
     id = rate?.id else return
-    desk.change_and_tell("Removed the rate.", it => it.remove_rate(id))
+    service_id = service.id
+    desk.change_and_tell("Removed the rate.", it => it.remove_rate(service_id, id))
     on.close()
   }
 
@@ -190,8 +204,12 @@ view PriceField(label: Str, edit price: Draft<Price>) {
 
 const foot_cube = Dimensions { length: 12.0, width: 12.0, height: 12.0 }
 
-view BulkyParcels() {
-  live divisor = desk.current.divisor
+fn set_divisor(service_id: Int, divisor: Divisor) {
+  desk.change(it => it.set_divisor(service_id, divisor))
+}
+
+view BulkyParcels(service: Service) {
+  live divisor = service.divisor
 
   <section class="card stack">
     <h2>"Bulky parcels"</h2>
@@ -202,11 +220,7 @@ view BulkyParcels() {
     </p>
     <label>
       "Cubic inches to a pound"
-      <NumberField
-        inputmode="numeric"
-        value={@divisor}
-        on.change={desk.change(it => it.divisor = value)}
-      />
+      <NumberField inputmode="numeric" value={@divisor} on.change={set_divisor(service.id, value)}/>
     </label>
     <p class="muted">
       "A one-foot cube counts as {pounds_and_ounces(size_weight(foot_cube, @divisor))}."

@@ -82,7 +82,8 @@ test "typing over any cell changes that cell alone, whatever has been saved mean
     tab.type(css("td input"), "3")
 
     theirs = Rate { id: 3, up_to: 1.0, near: 1.1, mid: 1.2, far: 1.3 }
-    tab.store(:local, "shop", json.encode(Shop { ..small_shop(), rates: [theirs] }))
+    services = [Service { ..helpers.post, rates: [theirs] }]
+    tab.store(:local, "shop", json.encode(Shop { ..small_shop(), services }))
     tab.press("enter")
 
     var expected: List<Text> = ["1 lb", "$1.10", "$1.20", "$1.30"]
@@ -91,7 +92,9 @@ test "typing over any cell changes that cell alone, whatever has been saved mean
   }
 }
 
-fn saved_rates(tab: BrowserTab) -> List<Rate>? { Shop.read(try tab.stored(:local, "shop"))?.rates }
+fn saved_rates(tab: BrowserTab) -> List<Rate>? {
+  Shop.read(try tab.stored(:local, "shop"))?.rates_of(1)
+}
 
 // The chosen plan's boxes and cost, and what the seller keeps.
 fn outcome(tab: BrowserTab) -> List<Text> {
@@ -105,7 +108,7 @@ test "prices with dollar signs can be pasted on a cell, and change only their ow
   tab.click(css("td", text: "$10.30"))
   tab.paste(css("[role=grid]"), "$9.50\t$12.00\t$18.00")
 
-  var expected = example_shop().rates
+  var expected = example_shop().rates_of(1)
   expected[5] = Rate { id: 6, up_to: 8.0, near: 9.5, mid: 12.0, far: 18.0 }
   expect saved_rates(tab) == expected
   expect outcome(tab) == ["Small + Medium", "$27.68 to pack and send", "You keep $72.28"]
@@ -139,7 +142,7 @@ test "a dollar sign doesn't let in a weight, or a price that a rate can't have" 
     expect tab.count(css(".field-error")) == 1
   }
 
-  expect saved_rates(tab) == small_shop().rates
+  expect saved_rates(tab) == small_shop().rates_of(1)
 }
 
 const table_field = "Your carrier's table"
@@ -172,7 +175,7 @@ test "a whole table replaces every row, as one step of Undo" {
   expect tab.count(css(".example-note")) == 0
 
   tab.click("Undo the last change")
-  expect saved_rates(tab) == example_shop().rates
+  expect saved_rates(tab) == example_shop().rates_of(1)
   expect outcome(tab)[1] == "$30.48 to pack and send"
 }
 
@@ -208,7 +211,7 @@ test "one wrong line changes nothing, and the text stays to be corrected" {
     paste_table(tab, pastes[at])
     expect tab.texts(css("dialog [role=alert]")) == [told]
     expect tab.value(table_field) == table_text(pastes[at])
-    expect saved_rates(tab) == example_shop().rates
+    expect saved_rates(tab) == example_shop().rates_of(1)
   }
 
   paste_table(tab, seventy_lines())
@@ -221,7 +224,7 @@ test "the line that's refused is selected, and in view" {
   var lines = seventy_lines()
   lines[39] = "40|45|46|n/a"
   paste_table(tab, lines)
-  expect saved_rates(tab) == example_shop().rates
+  expect saved_rates(tab) == example_shop().rates_of(1)
 
   // The line is found again after he has gone elsewhere in the text.
   tab.press("ctrl+home")

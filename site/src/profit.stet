@@ -75,7 +75,7 @@ pub fn Sale.fees(self) -> Usd { @share_fee + @flat_fee }
 pub fn Sale.kept(self, plan: Plan) -> Usd {
   spec sending = plan.parcels().sum(parcel => {
     materials = parcel.wrap.cost.units + parcel.fill.cost.units + parcel.tape.cost.units
-    parcel.postage.units + parcel.packing.carton.cost.units + materials
+    parcel.quote.postage.units + parcel.packing.carton.cost.units + materials
   })
 
   spec spent = @goods_cost.units + @share_fee.units + @flat_fee.units + sending

@@ -25,6 +25,10 @@ pub data Service {
 pub Service is Json
 pub Service is Fields
 
+pub spec fn have_no_repeats(services: [Service]) -> Bool {
+  every service in services { has_no_repeats(service.rates) }
+}
+
 // What an order asks of a service. `send_by` is a service's id, or none for any.
 pub data Delivery { zone: Zone, send_by: Int? = none, within: Days? = none }
 

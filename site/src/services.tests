@@ -1,6 +1,5 @@
-import ./helpers { carton, rates }
+import ./helpers { carton, post }
 
-const post = Service { id: 1, name: "Post", rates, divisor: 200 }
 const anywhere = Delivery { zone: :mid }
 
 // It's 5 lb by size at a divisor of 200.

@@ -20,12 +20,7 @@ pub view Sheet() {
         <h2 class="print-only">{printed_title(desk.current.order)}</h2>
         <Comparison/>
         for at, parcel in parcels key at {
-          <ParcelCard
-            parcel={parcel}
-            number={at + 1}
-            count={parcels.size}
-            divisor={desk.planned.divisor}
-          />
+          <ParcelCard parcel={parcel} number={at + 1} count={parcels.size}/>
         }
       </div>
       <div class="till stack" class.stale={desk.is_searching}>

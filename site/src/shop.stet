@@ -1,15 +1,17 @@
 // All that the seller has entered, and the changes that he can make to it.
 import json { Json }
+import unicode
 import ./goods { Carton, Item }
 import ./measures { Price }
 import ./parcel { Supplies, Terms }
 import ./pasted_table { PastedTable }
 import ./plans {
   Plan, boxes_add_up, boxes_used, can_be_sent, find_plans, has_no_empty_box, is_in_reach,
-  is_matched, is_ranked, is_rival, pieces_add_up, times_packed,
+  is_matched, is_ranked, is_rival, pieces_add_up, times_packed, uses_the_best_services,
 }
 import ./postage { Divisor, Rate, Zone, has_no_repeats }
 import ./profit { Fees }
+import ./services { Delivery, Service }
 
 // The search for a packing gets slow beyond this, and the drawing gets hard to follow.
 pub const max_pieces = 40
@@ -26,7 +28,34 @@ pub data Order {
   shipping: Price = 0.0,
 }
 
+// The services are in the order that they were added.
 pub data Shop {
+  items: List<Item>,
+  cartons: List<Carton>,
+  services: List<Service>,
+  supplies: Supplies,
+  fees: Fees,
+  order: Order,
+}
+
+pub Shop is Json {
+  is_saved = true
+  version = 2
+
+  fn upgrade(take old: ShopV1) -> Shop {
+    Shop {
+      items: old.items,
+      cartons: old.cartons,
+      services: [Service { id: 1, name: "Standard", rates: old.rates, divisor: old.divisor }],
+      supplies: old.supplies,
+      fees: old.fees,
+      order: old.order,
+    }
+  }
+}
+
+// A save or a backup from before there were services.
+data ShopV1 {
   items: List<Item>,
   cartons: List<Carton>,
   rates: List<Rate>,
@@ -36,15 +65,30 @@ pub data Shop {
   order: Order,
 }
 
-pub Shop is Json
+pub ShopV1 is Json
 
 // A shop that isn't well formed can't be read back once it's saved.
 pub spec fn Shop.is_well_formed(self) -> Bool {
   are_ids(@items.map(it => it.id))
     and are_ids(@cartons.map(it => it.id))
-    and are_ids(@rates.map(it => it.id))
-    and has_no_repeats(@rates)
+    and are_services(@services)
+    and (every carton in @cartons { is_none_or_in(carton.owner, @services) })
     and @pieces_wanted() <= max_pieces
+}
+
+spec fn are_services(services: [Service]) -> Bool {
+  not services.is_empty()
+    and are_ids(services.map(it => it.id))
+    and services.all_distinct(it => unicode.name_key(it.name))
+    and every service in services { is_table(service.rates) }
+}
+
+spec fn is_table(rates: [Rate]) -> Bool {
+  are_ids(rates.map(it => it.id)) and has_no_repeats(rates)
+}
+
+spec fn is_none_or_in(id: Int?, services: [Service]) -> Bool {
+  id is none or any service in services { id == service.id }
 }
 
 spec fn are_ids(ids: [Int]) -> Bool {
@@ -67,18 +111,31 @@ pub fn Shop.read(text: Str) -> Shop? {
 pub fn Shop.is_readable(self) -> Bool {
   claim result == @is_well_formed()
 
-  ids = [@items.map(it => it.id), @cartons.map(it => it.id), @rates.map(it => it.id)]
+  ids = [@items.map(it => it.id), @cartons.map(it => it.id), @services.map(it => it.id)]
   ids.all(list => are_sound(list))
     and @piece_count() <= max_pieces
-    and are_distinct(@rates.map(rate => rate.up_to.units))
+    and not @services.is_empty()
+    and are_distinct(@services.map(it => unicode.name_key(it.name)))
+    and @services.all(service => is_sound_table(service.rates))
+    and @cartons.all(carton => @has_service_if_any(carton.owner))
+}
+
+fn is_sound_table(rates: [Rate]) -> Bool {
+  claim result == is_table(rates)
+
+  are_sound(rates.map(it => it.id)) and are_distinct(rates.map(it => it.up_to.units))
+}
+
+fn Shop.has_service_if_any(self, id: Int?) -> Bool {
+  id is none or @services.any(service => id == service.id)
 }
 
 fn are_sound(ids: [Int]) -> Bool { are_distinct(ids) and ids.all(id => 1 <= id <= max_id) }
 
-fn are_distinct(numbers: [Int]) -> Bool {
-  claim result == numbers.all_distinct(number => number)
+fn are_distinct<T: Key + Copy>(keys: [T]) -> Bool {
+  claim result == keys.all_distinct(it => it)
 
-  Set.of(numbers).size == numbers.size
+  Set.of(keys).size == keys.size
 }
 
 // Only a backup could have the last id, and then this goes round to the first one that's free.
@@ -107,10 +164,10 @@ pub fn Shop.ordered(self) -> List<Item> {
 }
 
 pub fn Shop.terms(self) -> Terms {
-  claim result.supplies == @supplies and result.rates == @rates
-  claim result.divisor == @divisor and result.zone == @order.zone
+  claim result.supplies == @supplies and result.services == @services
+  claim result.delivery.zone == @order.zone
 
-  Terms { supplies: @supplies, rates: @rates, divisor: @divisor, zone: @order.zone }
+  Terms { supplies: @supplies, services: @services, delivery: Delivery { zone: @order.zone } }
 }
 
 // The plan keeps every rule, whether or not a search would find it.
@@ -129,6 +186,7 @@ pub fn Shop.plans(self) -> List<Plan> {
   }
 
   claim every plan in result { can_be_sent(plan, @cartons, @terms()) }
+  claim every plan in result { uses_the_best_services(plan, @terms()) }
   claim is_ranked(result) and every plan in result { has_no_empty_box(plan) }
   claim if @is_well_formed() { result.all_distinct(plan => plan.id()) }
   claim every rival: Plan {
@@ -225,34 +283,89 @@ pub fn Shop.save_item(edit self, item: Item) {
   }
 }
 
-pub fn Shop.save_carton(edit self, carton: Carton) {
+// Returns false, and changes nothing, if its service has gone.
+pub fn Shop.save_carton(edit self, carton: Carton) -> Bool {
   claim if (old self).is_well_formed() { @is_well_formed() }
-  claim any saved in @cartons { saved == Carton { ..carton, id: saved.id } }
-  claim @cartons.size == old @cartons.size + Int(not (old @cartons).any(it => it.id == carton.id))
+  claim result == is_none_or_in(carton.owner, @services)
+  claim result or identical(self, old self)
+  claim if result {
+    any saved in @cartons { saved == Carton { ..carton, id: saved.id } }
+  }
+
+  claim if result {
+    @cartons.size == old @cartons.size + Int(not (old @cartons).any(it => it.id == carton.id))
+  }
+
   claim every at, was in old @cartons {
     @cartons[at] == was or (was.id == carton.id and @cartons[at] == carton)
   }
 
   claim identical(self, Shop { ..old self, cartons: @cartons })
 
+  if not @has_service_if_any(carton.owner) { return false }
   match @cartons.find_where(it => it.id == carton.id) {
     some(at) => @cartons[at] = carton
     none => @cartons.push(Carton { ..carton, id: id_after(@cartons.map(it => it.id)) })
+  }
+
+  true
+}
+
+// There are none if another tab has removed the service.
+pub fn Shop.rates_of(self, service_id: Int) -> List<Rate> {
+  at = @services.find_where(it => it.id == service_id) else return []
+  @services[at].rates
+}
+
+spec fn Shop.differs_only_in_rates(self, was: Shop, service_id: Int) -> Bool {
+  identical(self, Shop { ..was, services: @services })
+    and @services.size == was.services.size
+    and every at, before in was.services {
+      @services[at] == before
+        or (before.id == service_id
+          and @services[at] == Service { ..before, rates: @services[at].rates })
+    }
+}
+
+fn Shop.set_rates(edit self, service_id: Int, rates: List<Rate>) {
+  claim if (old self).is_well_formed() and is_table(rates) { @is_well_formed() }
+  claim @differs_only_in_rates(old self, service_id)
+  claim if is_none_or_in(service_id, old @services) {
+    @rates_of(service_id) == rates
+  } else {
+    identical(self, old self)
+  }
+
+  at = @services.find_where(it => it.id == service_id) else return
+  @services[at].rates = rates
+}
+
+pub fn Shop.set_divisor(edit self, service_id: Int, divisor: Divisor) {
+  claim if (old self).is_well_formed() { @is_well_formed() }
+  claim identical(self, Shop { ..old self, services: @services })
+  claim @services.size == old @services.size and every at, was in old @services {
+    @services[at] == if was.id == service_id { Service { ..was, divisor } } else { was }
+  }
+
+  for edit service in @services {
+    if service.id == service_id { service.divisor = divisor }
   }
 }
 
 // A paste changes several rows at once. Returns false, and changes none, if two rows would end up
 // with the same limit.
-pub fn Shop.save_rates(edit self, changed: [Rate]) -> Bool {
+pub fn Shop.save_rates(edit self, service_id: Int, changed: [Rate]) -> Bool {
+  spec before = old @rates_of(service_id)
   claim if (old self).is_well_formed() { @is_well_formed() }
   claim result or identical(self, old self)
-  claim @rates.size >= old @rates.size and every at, was in old @rates {
-    @rates[at] == was or (@rates[at].id == was.id and changed.has(@rates[at]))
+  claim @rates_of(service_id).size >= before.size and every at, was in before {
+    now = @rates_of(service_id)[at]
+    now == was or (now.id == was.id and changed.has(now))
   }
 
-  claim identical(self, Shop { ..old self, rates: @rates })
+  claim @differs_only_in_rates(old self, service_id)
 
-  var rates = @rates
+  var rates = @rates_of(service_id)
   for rate in changed {
     match rates.find_where(it => it.id == rate.id) {
       some(at) => rates[at] = rate
@@ -261,35 +374,42 @@ pub fn Shop.save_rates(edit self, changed: [Rate]) -> Bool {
   }
 
   if not are_distinct(rates.map(rate => rate.up_to.units)) { return false }
-  @rates = rates
+  @set_rates(service_id, rates)
   true
 }
 
 // A row keeps the id that its weight had, and no other weight gets that id. So an edit that's under
 // way in another tab can't land on the wrong weight.
-pub fn Shop.replace_rates(edit self, pasted: PastedTable) {
+pub fn Shop.replace_rates(edit self, service_id: Int, pasted: PastedTable) {
   claim if (old self).is_well_formed() { @is_well_formed() }
-  claim if (old self).is_well_formed() { keeps_ids(@rates, old @rates) }
-  claim @rates.size == pasted.rates.size
-    and every at, rate in pasted.rates { @rates[at] == Rate { ..rate, id: @rates[at].id } }
+  claim if (old self).is_well_formed() {
+    keeps_ids(@rates_of(service_id), old @rates_of(service_id))
+  }
 
-  claim identical(self, Shop { ..old self, rates: @rates })
+  claim if is_none_or_in(service_id, old @services) {
+    now = @rates_of(service_id)
+    now.size == pasted.rates.size
+      and every at, rate in pasted.rates { now[at] == Rate { ..rate, id: now[at].id } }
+  }
 
-  var rates = List<Rate>(), ids = @rates.map(it => it.id)
+  claim @differs_only_in_rates(old self, service_id)
+
+  before = @rates_of(service_id)
+  var rates = List<Rate>(), ids = before.map(it => it.id)
   for at, rate in pasted.rates {
     invariant rates.size == at and every done in 0..at {
       rates[done] == Rate { ..pasted.rates[done], id: rates[done].id }
     }
 
-    invariant every was in @rates { ids.has(was.id) } and every row in rates { ids.has(row.id) }
-    invariant if @is_well_formed() { are_ids(rates.map(it => it.id)) and keeps_ids(rates, @rates) }
+    invariant every was in before { ids.has(was.id) } and every row in rates { ids.has(row.id) }
+    invariant if @is_well_formed() { are_ids(rates.map(it => it.id)) and keeps_ids(rates, before) }
 
-    id = @rates.first_where(it => it.up_to == rate.up_to)?.id else id_after(ids)
+    id = before.first_where(it => it.up_to == rate.up_to)?.id else id_after(ids)
     ids.push(id)
     rates.push(Rate { ..rate, id })
   }
 
-  @rates = rates
+  @set_rates(service_id, rates)
 }
 
 spec fn keeps_ids(rates: [Rate], before: [Rate]) -> Bool {
@@ -333,15 +453,15 @@ pub fn Shop.remove_carton(edit self, id: Int) {
   @cartons.retain(carton => carton.id != id)
 }
 
-pub fn Shop.remove_rate(edit self, id: Int) {
+pub fn Shop.remove_rate(edit self, service_id: Int, id: Int) {
   claim if (old self).is_well_formed() { @is_well_formed() }
   claim every rate: Rate {
-    @rates.has(rate) == ((old @rates).has(rate) and rate.id != id)
+    @rates_of(service_id).has(rate) == ((old @rates_of(service_id)).has(rate) and rate.id != id)
   }
 
-  claim identical(self, Shop { ..old self, rates: @rates })
+  claim @differs_only_in_rates(old self, service_id)
 
-  @rates.retain(rate => rate.id != id)
+  @set_rates(service_id, @rates_of(service_id).filter(rate => rate.id != id))
 }
 
 // Takes the plan's boxes off the shelf, and clears the sheet for the next order.

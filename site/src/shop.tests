@@ -1,5 +1,8 @@
+import crc
+import random
 import ./example { example_shop }
-import ./helpers { item }
+import ./helpers { item, older_save, post, small_shop }
+import ./packing { Block }
 
 test "an order can have forty pieces in all, and no more" {
   var shop = example_shop()
@@ -18,13 +21,16 @@ test "a new item doesn't inherit the order of one that was removed" {
 
 test "two rates can't have the same limit" {
   var shop = example_shop()
-  first = shop.rates[0]
-  expect not shop.save_rates([Rate { ..first, id: 0 }])
-  expect shop.save_rates([Rate { ..first, near: 1.0 }])
+  first = shop.services[0].rates[0]
+  expect not shop.save_rates(1, [Rate { ..first, id: 0 }])
+  expect shop.save_rates(1, [Rate { ..first, near: 1.0 }])
 
   // One row may take a limit that another gives up in the same paste.
-  expect shop.save_rates([Rate { ..first, up_to: 1.0 }, Rate { ..shop.rates[1], up_to: 1.5 }])
-  expect shop.rates.size == 11
+  expect shop.save_rates(1, [
+    Rate { ..first, up_to: 1.0 },
+    Rate { ..shop.services[0].rates[1], up_to: 1.5 },
+  ])
+  expect shop.services[0].rates.size == 11
 }
 
 test "shipping two of the same box takes both off the shelf" {
@@ -43,6 +49,56 @@ test "a saved shop reads back, unless it has been tampered with" {
   expect Shop.read(text.replace(`"divisor":166`, `"divisor":0`)) is none
   expect Shop.read(text.replace(`"up_to":0.50`, `"up_to":1.00`)) is none
   expect Shop.read(text.replace(`[1,2]`, `[1,40]`)) is none
+}
+
+test "nor does one whose services don't add up" {
+  (twin, mailer) = (Service { ..post, id: 2, name: "Twin" }, small_shop().cartons[0])
+  sound = Shop { ..small_shop(), services: [post, twin], cartons: [Carton { ..mailer, owner: 2 }] }
+  expect Shop.read(json.encode(sound)) == sound
+  odd = each(
+    Shop { ..sound, services: [], cartons: [] },
+    Shop { ..sound, services: [post] },
+    Shop { ..sound, services: [Service { ..post, id: 2 }, twin] },
+    Shop { ..sound, services: [post, Service { ..twin, name: " POST" }] },
+    Shop { ..sound, services: [post, Service { ..twin, rates: post.rates + post.rates }] },
+  )
+  expect Shop.read(json.encode(odd)) is none
+}
+
+test "an older save has just Standard, with its own table and divisor, and loses nothing" {
+  expect Shop.read(older_save) == example_shop()
+
+  var expected = example_shop()
+  expected.services[0].divisor = 139
+  expected.services[0].rates[10].far = 87.0
+  expect Shop.read(older_save.replace(":166", ":139").replace("88.00", "87.00")) == expected
+  expect Shop.read(older_save.replace(`"up_to":0.50`, `"up_to":1.00`)) is none
+}
+
+// Every plan's boxes and cost, and where each piece goes, for some random orders.
+fn digest_of_plans(take shop: Shop, orders: Int) -> u32 {
+  var rng = random.new(1), digest: u32 = 0
+  for _ in 0..orders {
+    shop.order = Order { zone: Zone.all[rng.below(3)] }
+    for _ in 0..1 + rng.below(10) {
+      shop.order.quantities.get_or_insert(1 + rng.below(8), 0) += 1
+    }
+
+    for plan in shop.plans() {
+      digest = crc.crc32(digest, "{plan.title()} {plan.cost()}")
+      for piece in plan.parcels().flat_map(parcel => parcel.packing.pieces) {
+        Block { left, right, back, front, bottom, top } = piece.space
+        digest = crc.crc32(digest, "{piece.item.id} {left} {right} {back} {front} {bottom} {top}")
+      }
+    }
+  }
+
+  digest
+}
+
+test "an older save gets the plans, arrangements and prices that it had" {
+  // The digest was taken from the last version that had no services.
+  expect digest_of_plans(Shop.read(older_save) else panic("it's sound"), 20) == 205_983_371
 }
 
 test "a new item isn't on order, even if a backup had a quantity for its id" {
@@ -64,7 +120,8 @@ test "a shop still reads back once a backup's ids have run out" {
 }
 
 test "the largest values that can be entered don't overflow" {
-  var shop = Shop { ..example_shop(), divisor: 100_000, items: [], order: Order {} }
+  var shop = Shop { ..example_shop(), items: [], order: Order {} }
+  shop.set_divisor(1, 100_000)
   shop.supplies.fill = parcel.Material { cost: 100_000.0, weight: each(0.0, 3200.0) }
   shop.cartons = [Carton { ..helpers.carton(1, 120.0, 120.0, 120.0), wall: 12.0 }]
   shop.save_item(Item { ..item(0, 0.01, 0.01, 0.01), price: 100_000.0 })
@@ -80,7 +137,8 @@ test "the largest values that can be entered don't overflow" {
 }
 
 test "nor do forty of the largest items, with the most wrap" {
-  var shop = Shop { ..example_shop(), divisor: each(1, 100_000), items: [], order: Order {} }
+  var shop = Shop { ..example_shop(), items: [], order: Order {} }
+  shop.set_divisor(1, each(1, 100_000))
   shop.supplies.padding.sturdy = 12.0
   shop.supplies.wrap = parcel.Material { cost: 100_000.0, weight: 3200.0 }
   shop.cartons = [Carton { ..helpers.carton(1, 120.0, 120.0, 120.0), wall: 12.0, weight: 3200.0 }]

@@ -4,7 +4,7 @@ part of plans
 // Any parcel of these items, if they're few enough that the search has to match it.
 spec fn is_small_rival(rival: Parcel, items: [Item], cartons: [Carton], terms: Terms) -> Bool {
   items.size <= 5
-    and has_no_repeats(terms.rates)
+    and have_no_repeats(terms.services)
     and is_permutation(rival.packing.contents(), items)
     and is_made_from(rival, cartons, terms)
 }
@@ -15,6 +15,7 @@ spec fn is_as_good(parcel: Parcel, rival: Parcel) -> Bool {
 
 spec fn sends(plan: Plan, items: [Item], cartons: [Carton], terms: Terms) -> Bool {
   can_be_sent(plan, cartons, terms)
+    and uses_the_best_services(plan, terms)
     and has_no_empty_box(plan)
     and every item: Item { times_packed(plan, item) == items.count_of(item) }
 }
