@@ -79,6 +79,7 @@ table Entry | screen: Str | opener: Str           | field: Str {
   buyer     | "Order"     | ""                    | "Buyer"
   item      | "Items"     | "Edit Vase"           | "Price ($)"
   carton    | "Boxes"     | "Edit Flat"           | "Cost ($)"
+  service   | "Postage"   | "Edit Post"           | "Days in transit"
   rate      | "Postage"   | "Edit the 2 lb rate"  | "Far ($)"
   rates     | "Postage"   | "Paste a whole table" | "Your carrier's table"
   cell      | "Postage"   | ""                    | ""

@@ -1,10 +1,8 @@
 import random
 import test_tabs { BrowserTab, css, open_tab, wait }
-import ./helpers { finish_search, older_save, open_shop, small_shop }
+import ./helpers { older_save, open_shop, outcome, saved_shop, small_shop }
 
 with test_tabs
-
-fn saved_shop(tab: BrowserTab) -> Shop? { Shop.read(try tab.stored(:local, "shop")) }
 
 fn open_file(tab: BrowserTab, bytes: [u8]) {
   tab.add_file("backup.json", "application/json", bytes)
@@ -33,13 +31,10 @@ test "an older save, or an older backup, opens with no word of damage" {
     tab.click("Backup")
     open_file(tab, older_save)
     tab.click("Replace")
-    tab.click("Order")
   }
 
-  finish_search()
+  expect outcome(tab) == ["Small + Medium", "$30.48 to pack and send", "You keep $69.48"]
   expect tab.count(css(".alert")) == 0 and saved_shop(tab) == example_shop()
-  expect tab.texts(css(".rival[aria-pressed=true] :is(.rival-title, .rival-cost, .rival-kept)"))
-    == ["Small + Medium", "$30.48 to pack and send", "You keep $69.48"]
 
   // The first change saves it in the new form.
   tab.click("One more Cookbook")

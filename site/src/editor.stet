@@ -1,4 +1,4 @@
-// The parts that the screens for items, boxes and rates have in common.
+// The parts that the screens for items, boxes, services and rates have in common.
 import editing { Draft }
 import icons { Icon }
 import ./measures { Measured }

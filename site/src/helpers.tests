@@ -1,7 +1,8 @@
 // Plain items, boxes and shops for the tests.
 import json
 import random { Rng }
-import test_tabs { BrowserTab, open_tab, wait }
+import test_tabs { BrowserTab, css, open_tab, wait }
+import ./example { example_shop }
 import ./goods { Carton, Fragility, Item, Padding }
 import ./measures { Inches, Measured, Ounces, Side }
 import ./parcel { Material, Supplies, Terms }
@@ -119,6 +120,26 @@ pub fn small_shop() -> Shop {
   }
 }
 
+pub const courier = Service {
+  id: 2,
+  name: "Courier",
+  rates: [
+    Rate { id: 1, up_to: 8.0, near: 10.0, mid: 11.0, far: 15.0 },
+    Rate { id: 2, up_to: 15.0, near: 13.0, mid: 15.0, far: 20.0 },
+    Rate { id: 3, up_to: 30.0, near: 18.0, mid: 22.0, far: 30.0 },
+  ],
+  divisor: 139,
+  days: 2,
+  longest_side: 17,
+  surcharge: 12.5,
+}
+
+pub fn example_with(service: Service) -> Shop {
+  var shop = example_shop()
+  shop.services.push(service)
+  shop
+}
+
 // The example, as the page saved it before there were services.
 pub const older_save: Str = embed "example_v1.json"
 
@@ -135,4 +156,16 @@ pub fn open_shop(shop: Shop = small_shop()) -> BrowserTab {
 // Each entry is a field's label and what to type in it.
 pub fn fill_in(tab: BrowserTab, entries: [(Str, Str)]) {
   for (label, text) in entries { tab.type(label, text) }
+}
+
+// Goes to a screen, or to a service under Postage.
+pub fn go_to(tab: BrowserTab, name: Str) { tab.click(css("[role=tab]", text: name)) }
+
+pub fn saved_shop(tab: BrowserTab) -> Shop? { Shop.read(try tab.stored(:local, "shop")) }
+
+// The chosen plan's boxes and cost, and what the seller keeps.
+pub fn outcome(tab: BrowserTab) -> List<Text> {
+  tab.click("Order")
+  finish_search()
+  tab.texts(css(".rival[aria-pressed=true] :is(.rival-title, .rival-cost, .rival-kept)"))
 }

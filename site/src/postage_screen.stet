@@ -1,4 +1,5 @@
-// The rate table, which is edited like a spreadsheet, and the divisor for bulky parcels.
+// The services. Each has a rate table, which is edited like a spreadsheet, and a divisor for bulky
+// parcels.
 import calls
 import editing { Draft }
 import fields { Fields }
@@ -7,6 +8,7 @@ import icons { Icon }
 import extra/data_table { actions_column, column }
 import extra/data_table/grid
 import widgets/dialog
+import widgets/tabs
 import widgets/toasts
 import ./desk
 import ./editor { EditButton, FormButtons, ListHeader }
@@ -14,6 +16,7 @@ import ./measures { Dimensions, Price, dollars, plain, pounds_and_ounces }
 import ./number_field { NumberField }
 import ./paste_dialog { PasteDialog }
 import ./postage { Divisor, Limit, Rate, Zone, size_weight }
+import ./service_dialog { ServiceDialog }
 import ./services { Service }
 import ./written { price_rule, read_dollars, read_price }
 
@@ -49,13 +52,66 @@ fn Row.rate(self) -> Rate {
   Rate { id: @id, up_to: @up_to, near: @near.price, mid: @mid.price, far: @far.price }
 }
 
-pub view PostageScreen() {
-  live service = desk.current.services[0]
+// It outlasts a look at the order, so that the next price isn't typed into another service's table.
+var shown_id = 0
 
-  <div class="columns">
-    <RateTable service={@service}/>
-    <BulkyParcels service={@service}/>
+pub view PostageScreen() {
+  // The id of the service that's being edited in a dialog, which is 0 for a new one.
+  var open_id: Int? = none
+
+  live services = desk.current.services
+  live shown = @services.first_where(it => it.id == @shown_id) else @services[0]
+
+  <div class="stack">
+    <section class="services card stack">
+      <ListHeader title="Services" add_label="Add a service" on.add={@open_id = 0}>
+        "Each parcel goes by the cheapest that takes it."
+      </ListHeader>
+      <tabs.Tabs
+        id="services"
+        aria-label="Services"
+        items={@services.map(it => it.id)}
+        selected={@shown.id}
+        on.select={@shown_id = value}
+      >
+        view label(id) { {@services.first_where(it => it.id == id)?.name else ""} }
+      </tabs.Tabs>
+    </section>
+    <tabs.Panel id="services">
+      // The key ends any edit that's under way, which would otherwise land in another service.
+      <div class="columns" key={@shown.id}>
+        <RateTable service={@shown}/>
+        <div class="stack">
+          <ServiceCard service={@shown} on.edit={@open_id = @shown.id}/>
+          <BulkyParcels service={@shown}/>
+        </div>
+      </div>
+    </tabs.Panel>
+    if @open_id is some(id) {
+      <ServiceDialog
+        service={@services.first_where(it => it.id == id).map(it => Service { ..it, rates: [] })}
+        on.add={@shown_id = value}
+        on.close={@open_id = none}
+      />
+    }
   </div>
+}
+
+view ServiceCard(service: Service, on.edit) {
+  <section class="service card stack">
+    <header class="row">
+      <h2>{service.name}</h2>
+      <EditButton name={service.name} class="end" on.click={on.edit()}/>
+    </header>
+    <dl>
+      <dt>"Days in transit"</dt>
+      <dd>{service.days.map(days => "{days}") else "None"}</dd>
+      <dt>"Longest side"</dt>
+      <dd>{service.longest_side.map(inches => "{inches} in") else "None"}</dd>
+      <dt>"Surcharge"</dt>
+      <dd>{service.surcharge.map(percent => "{plain(percent)}%") else "None"}</dd>
+    </dl>
+  </section>
 }
 
 view RateTable(service: Service) {

@@ -1,7 +1,7 @@
 import json
 import test_tabs { BrowserTab, css, open_tab }
 import ./example { example_shop }
-import ./helpers { fill_in, finish_search, open_shop, small_shop }
+import ./helpers { fill_in, finish_search, open_shop, outcome, small_shop }
 import ./shop { Shop }
 
 with test_tabs
@@ -94,13 +94,6 @@ test "typing over any cell changes that cell alone, whatever has been saved mean
 
 fn saved_rates(tab: BrowserTab) -> List<Rate>? {
   Shop.read(try tab.stored(:local, "shop"))?.rates_of(1)
-}
-
-// The chosen plan's boxes and cost, and what the seller keeps.
-fn outcome(tab: BrowserTab) -> List<Text> {
-  tab.click("Order")
-  finish_search()
-  tab.texts(css(".rival[aria-pressed=true] :is(.rival-title, .rival-cost, .rival-kept)"))
 }
 
 test "prices with dollar signs can be pasted on a cell, and change only their own cells" {

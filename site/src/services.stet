@@ -11,11 +11,13 @@ pub type Days = Int where 1 <= it <= 60, "Enter a whole number from 1 to 60."
 pub type LongestSide = Int where 1 <= it <= 200, "Enter a whole number from 1 to 200."
 pub type Surcharge = Percent where 0.0 <= it <= 100.0, "Enter from 0 to 100 percent."
 
+pub const usual_divisor = 166
+
 pub data Service {
   key id: Int = 0,
   name: Name,
   rates: List<Rate> = [],
-  divisor: Divisor = 166,
+  divisor: Divisor = usual_divisor,
   days: Days? = none,
   longest_side: LongestSide? = none,
   surcharge: Surcharge? = none,

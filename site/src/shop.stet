@@ -11,7 +11,7 @@ import ./plans {
 }
 import ./postage { Divisor, Rate, Zone, has_no_repeats }
 import ./profit { Fees }
-import ./services { Delivery, Service }
+import ./services { Delivery, Service, usual_divisor }
 
 // The search for a packing gets slow beyond this, and the drawing gets hard to follow.
 pub const max_pieces = 40
@@ -309,6 +309,73 @@ pub fn Shop.save_carton(edit self, carton: Carton) -> Bool {
   }
 
   true
+}
+
+// This leaves a service's table and divisor alone. Returns false, and changes nothing, if another
+// service has the name.
+pub fn Shop.save_service(edit self, service: Service) -> Bool {
+  spec before = old @services
+  claim if (old self).is_well_formed() { @is_well_formed() }
+  claim result == every other in before {
+    other.id == service.id or unicode.name_key(other.name) != unicode.name_key(service.name)
+  }
+
+  claim result or identical(self, old self)
+  claim if result {
+    any saved in @services {
+      saved == Service { ..service, id: saved.id, rates: saved.rates, divisor: saved.divisor }
+    }
+  }
+
+  claim @services.size == before.size + Int(result and not is_none_or_in(service.id, before))
+  claim every at, was in before {
+    @services[at] == was
+      or (was.id == service.id
+        and @services[at] == Service { ..service, rates: was.rates, divisor: was.divisor })
+  }
+
+  claim every added in @services[before.size..] { added.rates.is_empty() and added.divisor == 166 }
+  claim identical(self, Shop { ..old self, services: @services })
+
+  name = unicode.name_key(service.name)
+  if @services.any(it => it.id != service.id and unicode.name_key(it.name) == name) { return false }
+  match @services.find_where(it => it.id == service.id) {
+    some(at) => {
+      @services[at] = Service { ..service, rates: @services[at].rates, divisor: @services[at].divisor }
+    }
+    none => {
+      id = id_after(@services.map(it => it.id))
+      @services.push(Service { ..service, id, rates: [], divisor: usual_divisor })
+    }
+  }
+
+  true
+}
+
+pub fn Shop.boxes_of(self, service_id: Int) -> List<Carton> {
+  @cartons.filter(carton => carton.owner == service_id)
+}
+
+pub fn Shop.can_remove_service(self, id: Int) -> Bool {
+  claim result
+    == ((any other in @services { other.id != id }) and every carton in @cartons { carton.owner != id })
+
+  @services.any(other => other.id != id) and @boxes_of(id).is_empty()
+}
+
+// Does nothing to the last service, or to one that has boxes.
+pub fn Shop.remove_service(edit self, id: Int) {
+  claim if (old self).is_well_formed() { @is_well_formed() }
+  claim if old @can_remove_service(id) {
+    @services == (old @services).filter(it => it.id != id)
+  } else {
+    identical(self, old self)
+  }
+
+  claim identical(self, Shop { ..old self, services: @services })
+
+  if not @can_remove_service(id) { return }
+  @services.retain(service => service.id != id)
 }
 
 // There are none if another tab has removed the service.

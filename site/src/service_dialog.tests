@@ -1,0 +1,142 @@
+import json
+import test_tabs { BrowserTab, css }
+import ./example { example_shop }
+import ./helpers { courier, example_with, fill_in, go_to, open_shop, outcome, saved_shop }
+import ./shop { Shop }
+
+with test_tabs
+
+fn open_service(shop: Shop, name: Str) -> BrowserTab {
+  tab = open_shop(shop)
+  go_to(tab, "Postage")
+  go_to(tab, name)
+  tab
+}
+
+fn paste_table(tab: BrowserTab, text: Str) {
+  tab.click("Paste a whole table")
+  tab.type("Your carrier's table", text)
+  tab.click("Replace every row")
+}
+
+fn change(tab: BrowserTab, name: Str, field: Str, text: Str) {
+  tab.click("Edit {name}")
+  tab.type(field, text)
+  tab.click("Save")
+}
+
+const twin = Service { ..example_shop().services[0], id: 2, name: "Twin" }
+
+test "a new service has no rates and divisor 166, and once it's filled in it prices the order" {
+  set_time_limit(3m)
+  tab = open_service(example_shop(), "Standard")
+  tab.click("Add a service")
+  fill_in(tab, [("Name", " Courier "), ("Days in transit", "2"), ("Longest side (in)", "17")])
+  tab.type("Surcharge (%)", "12.5")
+  tab.click("Save")
+  expect saved_shop(tab) == example_with(Service { ..courier, rates: [], divisor: 166 })
+  expect tab.texts(css(".service :is(h2, dd)")) == ["Courier", "2", "17 in", "12.5%"]
+
+  paste_table(tab, "8\t10\t11\t15\n15\t13\t15\t20\n30\t18\t22\t30")
+  tab.type("Cubic inches to a pound", "139")
+  tab.press("enter")
+  expect saved_shop(tab) == example_with(courier)
+  expect outcome(tab) == ["Small + Medium", "$29.46 to pack and send", "You keep $70.50"]
+  expect tab.texts(css(".rival[aria-pressed=true] .badge")) == ["Cheapest"]
+
+  for _ in 0..3 { tab.click("Undo the last change") }
+  expect saved_shop(tab) == example_shop()
+}
+
+test "a longer longest side, or none, lets in a larger box, as one step of Undo" {
+  set_time_limit(3m)
+  tab = open_service(example_with(courier), "Courier")
+  change(tab, "Courier", "Longest side (in)", each("18", ""))
+  expect outcome(tab) == ["Large", "$28.61 to pack and send", "You keep $71.35"]
+  tab.click("Undo the last change")
+  expect outcome(tab)[1] == "$29.46 to pack and send"
+  go_to(tab, "Postage")
+  expect tab.texts(css(".service dd")) == ["2", "17 in", "12.5%"]
+}
+
+test "a number that's out of range is refused, and an emptied one is none" {
+  set_time_limit(3m)
+  tab = open_service(example_with(courier), "Courier")
+  tab.click("Edit Courier")
+  (days, side, surcharge) = ("Days in transit", "Longest side (in)", "Surcharge (%)")
+  for entries in [["0", "0", "-1"], ["61", "201", "100.01"], ["1.5", "17.5", "0.125"]] {
+    fill_in(tab, [(days, entries[0]), (side, entries[1]), (surcharge, entries[2])])
+    tab.click("Save")
+    expect tab.count(css(".field-error")) == 3 and saved_shop(tab) == example_with(courier)
+  }
+
+  fill_in(tab, [(days, ""), (side, ""), (surcharge, "")])
+  tab.click("Save")
+  expect saved_shop(tab)
+    == example_with(Service { ..courier, days: none, longest_side: none, surcharge: none })
+  expect tab.texts(css(".service dd")) == ["None", "None", "None"]
+}
+
+test "a name can't be blank, or repeat in another case or with spaces round it" {
+  set_time_limit(3m)
+  tab = open_service(example_with(twin), "Twin")
+  tab.click("Edit Twin")
+  for (name, told) in [
+    (" standard ", "Two services can't have the same name."),
+    (" ", "Enter a name."),
+    ("\u{a0}", "Enter a name."),
+  ] {
+    tab.type("Name", name)
+    tab.click("Save")
+    expect tab.is_visible(told) and saved_shop(tab) == example_with(twin)
+  }
+
+  tab.type("Name", "TWIN")
+  tab.click("Save")
+  expect saved_shop(tab) == example_with(Service { ..twin, name: "TWIN" })
+}
+
+test "a service's table is its own, and the last service can't be removed" {
+  set_time_limit(3m)
+  tab = open_service(example_with(twin), "Twin")
+  paste_table(tab, "1\t2\t3\t4\n5\t6\t7\t8")
+  tab.double_click(css("td", text: "$3.00"))
+  tab.type(css("td input"), "3.5")
+  tab.press("enter")
+  tab.click("Edit the 5 lb rate")
+  tab.click("Remove")
+  expect tab.texts(css("td:not(:last-child)")) == ["1 lb", "$2.00", "$3.50", "$4.00"]
+  expect saved_shop(tab)?.services.first() == example_shop().services[0]
+
+  for name in ["Twin", "Standard"] {
+    tab.click("Edit {name}")
+    tab.click("Remove")
+  }
+
+  expect tab.is_visible("Standard is your only service, so it can't be removed.")
+  expect saved_shop(tab) == example_shop()
+}
+
+test "a cell that's being typed over lands nowhere if another tab removes its service" {
+  set_time_limit(2m)
+  tab = open_service(example_with(courier), "Courier")
+  tab.double_click(css("td", text: "$11.00"))
+  tab.type(css("td input"), "3")
+  tab.store(:local, "shop", json.encode(example_shop()))
+  tab.press("enter")
+  expect saved_shop(tab) == example_shop()
+}
+
+test "renaming a service keeps the table and the divisor that another tab has given it meanwhile" {
+  set_time_limit(2m)
+  tab = open_service(example_with(twin), "Twin")
+  tab.click("Edit Twin")
+  tab.type("Name", "Van")
+  theirs = Service { ..twin, rates: courier.rates, divisor: 139 }
+  tab.store(:local, "shop", json.encode(example_with(theirs)))
+
+  // The first press only points out that something has changed.
+  tab.click("Save")
+  tab.click("Save")
+  expect saved_shop(tab) == example_with(Service { ..theirs, name: "Van" })
+}
