@@ -7,7 +7,7 @@ import ./plans { Plan }
 import ./profit { Sale }
 
 // `rank` is the plan's place in the list of options.
-data Row { rank: Int, boxes: Text, postage: Usd, materials: Usd, kept: Usd }
+data Row { rank: Int, boxes: Text, services: Text, postage: Usd, materials: Usd, kept: Usd }
 pub Row is Fields
 
 fn row_for(plan: Plan, rank: Int, sale: Sale) -> Row {
@@ -15,6 +15,7 @@ fn row_for(plan: Plan, rank: Int, sale: Sale) -> Row {
   Row {
     rank,
     boxes: plan.title(),
+    services: plan.service_names(),
     postage,
     materials: plan.cost() - postage,
     kept: sale.kept(plan),
@@ -26,6 +27,7 @@ pub view AllPlans() {
     List.filled_by(desk.options.size, rank => row_for(desk.options[rank], rank, desk.sale))
   live columns = [
     column("boxes", "Boxes", cell_class: "wrap"),
+    column("services", "Sent by", cell_class: "wrap"),
     column("postage", "Postage"),
     column("materials", "Materials"),
     column("kept", "You keep"),
@@ -37,6 +39,7 @@ pub view AllPlans() {
     <data_table.Table table={@table} label="Ways to send it">
       view cell(row, field) {
         match field {
+          "services" => "{row.services}"
           "postage" => "{dollars(row.postage)}"
           "materials" => "{dollars(row.materials)}"
           "kept" => "{dollars(row.kept)}"

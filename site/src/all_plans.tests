@@ -1,15 +1,26 @@
 import test_tabs { css }
-import ./helpers { open_shop }
+import ./helpers { courier, example_with, open_shop }
 
 test "every plan is listed, cheapest first, and any can be chosen" with test_tabs {
   tab = open_shop()
   tab.click("Compare all 4 ways to send it")
   expect tab.texts(css(".all-plans td .link")) == ["Tall + Flat", "Big", "Big + Flat", "Big + Tall"]
-  expect tab.texts(css(".all-plans td:nth-child(2)")) == ["$15.00", "$35.00", "$41.00", "$41.00"]
-  expect tab.texts(css(".all-plans td:nth-child(3)")) == ["$4.06", "$5.72", "$6.69", "$7.26"]
-  expect tab.texts(css(".all-plans td:nth-child(4)")) == ["$34.44", "$12.78", "$5.81", "$5.24"]
+  expect tab.texts(css(".all-plans td:nth-child(3)")) == ["$15.00", "$35.00", "$41.00", "$41.00"]
+  expect tab.texts(css(".all-plans td:nth-child(4)")) == ["$4.06", "$5.72", "$6.69", "$7.26"]
+  expect tab.texts(css(".all-plans td:nth-child(5)")) == ["$34.44", "$12.78", "$5.81", "$5.24"]
 
   tab.click("Big + Tall")
   expect tab.texts(css(".parcel h3")) == ["Big", "Tall"]
   expect tab.texts(css(".kept dd")) == ["$5.24"]
+}
+
+test "each plan names its parcels' services, and its postage has the surcharge" with test_tabs {
+  tab = open_shop(example_with(courier))
+  expect tab.texts(css(".rival-title, .rival-services, .rival-cost")) == [
+    "Large", "by Standard", "$40.06 to pack and send",
+    "Small + Medium", "by Courier + Standard", "$29.46 to pack and send",
+  ]
+  tab.click(css(".all-plans summary"))
+  expect tab.texts(css(".all-plans tr:first-child td"))[1..]
+    == ["Courier + Standard", "$25.78", "$3.68", "$70.50"]
 }

@@ -19,6 +19,7 @@
 button.rival:hover { border-color: var(--kraft-dark) }
 button.rival[aria-pressed="true"] { border-color: var(--primary); box-shadow: 0 4px 14px #5b2a1022 }
 .rival .row { --gap: 0 0.25rem; min-height: 1.5rem }
+.rival-services { overflow-wrap: anywhere }
 .rival-cost { color: var(--muted-foreground) }
 .rival-kept { font-family: var(--font-heading); font-size: 1.1rem; font-weight: 700 }
 .missing { border-style: dashed; border-color: var(--kraft); background: none }

@@ -51,6 +51,7 @@ view Rival(label: Str, plan: Plan?, children: view()) {
         }
       </span>
       <strong class="rival-title">{found.title()}</strong>
+      <span class="rival-services">"by {found.service_names()}"</span>
       <span class="rival-cost">"{dollars(found.cost())} to pack and send"</span>
       <span class="rival-kept">{outcome(found)}</span>
     </button>

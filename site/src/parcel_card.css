@@ -1,5 +1,6 @@
 header { display: flex; flex-wrap: wrap; align-items: baseline; gap: 0 0.6rem }
 header .eyebrow { flex-basis: 100% }
+.sent-by { margin-inline-start: auto; color: var(--primary-text) }
 h3 { font-size: 1.2rem }
 
 .overview {
@@ -11,6 +12,9 @@ h3 { font-size: 1.2rem }
   border-bottom: 1px solid var(--border);
   break-inside: avoid;
 }
+
+.others { margin: 0; padding: 0 0 1rem; border-bottom: 1px solid var(--border); list-style: none }
+.others li { margin: 0; color: var(--muted-foreground); overflow-wrap: anywhere }
 
 .weighing { display: grid; gap: 0.8rem }
 .gauge { display: grid; grid-template-columns: 1fr auto; gap: 0.2rem 0.5rem; color: var(--muted-foreground) }

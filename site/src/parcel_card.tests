@@ -1,7 +1,8 @@
 import test_tabs { BrowserTab, css }
 import ./example { example_shop }
-import ./helpers { open_shop }
+import ./helpers { courier, example_with, open_shop }
 import ./packing { Block }
+import ./services { Service }
 
 with test_tabs
 
@@ -25,6 +26,38 @@ test "each parcel shows both its weights, and which one it's charged by" {
   expect tab.texts(css(".gauge small"))
     == ["Includes 2 lb 13.7 oz of packaging", "16 × 12 × 10 in outside, ÷ 200"]
   expect tab.texts(css(".stamp span")) == ["Charged by size, at the 20 lb rate"]
+}
+
+test "each parcel shows its own service's figures, and what every other would charge" {
+  tab = open_shop(example_with(courier))
+  expect tab.texts(css("h3, .sent-by")) == ["Small", "by Courier", "Medium", "by Standard"]
+  expect tab.texts(css(".gauge:nth-child(2) :is(b, small)")) == [
+    "7 lb 9.6 oz", "12 × 11 × 8 in outside, ÷ 139",
+    "7 lb 13 oz", "12 × 12 × 9 in outside, ÷ 166",
+  ]
+  expect tab.texts(css(".stamp strong")) == ["$12.38", "$13.40"]
+  expect tab.texts(css(".others li"))
+    == ["Standard would charge $13.40.", "Courier would charge $16.88."]
+}
+
+test "a service that doesn't take a parcel is listed with its reason" {
+  var shop = example_with(courier)
+  shop.services.push(Service { id: 3, name: "Letter", rates: courier.rates[..1] })
+  tab = open_shop(shop)
+  tab.click(css(".rival-title", text: "Large"))
+  expect tab.texts(css(".others li")) == [
+    "Courier takes nothing over its longest side of 17 in.",
+    "Letter has no rate for a parcel this heavy or bulky.",
+  ]
+}
+
+test "the printed sheet names each parcel's service, but not the others" {
+  tab = open_shop(example_with(courier))
+  expect tab.texts(css(".others li")).size == 2
+  tab.set_printing(true)
+  expect tab.texts(css(".sent-by")) == ["by Courier", "by Standard"]
+  expect tab.is_visible("Postage, Courier") and tab.is_visible("Surcharge")
+  expect tab.texts(css(".others li")).is_empty()
 }
 
 test "the layers list every piece once, and say how it goes in" {

@@ -50,6 +50,11 @@ pub fn Plan.title(self) -> Text {
   @parcels().map(parcel => parcel.packing.carton.name).join(" + ")
 }
 
+// The services, in the same order as the title's boxes.
+pub fn Plan.service_names(self) -> Text {
+  @parcels().map(parcel => parcel.quote.service_name).join(" + ")
+}
+
 pub spec fn times_packed(plan: Plan, item: Item) -> Int {
   match plan {
     :one(only) => only.packing.contents().count_of(item)

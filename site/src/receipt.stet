@@ -42,7 +42,8 @@ pub view Receipt(plan: Plan) {
 view ParcelLines(parcel: Parcel, number: Int) {
   <dl>
     <Line class="total" label="Parcel {number}" amount={-parcel.cost()}/>
-    <Line label="Postage" amount={parcel.quote.postage}/>
+    <Line label="Postage, {parcel.quote.service_name}" amount={parcel.quote.price}/>
+    if parcel.quote.surcharge > 0.0 { <Line label="Surcharge" amount={parcel.quote.surcharge}/> }
     <Line label="Box, {parcel.packing.carton.name}" amount={parcel.packing.carton.cost}/>
     <Line label="Wrap, {parcel.wrap.cubic_inches.with_commas()} in³" amount={parcel.wrap.cost}/>
     <Line label="Fill, {parcel.fill.cubic_inches.with_commas()} in³" amount={parcel.fill.cost}/>

@@ -1,6 +1,6 @@
 import test_tabs { BrowserTab, css }
 import ./example { example_shop }
-import ./helpers { open_shop, small_shop }
+import ./helpers { courier, example_with, open_shop, small_shop }
 
 with test_tabs
 
@@ -13,13 +13,20 @@ test "the receipt has every line" {
   expect lines(open_shop()) == [
     "Buyer pays $72.00", "1 × Vase $40.00", "2 × Book $20.00", "Shipping $12.00",
     "Cost of goods −$11.00",
-    "Parcel 1 −$12.17", "Postage $9.00", "Box, Tall $1.00", "Wrap, 192 in³ $1.92",
+    "Parcel 1 −$12.17", "Postage, Post $9.00", "Box, Tall $1.00", "Wrap, 192 in³ $1.92",
     "Fill, 0 in³ $0.00", "Tape and label $0.25",
-    "Parcel 2 −$6.89", "Postage $6.00", "Box, Flat $0.60", "Wrap, 0 in³ $0.00",
+    "Parcel 2 −$6.89", "Postage, Post $6.00", "Box, Flat $0.60", "Wrap, 0 in³ $0.00",
     "Fill, 40 in³ $0.04", "Tape and label $0.25",
     "Fees −$7.50", "10% of $72.00 $7.20", "Per order $0.30",
     "You keep $34.44",
   ]
+}
+
+test "each parcel's service is named, and a surcharge has its own line" {
+  receipt = lines(open_shop(example_with(courier)))
+  expect receipt.filter(line => line.starts_with("Postage") or line.starts_with("Surcharge"))
+    == ["Postage, Courier $11.00", "Surcharge $1.38", "Postage, Standard $13.40"]
+  expect receipt.last() == "You keep $70.50"
 }
 
 test "a loss is called a loss" {

@@ -96,6 +96,21 @@ test "a name can't be blank, or repeat in another case or with spaces round it" 
   expect saved_shop(tab) == example_with(Service { ..twin, name: "TWIN" })
 }
 
+fn sent_by(tab: BrowserTab) -> List<Text> {
+  expect outcome(tab)[1] == "$30.48 to pack and send"
+  tab.texts(css(".sent-by"))
+}
+
+test "a tie goes to the service that was added first, until another has fewer days" {
+  set_time_limit(2m)
+  tab = open_shop(example_with(twin))
+  expect sent_by(tab) == ["by Standard", "by Standard"]
+  go_to(tab, "Postage")
+  go_to(tab, "Twin")
+  change(tab, "Twin", "Days in transit", "5")
+  expect sent_by(tab) == ["by Twin", "by Twin"]
+}
+
 test "a service's table is its own, and the last service can't be removed" {
   set_time_limit(3m)
   tab = open_service(example_with(twin), "Twin")

@@ -56,6 +56,19 @@ pub type Objection =
   | too_long(LongestSide)
   | beyond_rates
 
+// It follows the service's name.
+pub fn Objection.text(self) -> Text {
+  match self {
+    :not_chosen => "isn't the order's Send by"
+    :has_no_days => "has no days in transit, so it may not arrive in time"
+    :too_slow(days) => "takes {days} days, so it wouldn't arrive in time"
+    :anothers_box => "can't take another service's box"
+    :not_its_own_box => "takes only its own boxes"
+    :too_long(inches) => "takes nothing over its longest side of {inches} in"
+    :beyond_rates => "has no rate for a parcel this heavy or bulky"
+  }
+}
+
 pub type Answer = takes(Quote) | objects(Objection)
 
 pub spec fn Delivery.allows(self, service: Service) -> Bool {

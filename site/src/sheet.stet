@@ -20,7 +20,12 @@ pub view Sheet() {
         <h2 class="print-only">{printed_title(desk.current.order)}</h2>
         <Comparison/>
         for at, parcel in parcels key at {
-          <ParcelCard parcel={parcel} number={at + 1} count={parcels.size}/>
+          <ParcelCard
+            parcel={parcel}
+            number={at + 1}
+            count={parcels.size}
+            terms={desk.planned.terms()}
+          />
         }
       </div>
       <div class="till stack" class.stale={desk.is_searching}>

@@ -341,7 +341,11 @@ pub fn Shop.save_service(edit self, service: Service) -> Bool {
   if @services.any(it => it.id != service.id and unicode.name_key(it.name) == name) { return false }
   match @services.find_where(it => it.id == service.id) {
     some(at) => {
-      @services[at] = Service { ..service, rates: @services[at].rates, divisor: @services[at].divisor }
+      @services[at] = Service {
+        ..service,
+        rates: copy @services[at].rates,
+        divisor: @services[at].divisor,
+      }
     }
     none => {
       id = id_after(@services.map(it => it.id))
@@ -358,7 +362,8 @@ pub fn Shop.boxes_of(self, service_id: Int) -> List<Carton> {
 
 pub fn Shop.can_remove_service(self, id: Int) -> Bool {
   claim result
-    == ((any other in @services { other.id != id }) and every carton in @cartons { carton.owner != id })
+    == ((any other in @services { other.id != id })
+      and every carton in @cartons { carton.owner != id })
 
   @services.any(other => other.id != id) and @boxes_of(id).is_empty()
 }
