@@ -30,7 +30,12 @@ pub view BoxesScreen() {
     <data_table.Table table={@table} label="Your boxes" empty="You have no boxes yet.">
       view cell(carton, field) {
         match field {
-          "name" => "{carton.name}"
+          "name" => {
+            "{carton.name}"
+            if desk.current.service(carton.owner) is some(owner) {
+              " " <span class="badge">"{owner.name} only"</span>
+            }
+          }
           "inside" => "{carton.inside.dimensions().text()}"
           "weight" => "{pounds_and_ounces(carton.weight)}"
           "cost" => "{dollars(carton.cost)}"
@@ -83,6 +88,16 @@ view BoxDialog(carton: Carton?, on.close) {
         <label>"Cost ($)" <input inputmode="decimal" value={edit @draft.cost}/></label>
         <label>"How many you have" <input inputmode="numeric" value={edit @draft.on_hand}/></label>
       </div>
+      <label>
+        "Belongs to"
+        <select value={edit @draft.owner}>
+          <option value="">"No service"</option>
+          for service in desk.current.services {
+            <option value={service.id}>{service.name}</option>
+          }
+        </select>
+        <small>"A service's own box goes by no other."</small>
+      </label>
       <FormButtons can_remove={carton is not none} on.remove={remove()} on.close={on.close()}/>
     </form>
   </dialog.AlertDialog>

@@ -1,5 +1,10 @@
+import json
 import test_tabs { css, open_tab }
-import ./helpers { fill_in, finish_search, open_shop }
+import ./example { example_shop }
+import ./helpers {
+  example_with, example_with_mailer, fill_in, finish_search, flat_rate, mailer, open_shop,
+  order_only, outcome, saved_shop,
+}
 
 with test_tabs
 
@@ -50,4 +55,64 @@ test "renaming a box doesn't bring back one that another tab has shipped meanwhi
   tab.click("Save")
   expect tab.texts(css("tr:nth-child(2) td"))[..5]
     == ["Mailer", "8 × 5 × 3 in", "4 oz", "$0.60", "1"]
+}
+
+test "a box can be given to a service, and taken back" {
+  tab = open_shop(example_with(flat_rate))
+  tab.click("Boxes")
+  tab.click("Add a box")
+  fill_in(tab, [("Name", "Mailer"), ("Length (in)", "11"), ("Width (in)", "8.5")])
+  fill_in(tab, [("Height (in)", "5.5"), ("Empty weight (oz)", "6"), ("Cost ($)", "0")])
+  tab.type(css("select"), "Flat rate")
+  tab.click("Save")
+  expect saved_shop(tab) == example_with_mailer()
+  expect tab.texts(css("td:first-child .badge")) == ["Flat rate only"]
+
+  tab.click("Edit Mailer")
+  tab.type(css("select"), "No service")
+  tab.click("Save")
+  expect saved_shop(tab)?.cartons.last() == Carton { ..mailer, owner: none }
+}
+
+test "a box isn't given to a service that another tab has just removed" {
+  tab = open_shop(example_with(flat_rate))
+  tab.click("Boxes")
+  tab.click("Edit Cube")
+  tab.type(css("select"), "Flat rate")
+  tab.store(:local, "shop", json.encode(example_shop()), is_heard: each(false, true))
+  tab.click("Save")
+  expect saved_shop(tab) == example_shop() and tab.is_visible("Edit box")
+}
+
+test "three cookbooks go far in a flat-rate box" {
+  var shop = example_with_mailer()
+  order_only(edit shop, "Cookbook", count: 3)
+  shop.order.zone = :far
+  tab = open_shop(shop)
+  expect outcome(tab) == ["Mailer", "$17.40 to pack and send", "You keep $44.64"]
+  expect tab.texts(css(".sent-by, .others li"))
+    == ["by Flat rate", "Standard can't take another service's box."]
+
+  tab.type("Zone", "Near")
+  expect outcome(tab)[..2] == ["Small", "$11.76 to pack and send"]
+  expect tab.texts(css(".sent-by, .others li"))
+    == ["by Standard", "Flat rate takes only its own boxes."]
+}
+
+test "no plan sends it by another service, though that would be cheaper" {
+  var shop = example_with_mailer()
+  order_only(edit shop, "Cookbook", count: 3)
+  shop.order.zone = :near
+  parcels = shop.plans().flat_map(plan => plan.parcels())
+  expect parcels.any(it => it.packing.carton == mailer)
+  expect parcels.all(it => (it.packing.carton == mailer) == (it.quote.service_name == "Flat rate"))
+}
+
+test "a skillet, which doesn't fit it, doesn't get the flat rate" {
+  var shop = example_with_mailer()
+  order_only(edit shop, "Iron skillet")
+  shop.order.zone = :far
+  tab = open_shop(shop)
+  expect outcome(tab)[..2] == ["Flat", "$27.90 to pack and send"]
+  expect tab.texts(css(".sent-by")) == ["by Standard"]
 }

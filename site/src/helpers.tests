@@ -140,6 +140,35 @@ pub fn example_with(service: Service) -> Shop {
   shop
 }
 
+pub const flat_rate = Service {
+  id: 2,
+  name: "Flat rate",
+  rates: [Rate { id: 1, up_to: 70.0, near: 17.0, mid: 17.0, far: 17.0 }],
+  takes_only_its_own: true,
+}
+
+pub const mailer = Carton {
+  id: 7,
+  name: "Mailer",
+  inside: Measured { length: 11.0, width: 8.5, height: 5.5 },
+  weight: 6.0,
+  cost: 0.0,
+  owner: flat_rate.id,
+}
+
+pub fn example_with_mailer() -> Shop {
+  var shop = example_with(flat_rate)
+  shop.cartons.push(mailer)
+  shop
+}
+
+// Makes the order so many of one of the example's items, and nothing else.
+pub fn order_only(edit shop: Shop, name: Str, count: Int = 1) {
+  wanted = shop.items.first_where(it => it.name == name)?.id else panic("there's no such item")
+  shop.order.quantities.clear()
+  expect shop.set_quantity(wanted, count)
+}
+
 // The example, as the page saved it before there were services.
 pub const older_save: Str = embed "example_v1.json"
 

@@ -60,7 +60,7 @@ pub view PostageScreen() {
   var open_id: Int? = none
 
   live services = desk.current.services
-  live shown = @services.first_where(it => it.id == @shown_id) else @services[0]
+  live shown = desk.current.service(@shown_id) else @services[0]
 
   <div class="stack">
     <section class="services card stack">
@@ -74,7 +74,7 @@ pub view PostageScreen() {
         selected={@shown.id}
         on.select={@shown_id = value}
       >
-        view label(id) { {@services.first_where(it => it.id == id)?.name else ""} }
+        view label(id) { {desk.current.service(id)?.name else ""} }
       </tabs.Tabs>
     </section>
     <tabs.Panel id="services">
@@ -89,7 +89,7 @@ pub view PostageScreen() {
     </tabs.Panel>
     if @open_id is some(id) {
       <ServiceDialog
-        service={@services.first_where(it => it.id == id).map(it => Service { ..it, rates: [] })}
+        service={desk.current.service(id).map(it => Service { ..it, rates: [] })}
         on.add={@shown_id = value}
         on.close={@open_id = none}
       />
@@ -98,6 +98,8 @@ pub view PostageScreen() {
 }
 
 view ServiceCard(service: Service, on.edit) {
+  live boxes = desk.current.boxes_of(service.id).map(carton => carton.name).join(", ")
+
   <section class="service card stack">
     <header class="row">
       <h2>{service.name}</h2>
@@ -111,6 +113,12 @@ view ServiceCard(service: Service, on.edit) {
       <dt>"Surcharge"</dt>
       <dd>{service.surcharge.map(percent => "{plain(percent)}%") else "None"}</dd>
     </dl>
+    if service.takes_only_its_own { <p>"It takes only its own boxes."</p> }
+    if not @boxes.is_empty() {
+      <p>"Its own boxes: {@boxes}."</p>
+    } else if service.takes_only_its_own {
+      <p>"It has none yet. Give it some under Boxes."</p>
+    }
   </section>
 }
 

@@ -62,6 +62,10 @@ pub view ServiceDialog(service: Service?, on.add: Int, on.close) {
         </label>
         <label>"Surcharge (%)" <input inputmode="decimal" value={edit @draft.surcharge}/></label>
       </div>
+      <label>
+        <input type="checkbox" checked={edit @draft.takes_only_its_own}/>
+        "It takes only its own boxes"
+      </label>
       if @refusal is some(refusal) { <p class="alert danger" role="alert">{refusal}</p> }
       <FormButtons can_remove={service is not none} on.remove={remove()} on.close={on.close()}/>
     </form>
@@ -74,5 +78,5 @@ fn why_it_stays(service: Service) -> Text {
     return "{service.name} is your only service, so it can't be removed."
   }
 
-  "{service.name} can't be removed while it has boxes: {boxes}."
+  "{service.name} can't be removed while it has boxes: {boxes}. Change them under Boxes."
 }

@@ -1,7 +1,10 @@
 import json
 import test_tabs { BrowserTab, css }
 import ./example { example_shop }
-import ./helpers { courier, example_with, fill_in, go_to, open_shop, outcome, saved_shop }
+import ./helpers {
+  courier, example_with, example_with_mailer, fill_in, flat_rate, go_to, open_shop, outcome,
+  saved_shop,
+}
 import ./shop { Shop }
 
 with test_tabs
@@ -130,6 +133,35 @@ test "a service's table is its own, and the last service can't be removed" {
 
   expect tab.is_visible("Standard is your only service, so it can't be removed.")
   expect saved_shop(tab) == example_shop()
+}
+
+test "a service can be set to take only its own boxes" {
+  set_time_limit(2m)
+  tab = open_service(example_with(Service { ..flat_rate, takes_only_its_own: false }), "Flat rate")
+  tab.click("Edit Flat rate")
+  tab.click("It takes only its own boxes")
+  tab.click("Save")
+  expect saved_shop(tab) == example_with(flat_rate)
+  expect tab.texts(css(".service p"))
+    == ["It takes only its own boxes.", "It has none yet. Give it some under Boxes."]
+}
+
+test "a service that has boxes can't be removed, and keeps them when it's renamed" {
+  set_time_limit(2m)
+  tab = open_service(example_with_mailer(), "Flat rate")
+  for name in ["Flat rate", "Prepaid"] {
+    change(tab, "Flat rate", "Name", name)
+    tab.click("Edit {name}")
+    tab.click("Remove")
+    expect tab.texts(css("dialog [role=alert]"))
+      == ["{name} can't be removed while it has boxes: Mailer. Change them under Boxes."]
+    tab.click("Cancel")
+    expect tab.is_visible("Its own boxes: Mailer.")
+  }
+
+  var renamed = example_with_mailer()
+  renamed.services[1].name = "Prepaid"
+  expect saved_shop(tab) == renamed
 }
 
 test "a cell that's being typed over lands nowhere if another tab removes its service" {

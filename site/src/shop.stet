@@ -356,6 +356,8 @@ pub fn Shop.save_service(edit self, service: Service) -> Bool {
   true
 }
 
+pub fn Shop.service(self, id: Int?) -> read Service? { @services.first_where(it => it.id == id) }
+
 pub fn Shop.boxes_of(self, service_id: Int) -> List<Carton> {
   @cartons.filter(carton => carton.owner == service_id)
 }
