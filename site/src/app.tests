@@ -137,7 +137,9 @@ test "it doesn't ask once an entry has been saved or given up" {
 
 test "no number field ignores an entry: it's saved, or the page says what's allowed" {
   set_time_limit(3m)
-  tab = open_shop()
+  var shop = helpers.small_shop()
+  shop.order.within = 3
+  tab = open_shop(shop)
   screen = each(Screen.order, Screen.postage, Screen.costs)
   tab.click(css("[role=tab]", text: screen.label))
   var labels = tab.texts(css("label:has(input[inputmode])"))
@@ -151,6 +153,11 @@ test "no number field ignores an entry: it's saved, or the page says what's allo
       tab.press("enter")
       if entry == "" and label == "Shipping charged ($)" {
         expect tab.stored(:local, "shop") != before
+        continue
+      }
+
+      if entry == "" and label == "Arrive within (days)" {
+        expect tab.stored(:local, "shop") != before and tab.value(label) == ""
         continue
       }
 

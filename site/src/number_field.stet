@@ -1,4 +1,5 @@
-// A field whose number is saved as it's left. Otherwise it goes back, and says what's allowed.
+// A field whose number is saved as it's left. Otherwise it goes back, and says what's allowed. An
+// optional number may be emptied.
 import editing { Draft }
 import fields { Fields }
 import widgets/toasts
@@ -28,7 +29,10 @@ pub view NumberField<T: Fields + Owned + Copy>(
 
   fn typed_digits() -> Text? {
     text = @draft.text()
-    if blank_is_zero and text.is_blank() { return "0" }
+    if text.is_blank() {
+      return if blank_is_zero { "0" } else { "" }
+    }
+
     if takes_dollar_sign and text.has('$') { return plain(try read_dollars(text)) }
     plain(try @draft.value())
   }

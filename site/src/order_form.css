@@ -1,5 +1,6 @@
 .order-form { --gap: 0.75rem }
 .fields { grid-template-columns: 2fr 3fr }
+.delivery { grid-template-columns: repeat(2, minmax(0, 1fr)) }
 .picks { margin: 0; padding: 0; list-style: none; max-height: 34rem; overflow-y: auto }
 
 .picks li {

@@ -51,6 +51,25 @@ pub view OrderForm() {
         />
       </label>
     </div>
+    <div class="fields delivery">
+      <label>
+        "Send by"
+        <select value={@order.send_by} on.change={desk.change(it => it.set_send_by(value))}>
+          <option value="">"Any service"</option>
+          for service in desk.current.services {
+            <option value={service.id}>{service.name}</option>
+          }
+        </select>
+      </label>
+      <label>
+        "Arrive within (days)"
+        <NumberField
+          inputmode="numeric"
+          value={@order.within}
+          on.change={desk.change(it => it.order.within = value)}
+        />
+      </label>
+    </div>
   </section>
 }
 

@@ -11,7 +11,7 @@ import ./plans {
 }
 import ./postage { Divisor, Rate, Zone, has_no_repeats }
 import ./profit { Fees }
-import ./services { Delivery, Service, usual_divisor }
+import ./services { Days, Delivery, Service, usual_divisor }
 
 // The search for a packing gets slow beyond this, and the drawing gets hard to follow.
 pub const max_pieces = 40
@@ -21,11 +21,14 @@ const max_id = (1 << 32) - 1
 pub type Quantity = Int where 0 <= it <= max_pieces, "An order can have from 0 to 40 pieces."
 
 // `quantities` goes by the items' ids, and `shipping` is what the buyer is charged for it.
+// `send_by` is a service's id, or none for any.
 pub data Order {
   buyer: Text = "",
   quantities: Map<Int, Quantity> = Map(),
   zone: Zone = :mid,
   shipping: Price = 0.0,
+  send_by: Int? = none,
+  within: Days? = none,
 }
 
 // The services are in the order that they were added.
@@ -73,6 +76,7 @@ pub spec fn Shop.is_well_formed(self) -> Bool {
     and are_ids(@cartons.map(it => it.id))
     and are_services(@services)
     and (every carton in @cartons { is_none_or_in(carton.owner, @services) })
+    and is_none_or_in(@order.send_by, @services)
     and @pieces_wanted() <= max_pieces
 }
 
@@ -118,6 +122,7 @@ pub fn Shop.is_readable(self) -> Bool {
     and are_distinct(@services.map(it => unicode.name_key(it.name)))
     and @services.all(service => is_sound_table(service.rates))
     and @cartons.all(carton => @has_service_if_any(carton.owner))
+    and @has_service_if_any(@order.send_by)
 }
 
 fn is_sound_table(rates: [Rate]) -> Bool {
@@ -165,9 +170,11 @@ pub fn Shop.ordered(self) -> List<Item> {
 
 pub fn Shop.terms(self) -> Terms {
   claim result.supplies == @supplies and result.services == @services
-  claim result.delivery.zone == @order.zone
+  claim result.delivery.zone == @order.zone and result.delivery.send_by == @order.send_by
+  claim result.delivery.within == @order.within
 
-  Terms { supplies: @supplies, services: @services, delivery: Delivery { zone: @order.zone } }
+  delivery = Delivery { zone: @order.zone, send_by: @order.send_by, within: @order.within }
+  Terms { supplies: @supplies, services: @services, delivery }
 }
 
 // The plan keeps every rule, whether or not a search would find it.
@@ -253,6 +260,15 @@ pub fn Shop.set_quantity(edit self, id: Int, wanted: Int) -> Bool {
   if @piece_count() - @quantity(id) + quantity > max_pieces { return false }
   @order.quantities[id] = quantity
   true
+}
+
+// Does nothing if another tab has removed the service.
+pub fn Shop.set_send_by(edit self, id: Int?) {
+  claim if (old self).is_well_formed() { @is_well_formed() }
+  claim @order.send_by == if is_none_or_in(id, @services) { id } else { old @order.send_by }
+  claim identical(self, Shop { ..old self, order: Order { ..old @order, send_by: @order.send_by } })
+
+  if @has_service_if_any(id) { @order.send_by = id }
 }
 
 // Each of these replaces the one with the same id, or else adds it under a new id.
@@ -375,14 +391,20 @@ pub fn Shop.remove_service(edit self, id: Int) {
   claim if (old self).is_well_formed() { @is_well_formed() }
   claim if old @can_remove_service(id) {
     @services == (old @services).filter(it => it.id != id)
+      and @order.send_by == if old @order.send_by == id { none } else { old @order.send_by }
   } else {
     identical(self, old self)
   }
 
-  claim identical(self, Shop { ..old self, services: @services })
+  claim identical(self, Shop {
+    ..old self,
+    services: @services,
+    order: Order { ..old @order, send_by: @order.send_by },
+  })
 
   if not @can_remove_service(id) { return }
   @services.retain(service => service.id != id)
+  if @order.send_by == id { @order.send_by = none }
 }
 
 // There are none if another tab has removed the service.
@@ -548,6 +570,7 @@ pub fn Shop.ship(edit self, plan: Plan) {
 
   // The next buyer gets nothing of this order but its zone, and nothing else in the shop changes.
   claim @order.quantities.is_empty() and @order.buyer == "" and @order.shipping == 0.0
+  claim @order.send_by is none and @order.within is none
   claim @order.zone == old @order.zone
   claim identical(self, Shop { ..old self, cartons: @cartons, order: @order })
   claim if (old self).is_well_formed() { @is_well_formed() }

@@ -58,6 +58,7 @@ test "nor does one whose services don't add up" {
   odd = each(
     Shop { ..sound, services: [], cartons: [] },
     Shop { ..sound, services: [post] },
+    Shop { ..sound, order: Order { send_by: 3 } },
     Shop { ..sound, services: [Service { ..post, id: 2 }, twin] },
     Shop { ..sound, services: [post, Service { ..twin, name: " POST" }] },
     Shop { ..sound, services: [post, Service { ..twin, rates: post.rates + post.rates }] },
