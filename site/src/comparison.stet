@@ -2,21 +2,28 @@
 import ./all_plans { AllPlans }
 import ./desk
 import ./measures { dollars }
+import ./obstacle { has_limits }
 import ./plans { Plan }
 
 pub view Comparison() {
   live one = desk.options.first_where(plan => plan is :one(_))
   live two = desk.options.first_where(plan => plan is :two(_, _))
+  live on_hand = desk.planned.cartons.filter(carton => carton.on_hand > 0)
+  live bounds = if has_limits(@on_hand, desk.planned) {
+    "your services' limits"
+  } else {
+    "your rates"
+  }
 
   <section class="comparison stack screen-only" aria-label="One box or two">
     <h2 class="verdict" aria-live="polite">{verdict(@one, @two)}</h2>
     <div class="rivals">
-      <Rival label="One box" plan={@one}>"Found no box that takes it all within your rates."</Rival>
+      <Rival label="One box" plan={@one}>"Found no box that takes it all within {@bounds}."</Rival>
       <Rival label="Two boxes" plan={@two}>
         if desk.planned.piece_count() == 1 {
           "There's only one piece to send."
         } else {
-          "Found no pair that shares it within your rates."
+          "Found no pair that shares it within {@bounds}."
         }
       </Rival>
     </div>

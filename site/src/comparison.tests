@@ -1,5 +1,6 @@
 import test_tabs { css }
-import ./helpers { finish_search, open_shop, small_shop }
+import ./helpers { courier, example_with, finish_search, open_shop, small_shop }
+import ./services { Service }
 
 with test_tabs
 
@@ -53,6 +54,17 @@ test "two boxes can be the only way" {
   var shop = small_shop()
   shop.cartons[2].on_hand = 0
   expect open_shop(shop).texts(css(".verdict")) == ["This order goes in two boxes."]
+}
+
+test "the rates aren't blamed for the lack of a single box that's only too long" {
+  var shop = example_with(courier)
+  shop.order.send_by = courier.id
+  expect open_shop(shop).texts(css(".missing p"))
+    == ["Found no box that takes it all within your services' limits."]
+
+  shop.services[1] = Service { ..courier, longest_side: none, rates: courier.rates[..2] }
+  expect open_shop(shop).texts(css(".missing p"))
+    == ["Found no box that takes it all within your rates."]
 }
 
 test "a tie is called a tie, and the single box is shown" {

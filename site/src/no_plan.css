@@ -11,7 +11,7 @@
 
 .picture { width: 5rem; height: 5rem; stroke-width: 1; color: var(--kraft-dark) }
 h2 { font-size: 1.5rem }
-p { max-width: 32rem; margin: 0; color: var(--muted-foreground) }
+p { max-width: 32rem; overflow-wrap: anywhere; margin: 0; color: var(--muted-foreground) }
 
 @media (max-width: 52rem) {
   .no-plan { grid-column: auto; padding-block: 2.5rem }

@@ -1,5 +1,8 @@
 import test_tabs { css }
-import ./helpers { open_shop, small_shop }
+import ./helpers {
+  courier, example_with, example_with_mailer, flat_rate, open_shop, order_only, small_shop,
+}
+import ./services { Service }
 
 with test_tabs
 
@@ -29,4 +32,99 @@ test "it tells too heavy from too much" {
   expect heading_after(it => it.items[1].weight = 300.0) == "This order is beyond your rates."
   expect heading_after(it => it.order.quantities[1] = 6)
     == "No way was found to send this in one box or two."
+}
+
+fn message(shop: Shop) -> List<Text> { open_shop(shop).texts(css(".no-plan :is(h2, p)")) }
+
+test "it mentions the Send by and the Arrive within that are set" {
+  var shop = example_with(courier)
+  shop.order.within = 1
+  expect message(shop)[..2]
+    == ["No service would get it there in time.", "The order is set to Arrive within 1 day."]
+
+  shop.order.within = 2
+  shop.order.send_by = 1
+  expect message(shop)[..2] == [
+    "No service would get it there in time.",
+    "The order is set to Send by Standard and Arrive within 2 days.",
+  ]
+}
+
+test "it does so whatever is wrong" {
+  var shop = example_with(courier)
+  shop.order.send_by = courier.id
+  asked = "The order is set to Send by Courier."
+  expect message(Shop { ..shop, cartons: [] })[..2] == ["You have no boxes on hand.", asked]
+  shop.services[1].rates.clear()
+  expect message(shop)[..2] == ["There are no rates for Courier.", asked]
+}
+
+fn skillet_by_short_courier() -> Shop {
+  var shop = example_with(Service { ..courier, longest_side: 16 })
+  order_only(edit shop, "Iron skillet")
+  shop.order.send_by = courier.id
+  shop
+}
+
+const too_long =
+  "Courier takes nothing over its longest side of 16 in, which rules out Flat, Large."
+
+test "a longest side is blamed for an item, and not the rates" {
+  expect message(skillet_by_short_courier()) == [
+    "No service takes Iron skillet in a box that it fits.",
+    "The order is set to Send by Courier.",
+    too_long,
+    "Try another box or another service.",
+  ]
+}
+
+test "a heavier rate is suggested too, if that would get the item sent by another service" {
+  var shop = skillet_by_short_courier()
+  shop.order.send_by = none
+  shop.services[0].rates.truncate(1)
+  expect message(shop)[1..]
+    == [too_long, "Try another box or another service, or add a heavier rate."]
+}
+
+test "a box's owner is blamed for an item, and not the rates" {
+  var shop = example_with_mailer()
+  order_only(edit shop, "Iron skillet")
+  shop.order.send_by = flat_rate.id
+  expect message(shop)[2..] == [
+    "Flat rate takes only its own boxes, which rules out Flat, Large.",
+    "Try another box or another service.",
+  ]
+
+  order_only(edit shop, "Cookbook")
+  shop.cartons.retain(carton => carton.owner is not none)
+  shop.order.send_by = 1
+  expect message(shop)[2..] == [
+    "Standard can't take another service's box, which rules out Mailer.",
+    "Try another box or another service.",
+  ]
+}
+
+const in_parts =
+  "Each piece could go by itself. Send the order in parts, or try another box or another service"
+
+test "nor are the rates blamed when each piece could go, but the order needs a box that's too long" {
+  // Two lampshades fit one Large, and three need a Large and a Medium.
+  var shop = example_with(courier)
+  order_only(edit shop, "Linen lampshade", count: each(2, 3))
+  shop.cartons[3].on_hand = 1
+  shop.order.send_by = courier.id
+  expect message(shop) == [
+    no_way,
+    "The order is set to Send by Courier.",
+    "Courier takes nothing over its longest side of 17 in, which rules out Large.",
+    "{in_parts}.",
+  ]
+}
+
+test "a heavier rate is still suggested for an order that's too heavy" {
+  var shop = example_with(courier)
+  order_only(edit shop, "Cookbook", count: 3)
+  shop.items[2].weight = 450.0
+  shop.order.send_by = each(none, some(courier.id))
+  expect message(shop).last() == "{in_parts}, or add a heavier rate."
 }
