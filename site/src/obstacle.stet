@@ -100,10 +100,7 @@ pub fn obstacle_for(shop: Shop) -> Obstacle {
   }
 
   together = packings_of(items, shop)
-  usable = shop.cartons.filter(
-    carton => carton.on_hand > 0
-      and items.any(it => arrange([it], carton, shop.supplies.padding) is not none)
-  )
+  usable = boxes_for_any(items, shop)
   if not has_limits(usable, shop) {
     return if together.is_empty() { :too_much_together } else { :too_heavy_together }
   }
@@ -113,6 +110,28 @@ pub fn obstacle_for(shop: Shop) -> Obstacle {
   may_a_rate_help = together.any(packing => is_carried(packing.carton, services))
     or usable.all(carton => is_carried(carton, services))
   :limited_together(Limits { boxes: usable, may_a_rate_help })
+}
+
+// The boxes on hand that at least one of the items goes in.
+fn boxes_for_any(items: [Item], shop: Shop) -> List<Carton> {
+  claim every item in items {
+    every packing: Packing {
+      if is_alone_in(item, packing, shop) { result.has(packing.carton) }
+    }
+  }
+
+  var boxes = List<Carton>()
+  for at, item in items {
+    invariant every done in items[..at] {
+      every packing: Packing {
+        if is_alone_in(done, packing, shop) { boxes.has(packing.carton) }
+      }
+    }
+
+    boxes.append(packings_of([item], shop).map(packing => packing.carton))
+  }
+
+  shop.cartons.filter(carton => boxes.has(carton))
 }
 
 pub fn allowed_services(shop: Shop) -> List<Service> {

@@ -230,6 +230,12 @@ pub fn best_quote(services: [Service], carton: Carton, real: Ounces, delivery: D
 
   var best: Quote? = none, chosen = 0
   for at, service in services {
+    invariant (best is none)
+      == every done in services[..at] { not done.takes(carton, real.units, delivery) }
+    invariant if best is some(leader) {
+      leader.wins(chosen, services[..at], carton, real, delivery)
+    }
+
     :takes(quote) = service.answer(carton, real, delivery) else continue
     if best is some(rival)
         and (rival.postage.units, services[chosen].slowness())

@@ -45,14 +45,26 @@ pub Shop is Json {
   is_saved = true
   version = 2
 
-  fn upgrade(take old: ShopV1) -> Shop {
+  fn upgrade(take was: ShopV1) -> Shop {
+    // It loses nothing, and its one service has no rule that a table and a divisor didn't have.
+    claim result.items == was.items and result.cartons == was.cartons
+    claim result.supplies == was.supplies and result.fees == was.fees and result.order == was.order
+    claim result.services.size == 1 and every only in result.services {
+      only.name == "Standard"
+        and only.rates == was.rates
+        and only.divisor == was.divisor
+        and only.longest_side is none
+        and only.surcharge is none
+        and not only.takes_only_its_own
+    }
+
     Shop {
-      items: old.items,
-      cartons: old.cartons,
-      services: [Service { id: 1, name: "Standard", rates: old.rates, divisor: old.divisor }],
-      supplies: old.supplies,
-      fees: old.fees,
-      order: old.order,
+      items: was.items,
+      cartons: was.cartons,
+      services: [Service { id: 1, name: "Standard", rates: was.rates, divisor: was.divisor }],
+      supplies: was.supplies,
+      fees: was.fees,
+      order: was.order,
     }
   }
 }
@@ -463,6 +475,8 @@ pub fn Shop.save_rates(edit self, service_id: Int, changed: [Rate]) -> Bool {
 
   var rates = @rates_of(service_id)
   for rate in changed {
+    invariant if @is_well_formed() { are_ids(rates.map(it => it.id)) }
+
     match rates.find_where(it => it.id == rate.id) {
       some(at) => rates[at] = rate
       none => rates.push(Rate { ..rate, id: id_after(rates.map(it => it.id)) })
