@@ -3,7 +3,7 @@ import ./example
 import ./helpers { finish_search, open_shop }
 import ./postage { Rate, Zone }
 import ./services { Service }
-import ./shop { Order }
+import ./shop { Order, Shop }
 
 with test_tabs
 
@@ -191,7 +191,33 @@ test "every screen fits a phone" {
   }
 }
 
+// Three services, one of which has a box and a long name.
+fn busy_shop() -> Shop {
+  var shop = helpers.example_with_mailer()
+  shop.services[1].name = "Priority Mail Express International Flat Rate, Commercial Plus"
+  shop.services.push(Service { ..helpers.courier, id: 3 })
+  shop
+}
+
+test "so it does with several services" {
+  set_time_limit(2m)
+  tab = open_shop(busy_shop())
+  tab.resize(360, 740)
+  tab.click(css(".all-plans summary"))
+  for name in ["Order", "Boxes", "Postage", busy_shop().services[1].name] {
+    helpers.go_to(tab, name)
+    expect not tab.overflows_horizontally(css("html"))
+  }
+}
+
 test "clicking and typing at random breaks nothing" {
   set_time_limit(2m)
   open_shop().run_random_steps(100)
+}
+
+test "nor does it among several services" {
+  set_time_limit(3m)
+  tab = open_shop(busy_shop())
+  helpers.go_to(tab, "Postage")
+  tab.run_random_steps(100)
 }

@@ -2,7 +2,9 @@ import test_tabs { css }
 import ./example { example_shop }
 import ./goods { Item }
 import ./helpers { finish_search, item, open_shop }
-import ./measures { Inches }
+import ./measures { Inches, Pounds, Usd }
+import ./postage { Rate }
+import ./services { Service }
 
 // Small things of many sizes, which nearly fill several of the boxes.
 fn crowded_shop(count: Int) -> Shop {
@@ -22,6 +24,29 @@ test "the largest order is packed" with test_tabs {
   tab.click("One more Item 1")
   finish_search()
   expect tab.count(css(".steps li")) == 40
+}
+
+test "so it is with five services of seventy rows, by the cheapest of them" with test_tabs {
+  set_time_limit(2m)
+  var shop = crowded_shop(40)
+  shop.services = List.filled_by(5, at => {
+    rates = List.filled_by(70, row => {
+      price = Usd.units(500 + 50 * row + [3, 2, 0, 1, 4][at])
+      Rate {
+        id: row + 1,
+        up_to: Pounds.units(100 * row + 100),
+        near: price,
+        mid: price,
+        far: price,
+      }
+    })
+
+    Service { id: at + 1, name: "Service {at + 1}", rates }
+  })
+
+  tab = open_shop(shop)
+  expect tab.count(css(".steps li")) == 40
+  expect tab.texts(css(".sent-by")) == ["by Service 3"] and tab.count(css(".others li")) == 4
 }
 
 test "during a search the old figures stay whole, and the last change wins" with test_tabs {
