@@ -33,7 +33,7 @@ pub view BoxesScreen() {
           "name" => {
             "{carton.name}"
             if desk.current.service(carton.owner) is some(owner) {
-              " " <span class="badge">"{owner.name} only"</span>
+              " " <span class="owner badge">"{owner.name} only"</span>
             }
           }
           "inside" => "{carton.inside.dimensions().text()}"

@@ -1,6 +1,6 @@
 // What's shown in place of a plan when there isn't one.
 import icons { Icon }
-import ./obstacle { Limits, Obstacle, allowed_services, obstacle_for }
+import ./obstacle { Obstacle, allowed_services, obstacle_for }
 import ./services { Objection }
 import ./shop { Shop }
 
@@ -50,21 +50,22 @@ fn explain(obstacle: Obstacle, shop: Shop) -> (Text, Text) {
       "Each piece could go by itself. Send the order in parts, or add a larger box or a heavier rate.",
     )
     :limited(item, limits) => (
-      "No service takes {item.name} in a box that it fits.",
-      "Try another box or another service{or_a_rate(limits)}.",
+      "No service that the order allows takes {item.name}.",
+      if limits.may_a_rate_help {
+        "Otherwise it's too heavy or too bulky. Add a heavier rate, or try another box or service."
+      } else {
+        "Try another box or service."
+      },
     )
-    :limited_together(limits) => (
-      no_way,
-      "Each piece could go by itself. Send the order in parts, or try another box or another service{or_a_rate(limits)}.",
-    )
+    :limited_together(limits) => {
+      rate = if limits.may_a_rate_help { ", or add a heavier rate" } else { "" }
+      advice = "Send the order in parts, or try another box or service{rate}."
+      (no_way, "Each piece could go by itself. {advice}")
+    }
   }
 }
 
 const no_way = "No way was found to send this in one box or two."
-
-fn or_a_rate(limits: Limits) -> Str {
-  if limits.may_a_rate_help { ", or add a heavier rate" } else { "" }
-}
 
 fn asked_for(shop: Shop) -> Text? {
   var settings = List<Text>()

@@ -71,10 +71,10 @@ const too_long =
 
 test "a longest side is blamed for an item, and not the rates" {
   expect message(skillet_by_short_courier()) == [
-    "No service takes Iron skillet in a box that it fits.",
+    "No service that the order allows takes Iron skillet.",
     "The order is set to Send by Courier.",
     too_long,
-    "Try another box or another service.",
+    "Try another box or service.",
   ]
 }
 
@@ -82,8 +82,10 @@ test "a heavier rate is suggested too, if that would get the item sent by anothe
   var shop = skillet_by_short_courier()
   shop.order.send_by = none
   shop.services[0].rates.truncate(1)
-  expect message(shop)[1..]
-    == [too_long, "Try another box or another service, or add a heavier rate."]
+  expect message(shop)[1..] == [
+    too_long,
+    "Otherwise it's too heavy or too bulky. Add a heavier rate, or try another box or service.",
+  ]
 }
 
 test "a box's owner is blamed for an item, and not the rates" {
@@ -92,7 +94,7 @@ test "a box's owner is blamed for an item, and not the rates" {
   shop.order.send_by = flat_rate.id
   expect message(shop)[2..] == [
     "Flat rate takes only its own boxes, which rules out Flat, Large.",
-    "Try another box or another service.",
+    "Try another box or service.",
   ]
 
   order_only(edit shop, "Cookbook")
@@ -100,12 +102,12 @@ test "a box's owner is blamed for an item, and not the rates" {
   shop.order.send_by = 1
   expect message(shop)[2..] == [
     "Standard can't take another service's box, which rules out Mailer.",
-    "Try another box or another service.",
+    "Try another box or service.",
   ]
 }
 
 const in_parts =
-  "Each piece could go by itself. Send the order in parts, or try another box or another service"
+  "Each piece could go by itself. Send the order in parts, or try another box or service"
 
 test "nor are the rates blamed when each piece could go, but the order needs a box that's too long" {
   // Two lampshades fit one Large, and three need a Large and a Medium.

@@ -1,7 +1,7 @@
 header { display: flex; flex-wrap: wrap; align-items: baseline; gap: 0 0.6rem }
 header .eyebrow { flex-basis: 100% }
-.sent-by { margin-inline-start: auto; color: var(--primary-text) }
-h3 { font-size: 1.2rem }
+.sent-by { margin-inline-end: auto; color: var(--primary-text) }
+h3 { flex: 0 1 auto; margin: 0; font-size: 1.2rem }
 
 .overview {
   display: grid;

@@ -12,8 +12,8 @@ pub view ParcelCard(parcel: Parcel, number: Int, count: Int, terms: Terms) {
     <header>
       <span class="eyebrow">"Parcel {number} of {count}"</span>
       <h3>{@carton.name}</h3>
-      <span class="inside muted">"{@carton.inside.dimensions().text()} inside"</span>
       <strong class="sent-by">"by {parcel.quote.service_name}"</strong>
+      <span class="inside muted">"{@carton.inside.dimensions().text()} inside"</span>
     </header>
     <div class="overview">
       <Cutaway packing={parcel.packing} label="parcel {number}"/>

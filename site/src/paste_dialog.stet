@@ -33,8 +33,7 @@ pub view PasteDialog(service: Service, on.close) {
 
   <dialog.AlertDialog aria-label="Paste your rates" on.close={on.close()}>
     <form on.submit={replace_rates()}>
-      <h2>"Paste your rates"</h2>
-      <p class="muted">"They'll replace the rates of {service.name}."</p>
+      <h2>"Paste your rates for {service.name}"</h2>
       <label>
         "Your carrier's table"
         <textarea id="pasted" wrap="off" spellcheck="false" value={edit @text}></textarea>

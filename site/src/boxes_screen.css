@@ -1,0 +1,1 @@
+.owner { margin-inline-start: 0.4rem; white-space: normal }
