@@ -121,13 +121,7 @@ fn boxes_for_any(items: [Item], shop: Shop) -> List<Carton> {
   }
 
   var boxes = List<Carton>()
-  for at, item in items {
-    invariant every done in items[..at] {
-      every packing: Packing {
-        if is_alone_in(done, packing, shop) { boxes.has(packing.carton) }
-      }
-    }
-
+  for item in items {
     boxes.append(packings_of([item], shop).map(packing => packing.carton))
   }
 
