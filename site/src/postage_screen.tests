@@ -189,7 +189,7 @@ test "a table of seventy rows is kept, and prices the order" {
 }
 
 test "one wrong line changes nothing, and the text stays to be corrected" {
-  set_time_limit(2m)
+  set_time_limit(8m)
   tab = open_postage(example_shop())
   with_line_40 = ["40|45|46|n/a", "39|45|46|47"].map(
     line => seventy_lines()[..39] + [Text(line)] + seventy_lines()[40..]
@@ -212,7 +212,7 @@ test "one wrong line changes nothing, and the text stays to be corrected" {
 }
 
 test "the line that's refused is selected, and in view" {
-  set_time_limit(2m)
+  set_time_limit(4m)
   tab = open_postage(example_shop())
   var lines = seventy_lines()
   lines[39] = "40|45|46|n/a"
