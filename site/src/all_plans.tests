@@ -1,4 +1,5 @@
 import test_tabs { css }
+import ./example { example_shop }
 import ./helpers { courier, example_with, open_shop }
 
 test "every plan is listed, cheapest first, and any can be chosen" with test_tabs {
@@ -23,4 +24,12 @@ test "each plan names its parcels' services, and its postage has the surcharge" 
   tab.click(css(".all-plans summary"))
   expect tab.texts(css(".all-plans tr:first-child td"))[1..]
     == ["Courier + Standard", "$25.78", "$3.68", "$70.50"]
+}
+
+test "a service that takes both parcels is named once" with test_tabs {
+  tab = open_shop(example_shop())
+  expect tab.texts(css(".rival-title, .rival-services"))
+    == ["Large", "by Standard", "Small + Medium", "by Standard"]
+  tab.click(css(".all-plans summary"))
+  expect tab.texts(css(".all-plans tr:first-child td"))[..2] == ["Small + Medium Shown", "Standard"]
 }

@@ -50,9 +50,13 @@ pub fn Plan.title(self) -> Text {
   @parcels().map(parcel => parcel.packing.carton.name).join(" + ")
 }
 
-// The services, in the same order as the title's boxes.
+// The services, in the same order as the title's boxes. One that takes both is named once.
 pub fn Plan.service_names(self) -> Text {
-  @parcels().map(parcel => parcel.quote.service_name).join(" + ")
+  match self {
+    :two(first, second) if first.quote.service_id != second.quote.service_id =>
+      "{first.quote.service_name} + {second.quote.service_name}"
+    :one(first) | :two(first, _) => first.quote.service_name
+  }
 }
 
 pub spec fn times_packed(plan: Plan, item: Item) -> Int {
