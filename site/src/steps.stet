@@ -69,6 +69,14 @@ pub fn Step.instruction(self) -> Text {
   "{@pose()}, {plain(@bare().size().height)} in tall, {wrap}"
 }
 
+// Whether they're pieces of one item that go in the same way, though they may be spun differently.
+pub fn Step.is_like(self, other: Step) -> Bool {
+  @piece.item == other.piece.item
+    and @pose() == other.pose()
+    and @bare().size().height == other.bare().size().height
+    and @padding == other.padding
+}
+
 // An item that's been tipped over is described by how it looks, since that depends on its shape.
 fn Step.pose(self) -> Str {
   if @piece.item.is_upright { return "Keep upright" }

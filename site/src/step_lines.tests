@@ -1,0 +1,84 @@
+import random
+import ./helpers { carton, inches, item, item_to_fill }
+import ./measures { Inches }
+import ./packing { Face, Move, Packing, Turn }
+import ./steps { steps_of }
+
+const as_it_is = Turn { face: :base, is_crosswise: false }
+
+// Lowers each item at its distance from the left wall.
+fn packed(row: [(Item, Turn, Inches)]) -> List<Step> {
+  var packing = Packing(carton(1, 60.0, 30.0, 30.0), helpers.padding)
+  for (each_item, turn, left) in row {
+    expect packing.lower(each_item, Move { left, back: 0.0, turn })
+  }
+
+  steps_of(packing)
+}
+
+fn numbers_in(steps: [Step], layer: Int) -> List<List<Int>> {
+  lines_of(steps, layer).map(line => line.numbers())
+}
+
+const book = Item { ..item(1, 8.0, 5.0, 1.0), name: "Book" }
+const block = Item { ..item(2, 4.0, 4.0, 4.0), name: "Block" }
+
+test "pieces share a line though they're apart or spun round, but not across layers" {
+  spun = Turn { face: :base, is_crosswise: true }
+  steps = packed([
+    (book, as_it_is, 0.0),
+    (block, as_it_is, 10.0),
+    (book, spun, 20.0),
+    (book, as_it_is, 0.0),
+  ])
+  expect numbers_in(steps, 1) == [[1, 3], [2]] and numbers_in(steps, 2) == [[4]]
+  expect lines_of(steps, 1).map(line => line.title()) == ["2 × Book", "Block"]
+}
+
+test "another pose at the same height has its own line" {
+  tipped = Turn { face: :side, is_crosswise: false }
+  expect numbers_in(packed([(block, as_it_is, 0.0), (block, tipped, 10.0)]), 1) == [[1], [2]]
+}
+
+test "pieces that are tipped onto different faces share a line if they look the same" {
+  candle = item(3, 3.0, 3.0, 9.0)
+  (side, end) = (Turn { ..as_it_is, face: :side }, Turn { ..as_it_is, face: :end })
+  expect numbers_in(packed([(candle, side, 0.0), (candle, end, 10.0)]), 1) == [[1, 2]]
+}
+
+test "two items that differ only in their ids don't share a line" {
+  twin = Item { ..book, id: 9 }
+  expect numbers_in(packed([(book, as_it_is, 0.0), (twin, as_it_is, 10.0)]), 1) == [[1], [2]]
+}
+
+// Forty pieces of three items, which all have the same name.
+fn random_heap(seed: u32) -> Packing {
+  var rng = random.new(seed)
+  var packing = Packing(carton(1, 30.0, 30.0, 120.0), helpers.padding)
+  kinds = List.filled_by(3, id => item_to_fill(id, [3 + rng.below(3), 4, 3 + id % 2], edit rng))
+  for _ in 0..40 {
+    kind = kinds[rng.below(3)]
+    face = if kind.is_upright { Face.base } else { Face.all[rng.below(3)] }
+    turn = Turn { face, is_crosswise: rng.chance(0.5) }
+    move = Move { left: inches(rng.below(20)), back: inches(rng.below(20)), turn }
+    expect packing.lower(kind, move)
+  }
+
+  packing
+}
+
+test "a random heap's lines are its steps, filed by item and by the words for them" (seed: u32) {
+  packing = random_heap(seed)
+  steps = steps_of(packing)
+  for layer in 1..=packing.layer_count() {
+    var filed = Map<(Int, Text), List<Int>>()
+    for step in steps {
+      if step.piece.layer != layer { continue }
+      filed.get_or_insert((step.piece.item.id, step.instruction()), []).push(step.number)
+    }
+
+    lines = lines_of(steps, layer)
+    expect lines.map(line => (line.item.id, line.instruction)) == filed.keys()
+    expect lines.map(line => line.numbers()) == filed.values()
+  }
+}
