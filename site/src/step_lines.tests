@@ -51,6 +51,39 @@ test "two items that differ only in their ids don't share a line" {
   expect numbers_in(packed([(book, as_it_is, 0.0), (twin, as_it_is, 10.0)]), 1) == [[1], [2]]
 }
 
+// Padded, each of these is a 4 inch cube.
+const glass = Item { ..item(4, 2.0, 2.0, 2.0), name: "Glass", fragility: :fragile, weight: 1.0 }
+const bulb = Item { ..glass, id: 5, name: "Bulb" }
+const jar = Item { ..block, id: 6, is_upright: true }
+
+// Puts a jar on each item, so far to its right, and gives the cautions on the jars' line.
+fn cautions_of_jars(stands: [(Item, Int)]) -> List<Text> {
+  var row = List<(Item, Turn, Inches)>()
+  for at, (stand, overhang) in stands {
+    row.extend([(stand, as_it_is, inches(8 * at)), (jar, as_it_is, inches(8 * at + overhang))])
+  }
+
+  [line] = lines_of(packed(row), 2) else panic("the jars don't share a line")
+  line.cautions()
+}
+
+const prop_it_up = "Less than half of its base is supported. Prop it up with fill."
+
+fn pad(name: Str) -> Text {
+  "It rests on something lighter and fragile: {name}. Add padding between them."
+}
+
+test "a shared line gives each caution once, for just the steps that need it" {
+  expect cautions_of_jars([(block, 0), (glass, 0), (glass, 3), (glass, 0), (bulb, 0), (block, 3)])
+    == ["Steps 8–10: {pad("Glass")}", "Steps 9, 12: {prop_it_up}", "Step 11: {pad("Bulb")}"]
+  expect cautions_of_jars([(block, 3), (block, 3)]) == ["Steps 3, 4: {prop_it_up}"]
+  expect cautions_of_jars([(block, 0), (block, 0)]).is_empty()
+}
+
+test "a piece on its own line has its cautions without a number" {
+  expect cautions_of_jars([(glass, 3)]) == [pad("Glass"), prop_it_up]
+}
+
 // Forty pieces of three items, which all have the same name.
 fn random_heap(seed: u32) -> Packing {
   var rng = random.new(seed)
