@@ -84,6 +84,9 @@ dialog h2:has(+ p) { margin-bottom: 1rem }
 
 .swatch:not(:empty) { width: 1.35rem; height: 1.35rem; font-size: 0.75rem; font-weight: 700 }
 
+/* A line of several pieces has all their numbers, which wrap before they crowd out its words. */
+.shared > .swatch { align-self: start; width: auto; max-width: 40%; height: auto; min-height: 1.35rem; padding: 0.15rem 0.35rem }
+
 @media screen {
   .print-only { display: none }
 }

@@ -20,7 +20,10 @@ test "a new box is listed, and is tried for the order" {
   tab.click("Order")
   finish_search()
   expect tab.texts(css(".parcel h3")) == ["Snug"]
-  expect tab.count(css(".steps small", text: "On its end, 8 in tall, no wrap")) == 2
+  expect tab.texts(css(".steps :is(strong, small)")) == [
+    "Vase", "Keep upright, 6 in tall, 1 in of wrap",
+    "2 × Book", "On its end, 8 in tall, no wrap",
+  ]
   expect tab.is_visible("9 × 7 × 9 in outside, ÷ 200")
 }
 

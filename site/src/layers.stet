@@ -2,6 +2,8 @@
 import icons { Icon }
 import ./measures { Measured }
 import ./packing { Block, Packing }
+import ./runs { abridged }
+import ./step_lines { lines_of }
 import ./steps { Step, steps_of }
 import ./swatch { Swatch, hue_of }
 
@@ -45,13 +47,13 @@ view Layer(layer: Int, steps: List<Step>, inside: Measured) {
       for step in @own_steps { <Wrapped step={step} largest_text={@longest / 11}/> }
     </svg>
     <ul class="steps">
-      for step in @own_steps {
-        <li>
-          <Swatch item={step.piece.item} label="{step.number}"/>
+      for at, line in lines_of(steps, layer) key at {
+        <li class.shared={line.steps.size > 1}>
+          <Swatch item={line.item} label={abridged(line.numbers())}/>
           <div>
-            <strong>{step.piece.item.name}</strong>
-            <small>{step.instruction()}</small>
-            for sentence in step.cautions.sentences() {
+            <strong>{line.title()}</strong>
+            <small>{line.instruction}</small>
+            for sentence in line.cautions() {
               <p class="caution warning"><Icon name={icons.triangle_alert}/>{sentence}</p>
             }
           </div>

@@ -90,6 +90,26 @@ fn footprint(space: Block, inset: Int) -> Text {
   "{x} {y} {space.right.units - inset - x} {space.front.units - inset - y}"
 }
 
+// The name that a layer's list gives for each of its numbers, from the lowest up.
+fn names_by_number(tab: BrowserTab, layer: Str) -> List<Text> {
+  titles = tab.texts(css("{layer} .steps strong"))
+  var named = List<(Int, Text)>()
+  for at, label in tab.texts(css("{layer} .steps .swatch")) {
+    numbers = label.split(',').list().flat_map(part => {
+      ends = part.trim().split_text("–").list().map(it => it.to_int() else panic("not a number"))
+      List.filled_by(ends[ends.size - 1] - ends[0] + 1, offset => ends[0] + offset)
+    })
+
+    count = if numbers.size == 1 { "" } else { "{numbers.size} × " }
+    name = titles[at].strip_prefix(count) else panic("the count is wrong")
+    for number in numbers { named.push((number, name)) }
+  }
+
+  named.sort()
+  expect named.map(it => "{it.0}") == tab.texts(css("{layer} text")).map(it => it.replace("↑", ""))
+  named.map(it => it.1)
+}
+
 test "each piece of a crowded box is drawn in its own layer, just where the plan has it" {
   var shop = example_shop()
   shop.order.quantities = Map.of([(3, 2), (6, 2), (7, 1), (8, 2)], it => it)
@@ -101,7 +121,7 @@ test "each piece of a crowded box is drawn in its own layer, just where the plan
   var drawn = List<Text>()
   for layer in 1..=tab.count(css(".layer")) {
     drawing = ".layer:nth-child({layer})"
-    names = tab.texts(css("{drawing} .steps strong"))
+    names = names_by_number(tab, drawing)
     expect tab.count(css("{drawing} .padding")) == names.size
     for at, name in names {
       piece = "{drawing} g:nth-of-type({at + 1})"

@@ -83,7 +83,7 @@ test "the printed sheet has the whole of the chosen plan, however the screen was
       == ["Packing sheet · Midway zone", "Big", "Where the money goes"]
     expect tab.texts(css(".cutaway text")).sorted() == ["1", "2", "3"]
     expect tab.texts(css(".layer text")) == ["1↑", "2", "3"]
-    expect tab.texts(css(".steps strong")) == ["Vase", "Book", "Book"]
+    expect tab.texts(css(".steps :is(.swatch, strong)")) == ["1", "Vase", "2, 3", "2 × Book"]
     expect tab.texts(css(".stamp strong, .kept dd")) == ["$35.00", "$12.78"]
     tab.set_printing(false)
   }
