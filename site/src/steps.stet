@@ -78,7 +78,7 @@ pub fn Step.is_like(self, other: Step) -> Bool {
 }
 
 // An item that's been tipped over is described by how it looks, since that depends on its shape.
-fn Step.pose(self) -> Str {
+pub fn Step.pose(self) -> Str {
   if @piece.item.is_upright { return "Keep upright" }
   if @piece.turn.face == :base { return "Right way up" }
 
