@@ -91,6 +91,8 @@ proof fn block_is_cut_cleanly(block: Block, x: Span, y: Span, z: Span) {
 
   // A cut along one axis splits that side of the block, and leaves the other two alone.
   span_is_cut_cleanly(z, block.bottom.units, block.top.units)
+
+  // The same goes for its length and its width.
   span_is_cut_cleanly(x, block.left.units, block.right.units)
   span_is_cut_cleanly(y, block.back.units, block.front.units)
 }
