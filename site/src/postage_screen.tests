@@ -1,7 +1,7 @@
 import json
 import test_tabs { BrowserTab, css, open_tab }
 import ./example { example_shop }
-import ./helpers { fill_in, finish_search, open_shop, outcome, small_shop }
+import ./helpers { fill_in, finish_search, open_shop, outcome, saved_shop, small_shop }
 import ./shop { Shop }
 
 with test_tabs
@@ -257,4 +257,31 @@ test "a cell that's being typed over keeps to its weight when another tab pastes
 
   tab.press("enter")
   expect other.texts(css("td:nth-child(3)")) == ["$6.25", "$2.00", "$3.00"]
+}
+
+fn warnings(tab: BrowserTab) -> List<Text> { tab.texts(css("[data-kind=warning]")) }
+
+fn paste_on_cell(tab: BrowserTab, cell: Str, lines: [Text]) {
+  tab.click(css("td", text: cell))
+  tab.paste(css("[role=grid]"), table_text(lines))
+}
+
+const two_rows: List<Text> = ["8|$11.00|$14.00|$20.00", "12|$13.00|$18.50|$26.00"]
+
+test "a paste that runs past the Far column changes nothing, and says why" {
+  set_time_limit(2m)
+  tab = open_postage(example_shop())
+  (cell, lines) = each(("$10.30", two_rows), ("$19.20", ["$20.00|$21.00"]))
+  paste_on_cell(tab, cell, lines)
+  expect saved_shop(tab) == example_shop() and tab.is_disabled("Undo the last change")
+  expect warnings(tab).size == 1 and warnings(tab)[0].contains("past the Far column")
+  expect not tab.has_text(css("body"), "Changed")
+}
+
+test "whole rows are taken on a weight" {
+  set_time_limit(2m)
+  tab = open_postage(example_shop())
+  paste_on_cell(tab, "8 lb", two_rows)
+  expect tab.is_visible("Changed 6 cells") and warnings(tab).is_empty()
+  expect outcome(tab) == ["Small + Medium", "$31.68 to pack and send", "You keep $68.28"]
 }
