@@ -1,7 +1,9 @@
 import json
+import random
 import test_tabs { BrowserTab, css, open_tab }
 import ./example { example_shop }
 import ./helpers { fill_in, finish_search, open_shop, outcome, saved_shop, small_shop }
+import ./measures { Usd }
 import ./shop { Shop }
 
 with test_tabs
@@ -284,4 +286,57 @@ test "whole rows are taken on a weight" {
   paste_on_cell(tab, "8 lb", two_rows)
   expect tab.is_visible("Changed 6 cells") and warnings(tab).is_empty()
   expect outcome(tab) == ["Small + Medium", "$31.68 to pack and send", "You keep $68.28"]
+}
+
+// A cell's number in hundredths, or none if no rate can have it.
+fn hundredths(text: Str) -> Int? {
+  (try text.strip_suffix(".25")).to_int().map(it => it * 100 + 25)
+}
+
+// The table's numbers in hundredths, from its top row down.
+fn numbers_shown(tab: BrowserTab) -> List<List<Int>> {
+  texts = tab.texts(css("td:not(:last-child)")).map(it => it.replace("$", "").replace(" lb", ""))
+  numbers = texts.map(it => (Usd.read(it) else panic("a cell has a number")).units)
+  List.filled_by(numbers.size / 4, row => numbers[row * 4..row * 4 + 4])
+}
+
+// The table with all of the paste written on it, or none if that can't be done.
+fn overwritten(before: [List<Int>], top: Int, left: Int, paste: [List<Text>]) -> List<List<Int>>? {
+  var rows: List<List<Int>> = before
+  for down, line in paste {
+    for across, text in line {
+      if top + down >= rows.size or left + across >= 4 { return none }
+      rows[top + down][left + across] = try hundredths(text)
+    }
+  }
+
+  if Set.of(rows.map(row => row[0])).size == rows.size { rows } else { none }
+}
+
+test "any paste on any cell is taken whole, or else nothing changes and there's a warning" {
+  set_time_limit(5m)
+  var rng = random.new(each(1, 2))
+  tab = open_postage()
+  for _ in 0..30 {
+    if rng.chance(0.2) { tab.click("Up to") }
+    (top, left) = (rng.below(3), rng.below(5) * rng.below(2))
+    paste = List.filled_by(1 + rng.below(2), _ => {
+      List.filled_by(1 + rng.below(4), _ => {
+        if rng.chance(0.05) { "1,5" } else { "{1 + rng.below(4)}.25" }
+      })
+    })
+
+    (before, saved) = (numbers_shown(tab), saved_shop(tab))
+    tab.click(css("td", text: tab.texts(css("td:first-child"))[top]))
+    for _ in 0..left { tab.press("right") }
+    tab.paste(css("[role=grid]"), paste.map(line => line.join("\t")).join("\n"))
+
+    if overwritten(before, top, left, paste) is some(expected) {
+      expect numbers_shown(tab).sorted() == expected.sorted() and warnings(tab).is_empty()
+    } else {
+      expect saved_shop(tab) == saved and warnings(tab).size == 1
+      expect not tab.has_text(css("body"), "Changed")
+      tab.click("Dismiss")
+    }
+  }
 }
