@@ -54,7 +54,7 @@ task search {
 
 pub fn choose(id: PlanId) { @choice = id }
 
-pub fn change<R: Owned>(make_change: pure fn(edit Shop) -> R) -> R {
+pub fn change<R: Owned, E>(make_change: pure fn(edit Shop) -> R fails E) -> R fails E {
   before = @current
   outcome = @saved.change(make_change)
   if @current != before {

@@ -122,7 +122,7 @@ fn read_line(line: Str) -> Rate {
   }
 }
 
-fn read_limit(cell: Str) -> Limit? { Limit.of(try read_pounds(cell)) }
+pub fn read_limit(cell: Str) -> Limit? { Limit.of(try read_pounds(cell)) }
 
 pub fn Refusal.message(self) -> Text {
   match self {
@@ -133,7 +133,7 @@ pub fn Refusal.message(self) -> Text {
 
 const four_cells = "a weight and three prices, with tabs between them"
 
-fn Fault.message(self) -> Text {
+pub fn Fault.message(self) -> Text {
   match self {
     :cell_count(count) => "It has {count.with_noun("cell", "cells")}, but needs {four_cells}."
     :weight(cell) => "The weight can't be {quoted(cell)}. {limit_rule}"
@@ -142,7 +142,7 @@ fn Fault.message(self) -> Text {
   }
 }
 
-const limit_rule = "Enter from 0.01 to 1,000 pounds, with at most two decimal places."
+pub const limit_rule = "Enter from 0.01 to 1,000 pounds, with at most two decimal places."
 
 fn quoted(cell: Str) -> Text {
   written = unicode.trim(cell)

@@ -1,11 +1,13 @@
 // The services. Each has a rate table, which is edited like a spreadsheet, and a divisor for bulky
 // parcels.
+import browser
 import calls
 import editing { Draft }
 import fields { Fields }
 import form_state
 import icons { Icon }
 import extra/data_table { actions_column, column }
+import extra/data_table/clipboard_text
 import extra/data_table/grid
 import widgets/dialog
 import widgets/tabs
@@ -15,12 +17,11 @@ import ./editor { EditButton, FormButtons, ListHeader }
 import ./measures { Dimensions, Price, dollars, plain, pounds_and_ounces }
 import ./number_field { NumberField }
 import ./paste_dialog { PasteDialog }
+import ./pasted_cells { paste_cells, repeated_limit }
 import ./postage { Divisor, Limit, Rate, Zone, size_weight }
 import ./service_dialog { ServiceDialog }
 import ./services { Service }
 import ./written { price_rule, read_dollars, read_price }
-
-const repeated_limit = "Two rates can't have the same weight."
 
 // A price that the grid reads with or without a dollar sign.
 data Dollars { price: Price }
@@ -127,6 +128,9 @@ view RateTable(service: Service) {
   var open_id: Int? = none
   var is_pasting = false
 
+  // What came of the last paste on a cell.
+  var news = ""
+
   live columns = [column("up_to", "Up to")]
     + Zone.all.map(zone => column(zone.name, zone.label, sortable: false, numeric: true))
     + [actions_column("Edit")]
@@ -144,6 +148,30 @@ view RateTable(service: Service) {
     on.open: @open_id = value.id,
   )
 
+  // The grid would take part of a paste that ran on to the Edit column, so it never hears one.
+  fn take_paste(event: ClipboardEvent) {
+    if @cursor.editing is not none { return }
+    event.prevent_default()
+    event.stop_propagation()
+    block = @cursor.block else return
+    values = clipboard_text.read(event.clipboard_data?.get_data("text/plain") else "")
+    (id, shown) = (service.id, @table.matching_rows().map(row => row.rate()))
+    count = desk.change(it => paste_cells(edit it, id, shown, block, values)) catch refusal {
+      // The line under a long table may be off the screen.
+      @news = "Nothing was changed. {refusal.message()}"
+      toasts.show(@news, kind: :warning)
+      return
+    }
+
+    @news = "Changed {count.with_noun("cell", "cells")}"
+  }
+
+  task clear_news {
+    run while @cursor.editing is not none
+
+    @news = ""
+  }
+
   <section class="card stack wide">
     <ListHeader title="Rate table" add_label="Add a rate" on.add={@open_id = 0}>
       "Type over a cell, or paste from a spreadsheet."
@@ -160,6 +188,7 @@ view RateTable(service: Service) {
       class="rates"
       empty="You have no rates yet."
       style.max-height="70vh"
+      on.mount={element.on_paste(paste => take_paste(paste), capture: true)}
     >
       view cell(row, field) {
         rate = row.rate()
@@ -176,6 +205,7 @@ view RateTable(service: Service) {
         }
       }
     </grid.Grid>
+    <small class="muted" role="status">{@news}</small>
     if @is_pasting {
       <PasteDialog service={service} on.close={@is_pasting = false}/>
     }

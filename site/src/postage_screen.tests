@@ -340,3 +340,13 @@ test "any paste on any cell is taken whole, or else nothing changes and there's 
     }
   }
 }
+
+test "a paste keeps the cells that another tab has changed, though this one hasn't heard" {
+  set_time_limit(2m)
+  tab = open_postage()
+  var theirs = small_shop()
+  theirs.services[0].rates[2].far = 17.0
+  tab.store(:local, "shop", json.encode(theirs), is_heard: false)
+  paste_on_cell(tab, "$5.00", ["4|6.25"])
+  expect tab.texts(css("td"))[..4] == ["2 lb", "$4.00", "$6.25", "$17.00"]
+}
