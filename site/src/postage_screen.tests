@@ -350,3 +350,30 @@ test "a paste keeps the cells that another tab has changed, though this one hasn
   paste_on_cell(tab, "$5.00", ["4|6.25"])
   expect tab.texts(css("td"))[..4] == ["2 lb", "$4.00", "$6.25", "$17.00"]
 }
+
+// Types over the cell that shows this, as a person does, and leaves the caret in it.
+fn type_over(tab: BrowserTab, cell: Str, text: Str) {
+  tab.click(css("td", text: cell))
+  tab.press("1")
+  tab.type(css("td input"), text)
+}
+
+test "a refused price is reported if it's left for another screen, cell or service" {
+  set_time_limit(3m)
+  shop = helpers.example_with(helpers.courier)
+  tab = open_postage(shop)
+  typed = each("15,40", "15.405")
+  type_over(tab, "$13.40", typed)
+  tab.click(each("Order", css("td", text: "$17.90"), css("[role=tab]", text: "Courier")))
+  expect warnings(tab)
+    == ["“{typed}” wasn't saved. Enter from $0 to $100,000, with at most two decimal places."]
+  expect saved_shop(tab) == shop
+}
+
+test "a good price is saved by the same click, with no warning" {
+  set_time_limit(2m)
+  tab = open_postage(example_shop())
+  type_over(tab, "$13.40", "15.40")
+  expect outcome(tab) == ["Small + Medium", "$34.48 to pack and send", "You keep $65.48"]
+  expect warnings(tab).is_empty()
+}
