@@ -150,7 +150,7 @@ view RateTable(service: Service) {
 
   // The grid would take part of a paste that ran on to the Edit column, so it never hears one.
   fn take_paste(event: ClipboardEvent) {
-    if @cursor.editing is not none { return }
+    if event.target?.as<HTMLInputElement>() is not none { return }
     event.prevent_default()
     event.stop_propagation()
     block = @cursor.block else return
@@ -190,6 +190,7 @@ view RateTable(service: Service) {
       style.max-height="70vh"
       on.mount={element.on_paste(paste => take_paste(paste), capture: true)}
     >
+      view editor(entry) { <CellEditor cursor={@cursor} entry={entry}/> }
       view cell(row, field) {
         rate = row.rate()
         if Zone.from_name(field) is some(zone) {
@@ -219,11 +220,61 @@ view RateTable(service: Service) {
   </section>
 }
 
+// The grid drops an entry that it refuses, and only says so on a line that may be off the screen,
+// or gone with the table.
+view CellEditor(cursor: grid.cursor<Row>, entry: grid.Editing<Row>) {
+  var is_abandoned = false
+
+  // One click can both refuse an entry and close its cell.
+  action warn(message: Text) {
+    skip if running for message
+
+    toasts.show(message, kind: :warning, duration: warning_time)
+    await sleep(warning_time)
+  }
+
+  fn warn_if_refused() {
+    if warning_for(entry) is some(message) { warn(message) }
+  }
+
+  // The cell stays open to be corrected, until he goes to another or leaves the table behind.
+  task warn_while_open {
+    run while entry.problem is not none
+
+    warn_if_refused()
+  }
+
+  task warn_on_closing {
+    _exit = on_exit(() => if not @is_abandoned { warn_if_refused() })
+    await until false
+  }
+
+  <div style.display="contents" on.keydown={@is_abandoned = event.key == "Escape"}>
+    <grid.Editor cursor={cursor} editing={entry}/>
+  </div>
+}
+
+const warning_time = 8s
+const weight_rule = "Enter just the pounds, from 0.01 to 1000, with at most two decimal places."
+
+// It reads the row as the grid does, and returns none for an entry that the grid takes.
+fn warning_for(entry: grid.Editing<Row>) -> Text? {
+  var texts = Map.of(fields.values(entry.record), it => (it.name, it.text))
+  texts[entry.column.field] = entry.text
+  if fields.read<Row>(texts) is not none { return none }
+
+  typed = if entry.text.is_blank() { "The empty cell" } else { "“{entry.text.trim()}”" }
+  rule = if entry.column.field == "up_to" { weight_rule } else { price_rule }
+  "{typed} wasn't saved. {rule}"
+}
+
 fn save_cells(service_id: Int, changes: List<grid.Edit<Row>>) {
   is_saved = desk.change(
     it => it.save_rates(service_id, changes.map(change => merged(change, it.rates_of(service_id))))
   )
-  if not is_saved { toasts.show(repeated_limit, kind: :warning) }
+  if not is_saved {
+    toasts.show("The weight wasn't saved. {repeated_limit}", kind: :warning)
+  }
 }
 
 // Only the edited cells are taken, since another tab may have changed the rest of the row.

@@ -262,7 +262,9 @@ test "a cell that's being typed over keeps to its weight when another tab pastes
   expect other.texts(css("td:nth-child(3)")) == ["$6.25", "$2.00", "$3.00"]
 }
 
-fn warnings(tab: BrowserTab) -> List<Text> { tab.texts(css("[data-kind=warning]")) }
+fn warnings(tab: BrowserTab) -> List<Text> {
+  tab.texts(css("[data-kind=warning]")).map(it => it.replace(" ×", ""))
+}
 
 fn paste_on_cell(tab: BrowserTab, cell: Str, lines: [Text]) {
   tab.click(css("td", text: cell))
@@ -386,7 +388,7 @@ table Exit     | key: Str    | target: Text {
   screen       | ""          | "Order"
   service      | ""          | css("[role=tab]", text: "Courier")
   cell         | ""          | css("td", text: "$35.00")
-  sorting      | ""          | "Up to"
+  sorting      | ""          | css("th button")
   row_dialog   | ""          | "Edit the 20 lb rate"
   paste_dialog | ""          | "Paste a whole table"
   field        | ""          | "Cubic inches to a pound"
@@ -417,6 +419,7 @@ test "however a cell is left, a refused entry changes nothing, and one warning g
     expect warnings(tab)[0].contains("wasn't saved") and warnings(tab)[0].contains(slip.rule)
 
     tab.press("escape")
+    if tab.is_visible(css("td input")) { tab.press_in(css("td input"), "escape") }
     tab.click("Dismiss")
     if exit == :screen { helpers.go_to(tab, "Postage") }
     if exit == :service { helpers.go_to(tab, "Post") }
@@ -445,4 +448,14 @@ test "a refused entry is reported though its row has been scrolled away" {
   expect tab.is_visible("70 lb") and warnings(tab).is_empty()
   tab.click("Order")
   expect warnings(tab).size == 1 and saved_shop(tab) == shop
+}
+
+test "a paste into a cell that's open is an entry like any other" {
+  set_time_limit(2m)
+  tab = open_postage()
+  type_over(tab, "$5.00", "")
+  tab.paste(css("td input"), "4\t6")
+  tab.press("enter")
+  expect warnings(tab).size == 1 and warnings(tab)[0].contains("wasn't saved")
+  expect saved_shop(tab) == small_shop()
 }
