@@ -1,7 +1,7 @@
-import test_tabs { css }
+import test_tabs { BrowserTab, becomes_true, css, wait }
 import ./example { example_shop }
 import ./goods { Item }
-import ./helpers { finish_search, item, open_shop }
+import ./helpers { example_ordering, finish_search, item, open_shop, saved_shop }
 import ./measures { Inches, Pounds, Usd }
 import ./postage { Rate }
 import ./services { Service }
@@ -58,4 +58,27 @@ test "during a search the old figures stay whole, and the last change wins" with
   finish_search()
   expect not tab.is_visible("Trying your boxes…")
   expect tab.texts(css(".steps strong")) == ["Book"]
+}
+
+fn is_trying(tab: BrowserTab) -> Bool { tab.is_visible("Trying your boxes…") }
+
+fn boxes_shown(tab: BrowserTab) -> List<Text> { tab.texts(css(".parcel h3")) }
+
+test "a plan that's chosen just after + and − stays, and is the one that's shipped" with test_tabs {
+  set_time_limit(2m)
+  tab = open_shop(example_ordering([
+    ("Jar of honey", 10), ("Candlestick", 8), ("Stoneware mug", 4), ("Cookbook", 2),
+  ]))
+  tab.click(css(".all-plans summary"))
+  expect tab.texts(css(".all-plans td .link")) == ["Large + Flat", "Large + Large"]
+  expect tab.texts(css(".rival-cost")) == ["$61.12 to pack and send"]
+
+  tab.click("One more Jar of honey")
+  tab.click("One less Jar of honey")
+  expect becomes_true(5s, () => not is_trying(tab))
+  tab.click("Large + Large")
+  wait(5s)
+  expect boxes_shown(tab) == ["Large", "Large"]
+  tab.click("Mark as shipped")
+  expect saved_shop(tab)?.cartons.map(it => it.on_hand) == [12, 8, 6, 5, 3, 0]
 }

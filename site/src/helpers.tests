@@ -169,6 +169,18 @@ pub fn order_only(edit shop: Shop, name: Str, count: Int = 1) {
   expect shop.set_quantity(wanted, count)
 }
 
+// The example, with just these on order. Each entry is an item's name and its quantity.
+pub fn example_ordering(wanted: [(Str, Int)]) -> Shop {
+  var shop = example_shop()
+  shop.order.quantities.clear()
+  for (name, count) in wanted {
+    id = shop.items.first_where(it => it.name == name)?.id else panic("there's no such item")
+    expect shop.set_quantity(id, count)
+  }
+
+  shop
+}
+
 // The example, as the page saved it before there were services.
 pub const older_save: Str = embed "example_v1.json"
 
