@@ -1,7 +1,8 @@
+import random
 import test_tabs { BrowserTab, becomes_true, css, wait }
 import ./example { example_shop }
 import ./goods { Item }
-import ./helpers { example_ordering, finish_search, item, open_shop, saved_shop }
+import ./helpers { example_ordering, finish_search, item, open_shop, saved_shop, small_shop }
 import ./measures { Inches, Pounds, Usd }
 import ./postage { Rate }
 import ./services { Service }
@@ -81,4 +82,52 @@ test "a plan that's chosen just after + and − stays, and is the one that's shi
   expect boxes_shown(tab) == ["Large", "Large"]
   tab.click("Mark as shipped")
   expect saved_shop(tab)?.cartons.map(it => it.on_hand) == [12, 8, 6, 5, 3, 0]
+}
+
+type Act = more | less | undo | redo | buyer | choose | pause
+
+fn do_if_enabled(tab: BrowserTab, button: Str) {
+  if tab.is_enabled(button) { tab.click(button) }
+}
+
+// All that a plan depends on.
+fn saved_but_for_buyer(tab: BrowserTab) -> Shop? {
+  saved_shop(tab).map(shop => Shop { ..shop, order: Order { ..shop.order, buyer: "" } })
+}
+
+test "an idle page shows and ships the plan chosen since the last change, or else the cheapest"
+    with test_tabs {
+  set_time_limit(3m)
+  var rng = random.new(each(0..8))
+  tab = open_shop()
+  tab.click(css(".all-plans summary"))
+  var expected = "Tall + Flat"
+  for step in 0..40 {
+    before = saved_but_for_buyer(tab)
+    books = tab.value("Quantity of Book")
+    match Act.all[rng.below(Act.all.size)] {
+      :more => if books != "3" { tab.click("One more Book") }
+      :less => if books != "1" { tab.click("One less Book") }
+      :undo => do_if_enabled(tab, "Undo the last change")
+      :redo => do_if_enabled(tab, "Redo")
+      :buyer => {
+        tab.type("Buyer", "{step}")
+        tab.press("enter")
+      }
+      :choose => if not is_trying(tab) {
+        expected = ["Big", "Big + Flat", "Big + Tall"][rng.below(3)]
+        tab.click(css(".all-plans .link", text: expected))
+      }
+      // In a test, a search takes 10 ms.
+      :pause => wait(6ms * (1 + rng.below(2)))
+    }
+
+    if saved_but_for_buyer(tab) != before { expected = "Tall + Flat" }
+    expect is_trying(tab) or boxes_shown(tab).join(" + ") == expected
+  }
+
+  finish_search()
+  tab.click("Mark as shipped")
+  expect saved_shop(tab)?.cartons.map(it => it.on_hand)
+    == small_shop().cartons.map(it => it.on_hand - Int(expected.contains(it.name)))
 }
