@@ -31,6 +31,7 @@ live to_pack = Shop { ..@current, order: Order { ..@current.order, buyer: "", sh
 pub var options: List<Plan> = []
 pub var searched: Shop? = none
 var choice: PlanId? = none
+var has_chosen_since_change = false
 
 pub live is_searching = @searched != @to_pack
 
@@ -44,15 +45,24 @@ pub live chosen = @options.first_where(plan => plan.id() == @choice) else @optio
 task search {
   restart on @to_pack
 
-  wanted = @to_pack
-  @options = (await worker.run(() => wanted.plans())) else wanted.plans()
-  @searched = wanted
+  @has_chosen_since_change = false
+
+  // It mustn't wait unless the page says so, as it doesn't once a change has been taken back.
+  if @is_searching {
+    wanted = @to_pack
+    @options = (await worker.run(() => wanted.plans())) else wanted.plans()
+    @searched = wanted
+  }
 
   // A box that was picked for one order may be a poor one for another.
-  @choice = none
+  if not @has_chosen_since_change { @choice = none }
 }
 
-pub fn choose(id: PlanId) { @choice = id }
+// A choice outlasts a search that's under way, since the notice of that is slow to appear.
+pub fn choose(id: PlanId) {
+  @choice = id
+  @has_chosen_since_change = true
+}
 
 pub fn change<R: Owned, E>(make_change: pure fn(edit Shop) -> R fails E) -> R fails E {
   before = @current

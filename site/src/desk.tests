@@ -114,7 +114,7 @@ test "an idle page shows and ships the plan chosen since the last change, or els
         tab.type("Buyer", "{step}")
         tab.press("enter")
       }
-      :choose => if not is_trying(tab) {
+      :choose => {
         expected = ["Big", "Big + Flat", "Big + Tall"][rng.below(3)]
         tab.click(css(".all-plans .link", text: expected))
       }
@@ -130,4 +130,13 @@ test "an idle page shows and ships the plan chosen since the last change, or els
   tab.click("Mark as shipped")
   expect saved_shop(tab)?.cartons.map(it => it.on_hand)
     == small_shop().cartons.map(it => it.on_hand - Int(expected.contains(it.name)))
+}
+
+test "a click that saves a quantity and chooses a plan does both" with test_tabs {
+  tab = open_shop()
+  tab.type("Quantity of Book", "3")
+  tab.click(css(".rival-title", text: "Big"))
+  expect is_trying(tab)
+  finish_search()
+  expect boxes_shown(tab) == ["Big"] and tab.texts(css(".piece-count")) == ["4 pieces"]
 }
