@@ -459,3 +459,29 @@ test "a paste into a cell that's open is an entry like any other" {
   expect warnings(tab).size == 1 and warnings(tab)[0].contains("wasn't saved")
   expect saved_shop(tab) == small_shop()
 }
+
+test "a first rate that's mistyped is refused, and isn't skipped as a heading" {
+  set_time_limit(2m)
+  tab = open_postage(example_shop())
+  (first, told) = each(
+    ("8 10.30 13.40 19.20", "Line 1: It has 1 cell, but"),
+    ("8 lbs|10,30|13,40|19,20", "Line 1: The weight can't be “8 lbs”."),
+  )
+  paste_table(tab, [first, "30|19.40|36.20|56.90"])
+  expect saved_rates(tab) == example_shop().rates_of(1)
+  expect tab.has_text(css("dialog [role=alert]"), told)
+
+  // The text stays, with that line selected.
+  tab.press("x")
+  expect tab.value(table_field) == table_text(["x", "30|19.40|36.20|56.90"])
+}
+
+test "the message says whether a heading was skipped" {
+  set_time_limit(2m)
+  tab = open_postage(example_shop())
+  heading = each("Weight (lb)|Zone 1|Zone 4|Zone 8", "Ground rates, 2027", "")
+  paste_table(tab, [heading, "8|10.30|13.40|19.20", "30|19.40|36.20|56.90"])
+  note = if heading == "" { "" } else { " The first line was skipped as a heading." }
+  expect tab.is_visible("Replaced the table with 2 rates.{note}")
+  expect saved_rates(tab)?.size == 2 and outcome(tab)[1] == "$30.48 to pack and send"
+}
