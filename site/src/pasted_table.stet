@@ -23,6 +23,13 @@ pub fn read_table(text: Str) -> PastedTable {
     }
   }
 
+  // Whatever is made of headings, a line that looks like a rate is never lost.
+  claim if succeeds {
+    every line in lines {
+      if looks_like_a_rate(line) { read_line(line) returns rate and result.rates.has(rate) }
+    }
+  }
+
   claim if succeeds {
     every rate in result.rates {
       any at in 0..lines.size { gives(lines, at, rate) }
@@ -71,6 +78,13 @@ pub fn read_table(text: Str) -> PastedTable {
 
   if rates.is_empty() { fail Refusal.no_rates }
   PastedTable { rates }
+}
+
+spec fn looks_like_a_rate(line: Str) -> Bool {
+  not is_blank(line) and any cell in line.split('\t').list() {
+    written = unicode.trim(cell)
+    written.size > 0 and written[0] is '0'..='9' | '.' | '$'
+  }
 }
 
 spec fn is_skipped(lines: [Str], at: Int) -> Bool {
