@@ -27,7 +27,11 @@ pub view PasteDialog(service: Service, on.close) {
 
     id = service.id
     count = pasted.rates.size.with_noun("rate", "rates")
-    desk.change_and_tell("Replaced the table with {count}.", it => it.replace_rates(id, pasted))
+    note = if pasted.had_heading { " The first line was skipped as a heading." } else { "" }
+    desk.change_and_tell(
+      "Replaced the table with {count}.{note}",
+      it => it.replace_rates(id, pasted),
+    )
     on.close()
   }
 

@@ -5,7 +5,7 @@ import ./postage { Limit, Rate, Zone, has_no_repeats }
 import ./written { is_amount, price_rule, read_price, read_pounds }
 
 // Its rates have no ids yet.
-pub type PastedTable { pub readonly rates: List<Rate> }
+pub type PastedTable { pub readonly rates: List<Rate>, pub readonly had_heading: Bool }
   claim not @rates.is_empty() and has_no_repeats(@rates)
 
 pub type Fault = cell_count(Int) | weight(Text) | price(Zone, Text) | repeat(Limit)
@@ -36,6 +36,11 @@ pub fn read_table(text: Str) -> PastedTable {
     }
   }
 
+  claim if succeeds {
+    result.had_heading
+      == any at in 0..lines.size { is_skipped(lines, at) and not is_blank(lines[at]) }
+  }
+
   // It's only refused for a reason, and the line that's named is the first that's wrong.
   claim if fails :no_rates {
     every at in 0..lines.size { is_skipped(lines, at) }
@@ -47,7 +52,7 @@ pub fn read_table(text: Str) -> PastedTable {
       and every at in 0..number - 1 { not is_wrong(lines, at) }
   }
 
-  var rates = List<Rate>(), limits = Set<Int>(), is_first = true
+  var rates = List<Rate>(), limits = Set<Int>(), is_first = true, had_heading = false
   for at, line in text.lines() {
     invariant is_first == every earlier in 0..at { is_blank(lines[earlier]) }
     invariant every earlier in 0..at { not is_wrong(lines, earlier) }
@@ -66,9 +71,12 @@ pub fn read_table(text: Str) -> PastedTable {
     invariant has_no_repeats(rates)
 
     if is_blank(line) { continue }
-    is_heading = is_first and not has_an_amount(line)
+    is_heading = is_first and not has_a_number(line)
     is_first = false
-    if is_heading { continue }
+    if is_heading {
+      had_heading = true
+      continue
+    }
 
     rate = read_line(line) catch fault { fail Refusal.line(at + 1, fault) }
     if limits.has(rate.up_to.units) { fail Refusal.line(at + 1, :repeat(rate.up_to)) }
@@ -77,7 +85,7 @@ pub fn read_table(text: Str) -> PastedTable {
   }
 
   if rates.is_empty() { fail Refusal.no_rates }
-  PastedTable { rates }
+  PastedTable { rates, had_heading }
 }
 
 spec fn looks_like_a_rate(line: Str) -> Bool {
@@ -89,7 +97,7 @@ spec fn looks_like_a_rate(line: Str) -> Bool {
 
 spec fn is_skipped(lines: [Str], at: Int) -> Bool {
   is_first = every earlier in 0..at { is_blank(lines[earlier]) }
-  is_blank(lines[at]) or (is_first and not has_an_amount(lines[at]))
+  is_blank(lines[at]) or (is_first and not has_a_number(lines[at]))
 }
 
 spec fn gives(lines: [Str], at: Int, rate: Rate) -> Bool {
@@ -111,7 +119,14 @@ spec fn is_wrong(lines: [Str], at: Int) -> Bool {
 
 fn is_blank(line: Str) -> Bool { unicode.trim(line).is_empty() }
 
-fn has_an_amount(line: Str) -> Bool { line.split('\t').list().any(cell => is_amount(cell)) }
+fn has_a_number(line: Str) -> Bool {
+  line.split('\t').list().any(cell => is_amount(cell) or begins_as_a_number(cell))
+}
+
+// A rate with a slip in it may have no cell that can be read.
+fn begins_as_a_number(cell: Str) -> Bool {
+  unicode.trim(cell).bytes.first() is some('0'..='9' | '.' | '$')
+}
 
 fn read_line(line: Str) -> Rate {
   spec parts = line.split('\t').list()

@@ -33,6 +33,11 @@ test "a first line that has a weight or a price isn't skipped, even if no rate c
   expect pasted([first, "2|6|7|8"]) fails :line(1, _)
 }
 
+test "nor is one with a cell that only begins as a number does" {
+  cell = each("8 10.30 13.40 19.20", "0 lbs", "9x", ".5 lbs", "$", "\u{a0} 2027 rates ")
+  expect pasted([each(cell, "Weight|Near|{cell}|Far"), "2|6|7|8"]) fails :line(1, _)
+}
+
 test "the first line that's wrong is named, counting every line, with what's wrong" {
   start = ["", "Weight|Near|Midway|Far", "1|2|3|4", ""]
   for (line, expected) in [
