@@ -1,5 +1,7 @@
 import test_tabs { BrowserTab, css }
-import ./helpers { finish_search, open_shop }
+import ./example { example_shop }
+import ./helpers { example_ordering, finish_search, open_shop }
+import ./isometric { Point }
 
 with test_tabs
 
@@ -37,4 +39,76 @@ test "the printed box has all its pieces, though the slider was left at the firs
   tab.type("Pieces shown in parcel 2", "1")
   tab.set_printing(true)
   expect tab.texts(css(".parcel:nth-of-type(2) .cutaway text")) == ["1", "2"]
+}
+
+// Whether a convex polygon, as SVG takes it, has this point inside it.
+fn surrounds(polygon: Str, point: Point) -> Bool {
+  numbers = polygon.replace(",", " ").split(' ').list().filter_map(it => it.to_int())
+  corners = List.filled_by(numbers.size / 2, at => (numbers[2 * at], numbers[2 * at + 1]))
+  turns = List.filled_by(corners.size, at => {
+    ((x, y), (next_x, next_y)) = (corners[at], corners[(at + 1) % corners.size])
+    (next_x - x) * (point.y - y) - (next_y - y) * (point.x - x)
+  })
+
+  turns.all(turn => turn > 0) or turns.all(turn => turn < 0)
+}
+
+// The items whose padding shows at a point of the picture, in the order that they're painted.
+fn painted_at(tab: BrowserTab, point: Point) -> List<Text> {
+  var names = List<Text>()
+
+  // The first group is the box, and a piece that isn't packed yet is there but hidden.
+  for at in 2..=20 {
+    piece = ".cutaway svg > g:nth-child({at})"
+    for face in ["front", "right", "top"] {
+      polygon = css("{piece} .padding .{face}")
+      if not tab.is_visible(polygon) { continue }
+      if not surrounds(tab.attribute(polygon, "points") else "", point) { continue }
+      style = tab.attribute(css(piece), "style") else ""
+      names += example_shop().items
+        .filter(it => style.contains(" {hue_of(it)};"))
+        .map(it => it.name)
+    }
+  }
+
+  names
+}
+
+const jar = "Jar of honey"
+const cactus = "Potted cactus"
+const blanket = "Wool blanket"
+const skillet = "Iron skillet"
+const shade = "Linen lampshade"
+
+test "three pieces that hide each other in a ring are each in front where they're nearer" {
+  set_time_limit(3m)
+  names = ["Stoneware mug", jar, shade, cactus, skillet, blanket]
+  tab = open_shop(example_ordering(names.map(name => (name, 1))))
+  expect tab.texts(css(".rival[aria-pressed=true] :is(.rival-title, .rival-cost)"))
+    == ["Large", "$39.89 to pack and send"]
+
+  // These are on the jar's right side, the cactus's front and the blanket's top.
+  spots = [project(4.0, 11.5, 1.0), project(0.2, 8.2, 4.3), project(4.2, 5.0, 4.2)]
+  tab.type("Pieces shown in parcel 1", "3")
+  expect spots.map(spot => painted_at(tab, spot)) == [[jar, blanket], [jar], [skillet, blanket]]
+
+  if each(false, true) { tab.set_printing(true) } else { tab.type("Pieces shown in parcel 1", "6") }
+  expect painted_at(tab, spots[0]) == [jar, blanket]
+  expect painted_at(tab, spots[1]) == [cactus, jar, "Stoneware mug"]
+  expect painted_at(tab, spots[2]) == [skillet, blanket, cactus, shade]
+  expect tab.texts(css(".cutaway text")).sorted() == ["1", "2", "3", "4", "5", "6"]
+}
+
+test "a candlestick that lies in front of a blanket is painted over it" {
+  set_time_limit(2m)
+  tab = open_shop(example_ordering([
+    ("Cookbook", 2),
+    (shade, 1),
+    ("Candlestick", 2),
+    (cactus, 1),
+    (blanket, 1),
+  ]))
+  expect tab.texts(css(".rival[aria-pressed=true] :is(.rival-title, .rival-cost)"))
+    == ["Large", "$39.86 to pack and send"]
+  expect painted_at(tab, project(13.2, 12.0, 2.0)) == [blanket, "Candlestick"]
 }
