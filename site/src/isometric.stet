@@ -1,7 +1,7 @@
 // The geometry of a box that's seen from above its right front corner. The unit is a hundredth of
 // an inch.
 import ./measures { Inches }
-import ./packing { Block }
+import ./packing { Block, are_apart }
 import ./steps { Step }
 
 pub data Point { x: Int, y: Int }
@@ -35,6 +35,13 @@ pub fn right_face(block: Block) -> Text {
 pub fn back_to_front(steps: [Step]) -> List<Step> {
   claim is_permutation(result, steps)
 
+  // Nothing is painted over what's nearer, and that stays so whichever pieces are left out.
+  claim every later in 0..result.size {
+    every earlier in 0..later {
+      not is_seen_before(result[earlier].piece.space, result[later].piece.space)
+    }
+  }
+
   var waiting: List<Step> = steps, painted = List<Step>()
   while not waiting.is_empty() {
     invariant every step: Step {
@@ -49,6 +56,29 @@ pub fn back_to_front(steps: [Step]) -> List<Step> {
   }
 
   painted
+}
+
+// A move toward the eye is equally far to the right, to the front and up.
+pub proof fn looks_along_the_diagonal(along: Inches, across: Inches, up: Inches, by: Inches) {
+  require 0.0 <= along <= 240.0
+    and 0.0 <= across <= 240.0
+    and 0.0 <= up <= 240.0
+    and 0.0 <= by <= 240.0
+  claim project(along + by, across + by, up + by) == project(along, across, up)
+}
+
+// Whether they're apart, and some point inside `near` is between the eye and a point inside `far`.
+spec fn is_seen_before(near: Block, far: Block) -> Bool {
+  are_apart(near, far) and any x: Int, y: Int, z: Int, by: Int {
+    by > 0 and is_within(far, x, y, z) and is_within(near, x + by, y + by, z + by)
+  }
+}
+
+// The point is in quarters of a unit, which are fine enough to find any overlap.
+spec fn is_within(block: Block, x: Int, y: Int, z: Int) -> Bool {
+  4 * block.left.units < x < 4 * block.right.units
+    and 4 * block.back.units < y < 4 * block.front.units
+    and 4 * block.bottom.units < z < 4 * block.top.units
 }
 
 // Whether some line of sight passes through `near` and then through `far`.

@@ -105,7 +105,7 @@ spec fn stands_upright(piece: Piece, padding: Padding) -> Bool {
   piece.turn.face == :base and piece.space.top.units - piece.space.bottom.units == padded_height
 }
 
-spec fn are_apart(a: Block, b: Block) -> Bool {
+pub spec fn are_apart(a: Block, b: Block) -> Bool {
   a.right <= b.left
     or b.right <= a.left
     or a.front <= b.back
