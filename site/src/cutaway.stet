@@ -1,14 +1,16 @@
 // An open box with its near walls cut away, and a slider that packs it a piece at a time.
-import ./isometric { back_to_front, front_face, outline, project, right_face, top_face }
+import ./isometric {
+  Slice, back_to_front, edges, front_face, outline, project, right_face, top_face,
+}
 import ./measures { Inches, Measured }
 import ./packing { Block, Packing }
-import ./steps { Step, steps_of }
+import ./steps { steps_of }
 import ./swatch { hue_of }
 
 pub view Cutaway(packing: Packing, label: Str) {
   var shown = Int(packing.pieces.size)
 
-  live steps = back_to_front(steps_of(packing))
+  live slices = back_to_front(steps_of(packing))
   live room = room_in(packing.carton.inside)
   live flap = min(@room.right, @room.front).div(4, :down)
 
@@ -21,26 +23,26 @@ pub view Cutaway(packing: Packing, label: Str) {
   <figure class="cutaway">
     <svg viewBox={frame(@room, @flap)} role="img" aria-label="Inside {label}">
       <FarWalls room={@room} flap={@flap}/>
-      for step in @steps {
+      for slice in @slices key (slice.step.number, slice.bottom) {
         <Wrapped
-          step={step}
-          is_packed={step.number <= @shown}
+          slice={slice}
+          is_packed={slice.step.number <= @shown}
           largest_text={(@room.right + @room.front).units / 18}
         />
       }
       <polygon class="near-wall" points={front_face(@room)}/>
       <polygon class="near-wall" points={right_face(@room)}/>
     </svg>
-    if @steps.size > 1 {
+    if packing.pieces.size > 1 {
       <figcaption class="screen-only">
         <input
           type="range"
           aria-label="Pieces shown in {label}"
           min="0"
-          max={@steps.size}
+          max={packing.pieces.size}
           value={edit @shown}
         />
-        <span>"{@shown} of {@steps.size} packed"</span>
+        <span>"{@shown} of {packing.pieces.size} packed"</span>
       </figcaption>
     }
   </figure>
@@ -85,28 +87,41 @@ view FarWalls(room: Block, flap: Inches) {
 }
 
 // Paper has no slider, so a piece is printed even if it isn't packed yet.
-view Wrapped(step: Step, is_packed: Bool, largest_text: Int) {
-  live bare = step.bare()
+view Wrapped(slice: Slice, is_packed: Bool, largest_text: Int) {
+  live space = slice.step.piece.space
+  live bare = slice.step.bare()
   live middle = project(
     (@bare.left + @bare.right).div(2, :down),
     (@bare.back + @bare.front).div(2, :down),
     @bare.top,
   )
-  live narrowest = min(step.piece.space.size().length, step.piece.space.size().width).units
+  live narrowest = min(@space.size().length, @space.size().width).units
 
-  <g class="piece" class.packed={is_packed} style.--hue="{hue_of(step.piece.item)}">
-    <Solid class="bare" block={@bare}/>
-    <Solid class="padding" block={step.piece.space}/>
-    <text x={@middle.x} y={@middle.y} font-size={min(largest_text, @narrowest * 6 / 10)}>
-      "{step.number}"
-    </text>
+  <g class="piece" class.packed={is_packed} style.--hue="{hue_of(slice.step.piece.item)}">
+    <Solid class="bare" block={@bare} slice={slice}/>
+    <Solid class="padding" block={@space} slice={slice}/>
+    if slice.bottom < @bare.top <= slice.top {
+      <text x={@middle.x} y={@middle.y} font-size={min(largest_text, @narrowest * 6 / 10)}>
+        "{slice.step.number}"
+      </text>
+    }
   </g>
 }
 
-view Solid(block: Block, ...g) {
+// As much of the block as is in the slice. A cut has no face or edge, so that it doesn't show.
+view Solid(block: Block, slice: Slice, ...g) {
+  live part = Block {
+    ..block,
+    bottom: max(block.bottom, slice.bottom),
+    top: min(block.top, slice.top),
+  }
+
   <g ...>
-    <polygon class="front" points={front_face(block)}/>
-    <polygon class="right" points={right_face(block)}/>
-    <polygon class="top" points={top_face(block)}/>
+    if @part.bottom < @part.top {
+      <polygon class="front" points={front_face(@part)}/>
+      <polygon class="right" points={right_face(@part)}/>
+      if @part.top == block.top { <polygon class="top" points={top_face(block)}/> }
+      <path d={edges(block, @part.bottom, @part.top)}/>
+    }
   </g>
 }
