@@ -9,7 +9,7 @@ import ./written { read_price }
 const columns = 4
 
 // The paste's lines are numbered from 1.
-pub type Refusal = empty | too_wide | too_long | line(number: Int, fault: Fault) | repeat
+pub type Refusal = too_wide | too_long | line(number: Int, fault: Fault) | repeat
 
 // `shown` has the service's rates in the order that they're shown. Returns how many cells changed.
 pub fn paste_cells(
@@ -51,7 +51,6 @@ fn paste_on(rates: [Rate], block: Block, values: [List<Text>]) -> List<Rate> {
   }
 
   // It's only refused for a reason.
-  claim if fails :empty { values.is_empty() }
   claim if fails :too_wide {
     any texts in lines { block.left + texts.size > 4 }
   }
@@ -61,7 +60,6 @@ fn paste_on(rates: [Rate], block: Block, values: [List<Text>]) -> List<Rate> {
     1 <= number <= lines.size and not are_numbers(lines[number - 1], block.left)
   }
 
-  if values.is_empty() { fail Refusal.empty }
   laid = spread(values, block)
   if laid.any(texts => block.left + texts.size > columns) { fail Refusal.too_wide }
   if block.top + laid.size > rates.size { fail Refusal.too_long }
@@ -140,7 +138,6 @@ pub const repeated_limit = "Two rates can't have the same weight."
 
 pub fn Refusal.message(self) -> Text {
   match self {
-    :empty => "There's no text in this paste."
     :too_wide => "This paste runs past the Far column. Paste whole rows on a weight."
     :too_long => "This paste runs past the last row. Add rates first, or paste a whole table."
     :line(number, fault) => "Line {number}: {fault.message()}"
