@@ -206,7 +206,7 @@ view RateTable(service: Service) {
         }
       }
     </grid.Grid>
-    <small class="muted" role="status">{@news}</small>
+    <p role="status">{@news}</p>
     if @is_pasting {
       <PasteDialog service={service} on.close={@is_pasting = false}/>
     }
@@ -244,14 +244,18 @@ view CellEditor(cursor: grid.cursor<Row>, entry: grid.Editing<Row>) {
     warn_if_refused()
   }
 
+  fn note_key(event: KeyboardEvent) {
+    is_here = event.target?.as<Element>()?.id == "{cursor.editor_id}"
+    @is_abandoned = is_here and event.key == "Escape"
+  }
+
   task warn_on_closing {
+    document.on_keydown(key => note_key(key), capture: true)
     _exit = on_exit(() => if not @is_abandoned { warn_if_refused() })
     await until false
   }
 
-  <div style.display="contents" on.keydown={@is_abandoned = event.key == "Escape"}>
-    <grid.Editor cursor={cursor} editing={entry}/>
-  </div>
+  <grid.Editor cursor={cursor} editing={entry}/>
 }
 
 const warning_time = 8s
