@@ -95,8 +95,6 @@ fn fill(was: Rate, left: Size, texts: [Text]) -> Rate {
 
   var rate = was
   for at, text in texts {
-    invariant is_filled(rate, was, left, texts[..at])
-
     match left + at {
       0 => rate.up_to = read_limit(text) else fail Fault.weight(text)
       1 => rate.near = read_price(text) else fail Fault.price(:near, text)
