@@ -33,3 +33,18 @@ test "a service that takes both parcels is named once" with test_tabs {
   tab.click(css(".all-plans summary"))
   expect tab.texts(css(".all-plans tr:first-child td"))[..2] == ["Small + Medium Shown", "Standard"]
 }
+
+test "a plan that's chosen from a sorted list is the one in that row" with test_tabs {
+  tab = open_shop(example_shop())
+  tab.click("Compare all 10 ways to send it")
+  for _ in 0..2 { tab.click(css("th button", text: "Materials")) }
+  boxes_and_materials = "td:is(:first-child, :nth-child(4))"
+  expect tab.texts(css(".all-plans tr:first-child {boxes_and_materials}"))
+    == ["Large + Large", "$7.37"]
+  expect tab.texts(css(".all-plans tr:last-child {boxes_and_materials}"))
+    == ["Small + Medium Shown", "$3.68"]
+
+  tab.click(css(".all-plans tr:first-child .link"))
+  expect tab.texts(css(".parcel h3")) == ["Large", "Large"]
+  expect tab.texts(css(".kept dd")) == ["$20.19"]
+}

@@ -1,5 +1,6 @@
 import test_tabs { css }
-import ./helpers { fill_in, finish_search, open_shop }
+import ./example { example_shop }
+import ./helpers { fill_in, finish_search, open_shop, saved_shop }
 
 test "each setting is kept, and reaches the order" with test_tabs {
   settings = [
@@ -41,4 +42,13 @@ test "padding for sturdy things reaches the order" with test_tabs {
   // The books no longer fit Flat. Each takes 8.5 × 5.5 × 1.5 − 40 cubic inches, and the vase 192.
   expect tab.texts(css(".parcel h3")) == ["Big"]
   expect tab.is_visible("Wrap, 253 in³")
+}
+
+test "a fee can't begin with a dollar sign" with test_tabs {
+  tab = open_shop(example_shop())
+  tab.click("Costs")
+  tab.type("Per order ($)", "$1")
+  tab.press("enter")
+  expect tab.is_visible("Enter from $0 to $100,000. Use at most 2 decimal places.")
+  expect tab.value("Per order ($)") == "0.45" and saved_shop(tab) == example_shop()
 }

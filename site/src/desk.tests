@@ -2,7 +2,9 @@ import random
 import test_tabs { BrowserTab, becomes_true, css, wait }
 import ./example { example_shop }
 import ./goods { Item }
-import ./helpers { example_ordering, finish_search, item, open_shop, saved_shop, small_shop }
+import ./helpers {
+  example_ordering, finish_search, item, open_shop, outcome, saved_shop, small_shop,
+}
 import ./measures { Inches, Pounds, Usd }
 import ./postage { Rate }
 import ./services { Service }
@@ -139,4 +141,21 @@ test "a click that saves a quantity and chooses a plan does both" with test_tabs
   expect is_trying(tab)
   finish_search()
   expect boxes_shown(tab) == ["Big"] and tab.texts(css(".piece-count")) == ["4 pieces"]
+}
+
+test "Undo goes back through exactly a hundred changes" with test_tabs {
+  set_time_limit(3m)
+  tab = open_shop(example_shop())
+  for charge in 1..=101 {
+    tab.type("Shipping charged ($)", "{charge}")
+    tab.press("enter")
+  }
+
+  for _ in 0..100 {
+    expect tab.is_enabled("Undo the last change")
+    tab.click("Undo the last change")
+  }
+
+  expect tab.is_disabled("Undo the last change")
+  expect tab.value("Shipping charged ($)") == "1.00" and outcome(tab)[2] == "You keep $47.76"
 }

@@ -1,5 +1,6 @@
 import test_tabs { BrowserTab, css }
-import ./helpers { fill_in, finish_search, open_shop }
+import ./example { example_shop }
+import ./helpers { fill_in, finish_search, open_shop, saved_shop }
 
 with test_tabs
 
@@ -64,4 +65,14 @@ test "a reload doesn't throw away a half-entered item without asking" {
   fill_in(tab, [("Name", "Jam"), ("Length (in)", "2"), ("Width (in)", "2.5")])
   tab.reload()
   expect tab.browser_messages() == ["Leave site?"]
+}
+
+test "an item's price can't begin with a dollar sign" {
+  tab = open_shop(example_shop())
+  tab.click("Items")
+  tab.click("Edit Cookbook")
+  tab.type("Price ($)", "$20")
+  tab.click("Save")
+  expect tab.is_visible("Edit item") and tab.count(css(".field-error")) == 1
+  expect saved_shop(tab) == example_shop()
 }

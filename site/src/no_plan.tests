@@ -130,3 +130,15 @@ test "a heavier rate is still suggested for an order that's too heavy" {
   shop.order.send_by = each(none, some(courier.id))
   expect message(shop).last() == "{in_parts}, or add a heavier rate."
 }
+
+test "each allowed service that has no rates is named" {
+  var shop = example_with(Service { id: 2, name: "Van", days: 2 })
+  shop.services.push(Service { id: 3, name: "Bike", days: 2 })
+  expect helpers.outcome(open_shop(shop))[1] == "$30.48 to pack and send"
+  shop.order.within = 2
+  expect message(shop) == [
+    "There are no rates for Van or Bike.",
+    "The order is set to Arrive within 2 days.",
+    "Add your carrier's prices under Postage.",
+  ]
+}

@@ -1,4 +1,5 @@
 import test_tabs { BrowserTab, css, open_tab }
+import ./example { example_shop }
 import ./helpers {
   courier, example_with, finish_search, go_to, open_shop, order_only, outcome, saved_shop,
 }
@@ -111,4 +112,14 @@ test "removing the service that's named resets Send by" {
   tab.click("Remove")
   expect outcome(tab)[0] == "Flat" and tab.texts(css(".sent-by")) == ["by Standard"]
   expect tab.value("Send by") == "" and saved_shop(tab)?.order == shop.order
+}
+
+test "Clear takes only the pieces off the order, as one step of Undo" {
+  tab = open_shop(example_shop())
+  tab.click("Clear")
+  finish_search()
+  expect tab.is_visible("What did they order?") and tab.is_disabled("Clear")
+  expect saved_shop(tab)?.order == Order { buyer: "Dana Whitlock", zone: :mid, shipping: 25.0 }
+  tab.click("Undo the last change")
+  expect outcome(tab) == ["Small + Medium", "$30.48 to pack and send", "You keep $69.48"]
 }

@@ -485,3 +485,54 @@ test "the message says whether a heading was skipped" {
   expect tab.is_visible("Replaced the table with 2 rates.{note}")
   expect saved_rates(tab)?.size == 2 and outcome(tab)[1] == "$30.48 to pack and send"
 }
+
+test "a weight with its unit is refused if it's typed, and taken if it's pasted" {
+  set_time_limit(2m)
+  tab = open_postage(example_shop())
+  type_over(tab, "8 lb", "7 lb")
+  tab.click("Order")
+  expect warnings(tab) == [
+    "“7 lb” wasn't saved. Enter just the pounds, from 0.01 to 1000, with at most two decimal places.",
+  ]
+  expect saved_shop(tab) == example_shop()
+
+  helpers.go_to(tab, "Postage")
+  paste_on_cell(tab, "8 lb", ["7 lb"])
+  expect tab.is_visible("Changed 1 cell")
+  expect outcome(tab) == ["Small + Medium", "$34.98 to pack and send", "You keep $64.98"]
+  expect tab.texts(css(".stamp span"))
+    == ["Charged by size, at the 7 lb rate", "Charged by size, at the 12 lb rate"]
+}
+
+test "one pasted price fills all the selected cells, as one step of Undo" {
+  set_time_limit(2m)
+  tab = open_postage(example_shop())
+  tab.click(css("td", text: "$10.30"))
+  tab.press("shift+right")
+  tab.press("shift+down")
+  tab.paste(css("[role=grid]"), "$12.60")
+  expect tab.texts(css("td:not(:last-child)"))[20..28] == [
+    "8 lb", "$12.60", "$12.60", "$19.20",
+    "12 lb", "$12.60", "$12.60", "$25.80",
+  ]
+  expect tab.is_visible("Changed 3 cells")
+  expect outcome(tab) == ["Small + Medium", "$28.88 to pack and send", "You keep $71.08"]
+  tab.click("Undo the last change")
+  expect saved_shop(tab) == example_shop()
+}
+
+test "one of Standard's made-up rows keeps its warning at another weight, unless it's pasted at that" {
+  set_time_limit(2m)
+  tab = open_postage(example_shop())
+  paste_table(tab, ["8|10.30|13.40|19.20"])
+  expect tab.count(css(".example-note")) == 1
+  type_over(tab, "8 lb", "9")
+  tab.press("enter")
+  finish_search()
+  expect tab.is_visible("9 lb") and tab.count(css(".example-note")) == 1
+
+  again = open_postage(example_shop())
+  paste_table(again, ["9|10.30|13.40|19.20"])
+  finish_search()
+  expect again.count(css(".example-note")) == 0
+}
