@@ -4,8 +4,11 @@ import test_tabs { BrowserTab, css, open_tab }
 import ./example { example_shop }
 import ./helpers { fill_in, finish_search, open_shop, outcome, saved_shop, small_shop }
 import ./measures { Usd }
+import ./pasted_cells { repeated_limit }
 import ./pasted_table { read_table }
+import ./postage { Rate }
 import ./shop { Shop }
+import ./written { price_rule }
 
 with test_tabs
 

@@ -11,7 +11,9 @@ import ./services { Service }
 
 // `on.add` is given the new service's id.
 pub view ServiceDialog(service: Service?, on.add: Int, on.close) {
-  var draft = Draft.of(service)
+  // A form won't save at the first press if another tab has changed its value. The rates aren't
+  // edited here, so they're left out, and a change to them doesn't get in the way.
+  var draft = Draft.of(service.map(it => Service { ..it, rates: [] }))
   var refusal: Text? = none
 
   live title = if service is none { "New service" } else { "Edit service" }

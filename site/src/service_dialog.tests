@@ -187,3 +187,14 @@ test "renaming a service keeps the table and the divisor that another tab has gi
   tab.click("Save")
   expect saved_shop(tab) == example_with(Service { ..theirs, name: "Van" })
 }
+
+test "a service is saved at the first press, though another tab has changed its rates meanwhile" {
+  set_time_limit(2m)
+  tab = open_service(example_with(twin), "Twin")
+  tab.click("Edit Twin")
+  tab.type("Name", "Van")
+  theirs = Service { ..twin, rates: courier.rates }
+  tab.store(:local, "shop", json.encode(example_with(theirs)))
+  tab.click("Save")
+  expect saved_shop(tab) == example_with(Service { ..theirs, name: "Van" })
+}
