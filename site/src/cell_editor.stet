@@ -3,8 +3,8 @@ import browser
 import fields
 import extra/data_table/grid
 import widgets/toasts
+import ./rate_cells { Column, price_rule, typed_weight_rule }
 import ./rate_row { Row }
-import ./written { price_rule }
 
 // The grid drops an entry that it refuses, and only says so on a line that may be off the screen,
 // or gone with the table.
@@ -45,7 +45,6 @@ pub view CellEditor(cursor: grid.cursor<Row>, entry: grid.Editing<Row>) {
 }
 
 const warning_time = 8s
-const weight_rule = "Enter just the pounds, from 0.01 to 1000, with at most two decimal places."
 
 // It reads the row as the grid does, and returns none for an entry that the grid takes.
 fn warning_for(entry: grid.Editing<Row>) -> Text? {
@@ -54,6 +53,7 @@ fn warning_for(entry: grid.Editing<Row>) -> Text? {
   if fields.read<Row>(texts) is not none { return none }
 
   typed = if entry.text.is_blank() { "The empty cell" } else { "“{entry.text.trim()}”" }
-  rule = if entry.column.field == "up_to" { weight_rule } else { price_rule }
+  is_weight = Column.from_name(entry.column.field) == :up_to
+  rule = if is_weight { typed_weight_rule } else { price_rule }
   "{typed} wasn't saved. {rule}"
 }

@@ -3,7 +3,8 @@ import browser
 import router
 import widgets/dialog
 import ./desk
-import ./pasted_table { Refusal, read_table }
+import ./paste_refusal { Refusal }
+import ./pasted_table { read_table }
 import ./services { Service }
 
 pub view PasteDialog(service: Service, on.close) {

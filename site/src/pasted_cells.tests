@@ -1,6 +1,5 @@
 import ./helpers { rates, small_shop }
-import ./pasted_table { limit_rule }
-import ./written { price_rule }
+import ./rate_cells { pasted_weight_rule, price_rule, repeated_weight_rule }
 
 fn corner(top: Size, left: Size) -> Block { Block { top, bottom: top, left, right: left } }
 
@@ -27,8 +26,9 @@ test "a refusal says what's wrong" {
   expect complaint(corner(0, 2), [["1"], ["1", "2", ""]]).contains("past the Far column")
   expect complaint(corner(0, 4), [["1"]]).contains("past the Far column")
   expect complaint(corner(2, 1), [["1"], ["2"]]).contains("past the last row")
-  expect complaint(corner(0, 0), [["2"]]) == repeated_limit
-  expect complaint(corner(0, 0), [["8.125"]]) == "Line 1: The weight can't be “8.125”. {limit_rule}"
+  expect complaint(corner(0, 0), [["2"]]) == repeated_weight_rule
+  expect complaint(corner(0, 0), [["8.125"]])
+    == "Line 1: The weight can't be “8.125”. {pasted_weight_rule}"
   expect complaint(corner(0, 2), [["1"], ["1", "1,5"]])
     == "Line 2: The Far price can't be “1,5”. {price_rule}"
 }

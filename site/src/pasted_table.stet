@@ -1,17 +1,13 @@
 // A carrier's whole rate table, as it's pasted: a line for each rate, with tabs between its cells.
 import unicode
-import ./measures { plain }
-import ./postage { Limit, Rate, Zone, has_no_repeats }
-import ./written { is_amount, price_rule, read_price, read_pounds }
+import ./paste_refusal { Fault, Refusal }
+import ./postage { Rate, has_no_repeats }
+import ./rate_cells { Column, fill, read_limit, read_price }
+import ./written { is_amount, read_pounds }
 
 // Its rates have no ids yet.
 pub type PastedTable { pub readonly rates: List<Rate>, pub readonly had_heading: Bool }
   claim not @rates.is_empty() and has_no_repeats(@rates)
-
-pub type Fault = cell_count(Int) | weight(Text) | price(Zone, Text) | repeat(Limit)
-
-// Lines are numbered from 1, and blank ones count.
-pub type Refusal = no_rates | line(number: Int, fault: Fault)
 
 pub fn read_table(text: Str) -> PastedTable {
   spec lines = text.lines()
@@ -42,6 +38,7 @@ pub fn read_table(text: Str) -> PastedTable {
   }
 
   // It's only refused for a reason, and the line that's named is the first that's wrong.
+  claim succeeds or fails :no_rates | :line(_, _)
   claim if fails :no_rates {
     every at in 0..lines.size { is_skipped(lines, at) }
   }
@@ -71,7 +68,7 @@ pub fn read_table(text: Str) -> PastedTable {
     invariant has_no_repeats(rates)
 
     if is_blank(line) { continue }
-    is_heading = is_first and not has_a_number(line)
+    is_heading = is_first and could_be_a_heading(line)
     is_first = false
     if is_heading {
       had_heading = true
@@ -97,7 +94,7 @@ spec fn looks_like_a_rate(line: Str) -> Bool {
 
 spec fn is_skipped(lines: [Str], at: Int) -> Bool {
   is_first = every earlier in 0..at { is_blank(lines[earlier]) }
-  is_blank(lines[at]) or (is_first and not has_a_number(lines[at]))
+  is_blank(lines[at]) or (is_first and could_be_a_heading(lines[at]))
 }
 
 spec fn gives(lines: [Str], at: Int, rate: Rate) -> Bool {
@@ -119,8 +116,8 @@ spec fn is_wrong(lines: [Str], at: Int) -> Bool {
 
 fn is_blank(line: Str) -> Bool { unicode.trim(line).is_empty() }
 
-fn has_a_number(line: Str) -> Bool {
-  line.split('\t').list().any(cell => is_amount(cell) or begins_as_a_number(cell))
+fn could_be_a_heading(line: Str) -> Bool {
+  not line.split('\t').list().any(cell => is_amount(cell) or begins_as_a_number(cell))
 }
 
 // A rate with a slip in it may have no cell that can be read.
@@ -142,38 +139,9 @@ fn read_line(line: Str) -> Rate {
   }
 
   cells = line.split('\t').list()
-  [weight, near, mid, far] = cells else fail Fault.cell_count(cells.size)
-  Rate {
-    up_to: read_limit(weight) else fail Fault.weight(weight),
-    near: read_price(near) else fail Fault.price(:near, near),
-    mid: read_price(mid) else fail Fault.price(:mid, mid),
-    far: read_price(far) else fail Fault.price(:far, far),
-  }
+  if cells.size != Column.all.size { fail Fault.cell_count(cells.size) }
+  fill(unfilled, 0, cells) catch bad { fail Fault.cell(bad) }
 }
 
-pub fn read_limit(cell: Str) -> Limit? { Limit.of(try read_pounds(cell)) }
-
-pub fn Refusal.message(self) -> Text {
-  match self {
-    :no_rates => "There are no rates in this. Each line needs {four_cells}."
-    :line(number, fault) => "Line {number}: {fault.message()}"
-  }
-}
-
-const four_cells = "a weight and three prices, with tabs between them"
-
-pub fn Fault.message(self) -> Text {
-  match self {
-    :cell_count(count) => "It has {count.with_noun("cell", "cells")}, but needs {four_cells}."
-    :weight(cell) => "The weight can't be {quoted(cell)}. {limit_rule}"
-    :price(zone, cell) => "The {zone.label} price can't be {quoted(cell)}. {price_rule}"
-    :repeat(limit) => "An earlier line already has the weight {plain(limit)} lb."
-  }
-}
-
-pub const limit_rule = "Enter from 0.01 to 1,000 pounds, with at most two decimal places."
-
-fn quoted(cell: Str) -> Text {
-  written = unicode.trim(cell)
-  if written.is_empty() { "empty" } else { "“{written}”" }
-}
+// A line replaces all four of these numbers.
+const unfilled = Rate { up_to: 1.0, near: 0.0, mid: 0.0, far: 0.0 }

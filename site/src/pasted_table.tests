@@ -1,5 +1,6 @@
 import random
-import ./measures { Pounds, dollars }
+import ./measures { dollars, plain }
+import ./rate_cells { BadCell, pasted_weight_rule, price_rule }
 
 // In these tests | stands for a tab.
 fn pasted(lines: [Str]) -> List<Rate> { read_table(lines.join("\n").replace("|", "\t")).rates }
@@ -25,7 +26,10 @@ test "a heading, units, dollar signs, spaces and blank lines are all taken" {
 
 test "a heading may have any number of cells, but only the first line can be one" {
   expect pasted([each("Ground rates, 2027", "|Near|Midway|Far|NaN|inf"), "1|2|3|4"]).size == 1
-  expect pasted(["Ground", "Weight|Near|Midway|Far", "1|2|3|4"]) fails :line(2, :weight("Weight"))
+  expect pasted(["Ground", "Weight|Near|Midway|Far", "1|2|3|4"]) fails :line(2, :cell(BadCell {
+    column: :up_to,
+    text: "Weight",
+  }))
 }
 
 test "a first line that has a weight or a price isn't skipped, even if no rate could have it" {
@@ -43,9 +47,9 @@ test "the first line that's wrong is named, counting every line, with what's wro
   for (line, expected) in [
     ("2|3|4", "It has 3 cells, but needs a weight and three prices, with tabs between them."),
     ("2|3|4|5|", "It has 5 cells, but needs a weight and three prices, with tabs between them."),
-    ("0|3|4|5", "The weight can't be “0”. {limit_rule}"),
-    ("1000.01|3|4|5", "The weight can't be “1000.01”. {limit_rule}"),
-    ("0.125 lb|3|4|5", "The weight can't be “0.125 lb”. {limit_rule}"),
+    ("0|3|4|5", "The weight can't be “0”. {pasted_weight_rule}"),
+    ("1000.01|3|4|5", "The weight can't be “1000.01”. {pasted_weight_rule}"),
+    ("0.125 lb|3|4|5", "The weight can't be “0.125 lb”. {pasted_weight_rule}"),
     ("2|-3|4|5", "The Near price can't be “-3”. {price_rule}"),
     ("2|3| |5", "The Midway price can't be empty. {price_rule}"),
     ("2|3|4|100000.01", "The Far price can't be “100000.01”. {price_rule}"),

@@ -4,11 +4,10 @@ import test_tabs { BrowserTab, css, open_tab }
 import ./example { example_shop }
 import ./helpers { fill_in, finish_search, open_shop, outcome, saved_shop, small_shop }
 import ./measures { Usd }
-import ./pasted_cells { repeated_limit }
 import ./pasted_table { read_table }
 import ./postage { Rate }
+import ./rate_cells { price_rule, repeated_weight_rule }
 import ./shop { Shop }
-import ./written { price_rule }
 
 with test_tabs
 
@@ -29,7 +28,7 @@ test "a new rate takes its place in the table, and prices the order" {
   tab.click("Add a rate")
   fill_in(tab, [("Up to (lb)", "5"), ("Near ($)", "6"), ("Midway ($)", "7.5"), ("Far ($)", "9")])
   tab.click("Save")
-  expect tab.is_visible(repeated_limit)
+  expect tab.is_visible(repeated_weight_rule)
   tab.type("Up to (lb)", "3")
   tab.click("Save")
   expect tab.texts(css("td:first-child")) == ["2 lb", "3 lb", "5 lb", "20 lb"]

@@ -6,8 +6,8 @@ import widgets/dialog
 import ./desk
 import ./editor { FormButtons }
 import ./measures { Price }
-import ./pasted_cells { repeated_limit }
 import ./postage { Rate }
+import ./rate_cells { repeated_weight_rule }
 import ./services { Service }
 import ./written { read_dollars }
 
@@ -49,7 +49,9 @@ pub view RateDialog(service: Service, rate: Rate?, on.close) {
         <PriceField label="Midway ($)" price={edit @draft.mid}/>
         <PriceField label="Far ($)" price={edit @draft.far}/>
       </div>
-      if @was_refused { <p class="alert danger" role="alert">{repeated_limit}</p> }
+      if @was_refused {
+        <p class="alert danger" role="alert">{repeated_weight_rule}</p>
+      }
       <FormButtons can_remove={rate is not none} on.remove={remove()} on.close={on.close()}/>
     </form>
   </dialog.AlertDialog>

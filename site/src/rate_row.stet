@@ -2,7 +2,7 @@
 import fields { Fields }
 import ./measures { Price }
 import ./postage { Limit, Rate }
-import ./written { price_rule, read_price }
+import ./rate_cells { price_rule, read_price }
 
 // A price that the grid reads with or without a dollar sign.
 data Dollars { price: Price }

@@ -11,8 +11,9 @@ import ./desk
 import ./editor { EditButton, ListHeader }
 import ./measures { dollars, plain }
 import ./paste_dialog { PasteDialog }
-import ./pasted_cells { paste_cells, repeated_limit }
-import ./postage { Rate, Zone }
+import ./pasted_cells { paste_cells }
+import ./postage { Rate }
+import ./rate_cells { Column, repeated_weight_rule }
 import ./rate_dialog { RateDialog }
 import ./rate_row { Row, row_for }
 import ./services { Service }
@@ -22,7 +23,7 @@ fn save_cells(service_id: Int, changes: List<grid.Edit<Row>>) {
     it => it.save_rates(service_id, changes.map(change => merged(change, it.rates_of(service_id))))
   )
   if not is_saved {
-    toasts.show("The weight wasn't saved. {repeated_limit}", kind: :warning)
+    toasts.show("The weight wasn't saved. {repeated_weight_rule}", kind: :warning)
   }
 }
 
@@ -30,10 +31,10 @@ fn save_cells(service_id: Int, changes: List<grid.Edit<Row>>) {
 fn merged(change: grid.Edit<Row>, rates: [Rate]) -> Rate {
   typed = change.after.rate()
   var rate = rates.first_where(it => it.id == typed.id) else return typed
-  if change.fields.has("up_to") { rate.up_to = typed.up_to }
-  if change.fields.has("near") { rate.near = typed.near }
-  if change.fields.has("mid") { rate.mid = typed.mid }
-  if change.fields.has("far") { rate.far = typed.far }
+  for edited in change.fields.filter_map(field => Column.from_name(field)) {
+    edited.copy_cell(typed, edit rate)
+  }
+
   rate
 }
 
@@ -50,6 +51,11 @@ fn save_paste(service_id: Int, shown: [Rate], block: Block, text: Str) -> Text {
   "Changed {count.with_noun("cell", "cells")}"
 }
 
+fn heading_for(shown: Column) -> data_table.Column {
+  zone = shown.zone else return column(shown.name, "Up to")
+  column(shown.name, zone.label, sortable: false, numeric: true)
+}
+
 pub view RateTable(service: Service) {
   // The id of the rate that's being edited in a dialog, which is 0 for a new one.
   var open_id: Int? = none
@@ -58,19 +64,17 @@ pub view RateTable(service: Service) {
   // What came of the last paste on a cell.
   var news = ""
 
-  live columns = [column("up_to", "Up to")]
-    + Zone.all.map(zone => column(zone.name, zone.label, sortable: false, numeric: true))
-    + [actions_column("Edit")]
+  live columns = Column.all.map(it => heading_for(it)) + [actions_column("Edit")]
   live table = data_table.table(
     service.rates.map(rate => row_for(rate)),
     row => "{row.id}",
     @columns,
-    default_sort: "up_to",
+    default_sort: Column.up_to.name,
     is_paged: false,
   )
   live cursor = grid.cursor(
     @table,
-    can_edit: (_, field) => field != "actions",
+    can_edit: (_, field) => Column.from_name(field) is not none,
     on.edit: save_cells(service.id, value),
     on.open: @open_id = value.id,
   )
@@ -112,10 +116,11 @@ pub view RateTable(service: Service) {
       view editor(entry) { <CellEditor cursor={@cursor} entry={entry}/> }
       view cell(row, field) {
         rate = row.rate()
-        if Zone.from_name(field) is some(zone) {
-          "{dollars(rate.to(zone))}"
-        } else if field == "up_to" {
-          "{plain(rate.up_to)} lb"
+        if Column.from_name(field) is some(shown) {
+          match shown.zone {
+            some(zone) => "{dollars(rate.to(zone))}"
+            none => "{plain(rate.up_to)} lb"
+          }
         } else {
           <EditButton
             name="the {plain(rate.up_to)} lb rate"

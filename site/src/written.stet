@@ -1,13 +1,9 @@
 // Prices and weights as a person or a carrier's table writes them.
 import unicode
-import ./measures { Pounds, Price, Usd }
+import ./measures { Pounds, Usd }
 
 // Reads "4.5", "$4.50" or "$1,234.50". A finer value is refused, and never rounded.
 pub fn read_dollars(text: Str) -> Usd? { Usd.read(try digits_of(without_dollar_sign(text))) }
-
-pub const price_rule = "Enter from $0 to $100,000, with at most two decimal places."
-
-pub fn read_price(text: Str) -> Price? { Price.of(try read_dollars(text)) }
 
 // Reads "8" or "0.5 lb".
 pub fn read_pounds(text: Str) -> Pounds? { Pounds.read(try digits_of(without_lb(text))) }

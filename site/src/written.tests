@@ -1,4 +1,4 @@
-import ./measures { dollars, plain }
+import ./measures { Price, dollars, plain }
 import ./postage { Limit }
 
 test "a price reads back as it's shown, with or without its dollar sign" (price: Price) {
