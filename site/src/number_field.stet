@@ -3,8 +3,8 @@
 import editing { Draft }
 import fields { Fields }
 import widgets/toasts
+import ./dollar_sign { read_with_dollar_sign }
 import ./measures { plain }
-import ./written { read_dollars }
 
 // No number in the shop is finer than this, or negative.
 type Number = Decimal(2)
@@ -33,7 +33,7 @@ pub view NumberField<T: Fields + Owned + Copy>(
       return if blank_is_zero { "0" } else { "" }
     }
 
-    if takes_dollar_sign and text.has('$') { return plain(try read_dollars(text)) }
+    if takes_dollar_sign and read_with_dollar_sign(text) is some(amount) { return plain(amount) }
     plain(try @draft.value())
   }
 

@@ -4,12 +4,12 @@ import editing { Draft }
 import form_state
 import widgets/dialog
 import ./desk
+import ./dollar_sign { read_with_dollar_sign }
 import ./editor { FormButtons }
 import ./measures { Price }
 import ./postage { Rate }
 import ./rate_cells { repeated_weight_rule }
 import ./services { Service }
-import ./written { read_dollars }
 
 pub view RateDialog(service: Service, rate: Rate?, on.close) {
   var draft = Draft.of(rate)
@@ -57,17 +57,17 @@ pub view RateDialog(service: Service, rate: Rate?, on.close) {
   </dialog.AlertDialog>
 }
 
-// The form reads a plain number by itself, in the seller's own language.
+// It can't be a NumberField, which saves as it's left. This waits for Save, in the form's draft.
 view PriceField(label: Str, edit price: Draft<Price>) {
-  fn read_dollar_sign() {
+  fn enter_dollars() {
     typed = Text(@price.text())
-    if typed.has('$') and read_dollars(typed) is some(amount) {
+    if read_with_dollar_sign(typed) is some(amount) {
       editing.enter(edit @price, amount.text(), shown: typed)
     }
   }
 
   <label>
     {label}
-    <input inputmode="decimal" value={edit @price} on.input={read_dollar_sign()}/>
+    <input inputmode="decimal" value={edit @price} on.input={enter_dollars()}/>
   </label>
 }

@@ -1,21 +1,7 @@
 // A rate as the grid holds it. The grid reads what's typed in a cell by the type of its field.
 import fields { Fields }
-import ./measures { Price }
+import ./dollar_sign { Dollars }
 import ./postage { Limit, Rate }
-import ./rate_cells { price_rule, read_price }
-
-// A price that the grid reads with or without a dollar sign.
-data Dollars { price: Price }
-
-pub Dollars is Shown {
-  fn text(self) -> Text { @price.text() }
-}
-
-pub Dollars is FromText {
-  misfit = price_rule
-
-  fn read(text: Str) -> Dollars? { Dollars { price: try read_price(text) } }
-}
 
 pub data Row { key id: Int, up_to: Limit, near: Dollars, mid: Dollars, far: Dollars }
 pub Row is Fields
