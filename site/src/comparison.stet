@@ -2,14 +2,14 @@
 import ./all_plans { AllPlans }
 import ./desk
 import ./measures { dollars }
-import ./obstacle { has_limits }
+import ./obstacle { has_restrictions }
 import ./plans { Plan }
 
 pub view Comparison() {
   live one = desk.options.first_where(plan => plan is :one(_))
   live two = desk.options.first_where(plan => plan is :two(_, _))
   live on_hand = desk.planned.cartons.filter(carton => carton.on_hand > 0)
-  live bounds = if has_limits(@on_hand, desk.planned) {
+  live bounds = if has_restrictions(@on_hand, desk.planned) {
     "your services' limits"
   } else {
     "your rates"
