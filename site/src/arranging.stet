@@ -4,7 +4,7 @@
 import random { Rng }
 import ./fitting { Layout, Patience, Place, Shape, Spot, fit }
 import ./goods { Carton, Item, Padding, padded_bulk }
-import ./measures { Dimensions, Inches }
+import ./measures { Inches }
 import ./packing { Block, Face, Move, Packing, Piece, Turn }
 import ./volumes { box_has_the_volume }
 

@@ -1,7 +1,6 @@
 import random
-import ./goods { Fragility }
 import ./helpers { carton, inches, item, item_to_fill }
-import ./measures { Inches, Ounces }
+import ./measures { Inches }
 import ./packing { Move, Packing, Turn }
 import ./steps { steps_of }
 

@@ -70,8 +70,9 @@ pub const rates: List<Rate> = [
 
 const standard_id = 1
 
-// Whether this row still has the price that it came with. A copy in another service has an id of
-// its own, so there it's known by its weight.
+// Whether this row still has the price that it came with. Standard's rows are known by their ids,
+// which is why one whose weight was changed keeps the warning. A copy in another service has an id
+// of its own, so there it's known by its weight.
 pub fn is_made_up(rate: Rate, service_id: Int, zone: Zone) -> Bool {
   rates.any(it => {
     is_same_row = if service_id == standard_id { it.id == rate.id } else { it.up_to == rate.up_to }

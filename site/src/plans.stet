@@ -163,7 +163,6 @@ pub fn find_plans(items: [Item], cartons: [Carton], terms: Terms) -> List<Plan> 
 
   claim every plan in result { can_be_sent(plan, cartons, terms) }
   claim every plan in result { uses_the_best_services(plan, terms) }
-  claim every at in 1..result.size { result[at - 1].cost() <= result[at].cost() }
   claim is_ranked(result) and every plan in result { has_no_empty_box(plan) }
   claim if cartons.all_distinct(carton => carton.id) { result.all_distinct(plan => plan.id()) }
 

@@ -4,7 +4,7 @@ import json { Json }
 import ./goods { Carton, Name }
 import ./measures { Ounces, Percent, Price, Usd }
 import ./postage {
-  Divisor, Rate, Zone, covers, has_no_repeats, is_rate_for, rate_for, size_weight, whole_inches,
+  Divisor, Rate, Zone, has_no_repeats, is_rate_for, rate_for, size_weight, whole_inches,
 }
 
 pub type Days = Int where 1 <= it <= 60, "Enter a whole number from 1 to 60."

@@ -7,7 +7,7 @@ import ./parcel { Supplies, Terms }
 import ./pasted_table { PastedTable }
 import ./plans {
   Plan, boxes_add_up, boxes_used, can_be_sent, find_plans, has_no_empty_box, is_in_reach,
-  is_matched, is_ranked, is_rival, pieces_add_up, times_packed, uses_the_best_services,
+  is_matched, is_ranked, pieces_add_up, times_packed, uses_the_best_services,
 }
 import ./postage { Divisor, Rate, Zone, has_no_repeats }
 import ./profit { Fees }
