@@ -1,6 +1,6 @@
 import test_tabs { BrowserTab, css, open_blank_tab, open_tab }
 import ./example
-import ./helpers { finish_search, open_shop }
+import ./helpers { carton, cookbook, finish_search, item, open_shop, ordering }
 import ./postage { Rate, Zone }
 import ./services { Service }
 import ./shop { Order, Shop }
@@ -42,8 +42,7 @@ test "an order has the warning just when a made-up price is behind one of its pl
   // pound.
   (row, is_used) = each((0, false), (5, true), (9, true))
   left_over = each(Zone.near, Zone.mid, Zone.far)
-  var shop = example.example_shop()
-  shop.order = Order { quantities: Map.of([3], id => (id, 1)), zone: each(Zone.near, Zone.far) }
+  var shop = ordering([(cookbook, 1)], zone: each(Zone.near, Zone.far))
   shop.services[0].rates = example.rates.map(rate => own_rate(rate))
   shop.services[0].rates[row] = own_rate(example.rates[row], but_for: left_over)
   expect open_shop(shop).count(css(".example-note"))

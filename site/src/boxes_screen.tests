@@ -1,10 +1,7 @@
 import json
 import test_tabs { css, open_tab }
 import ./example { example_shop }
-import ./helpers {
-  example_with, example_with_mailer, fill_in, finish_search, flat_rate, mailer, open_shop,
-  order_only, outcome, saved_shop,
-}
+import ./helpers { cookbook, example_with, example_with_mailer, fill_in, finish_search, flat_rate, mailer, open_shop, ordering, outcome, saved_shop, skillet }
 
 with test_tabs
 
@@ -88,10 +85,7 @@ test "a box isn't given to a service that another tab has just removed" {
 }
 
 test "three cookbooks go far in a flat-rate box" {
-  var shop = example_with_mailer()
-  order_only(edit shop, "Cookbook", count: 3)
-  shop.order.zone = :far
-  tab = open_shop(shop)
+  tab = open_shop(ordering([(cookbook, 3)], shop: example_with_mailer(), zone: :far))
   expect outcome(tab) == ["Mailer", "$17.40 to pack and send", "You keep $44.64"]
   expect tab.texts(css(".sent-by, .others li"))
     == ["by Flat rate", "Standard can't take another service's box."]
@@ -103,19 +97,14 @@ test "three cookbooks go far in a flat-rate box" {
 }
 
 test "no plan sends it by another service, though that would be cheaper" {
-  var shop = example_with_mailer()
-  order_only(edit shop, "Cookbook", count: 3)
-  shop.order.zone = :near
+  shop = ordering([(cookbook, 3)], shop: example_with_mailer(), zone: :near)
   parcels = shop.plans().flat_map(plan => plan.parcels())
   expect parcels.any(it => it.packing.carton == mailer)
   expect parcels.all(it => (it.packing.carton == mailer) == (it.quote.service_name == "Flat rate"))
 }
 
 test "a skillet, which doesn't fit it, doesn't get the flat rate" {
-  var shop = example_with_mailer()
-  order_only(edit shop, "Iron skillet")
-  shop.order.zone = :far
-  tab = open_shop(shop)
+  tab = open_shop(ordering([(skillet, 1)], shop: example_with_mailer(), zone: :far))
   expect outcome(tab)[..2] == ["Flat", "$27.90 to pack and send"]
   expect tab.texts(css(".sent-by")) == ["by Standard"]
 }

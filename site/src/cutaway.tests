@@ -1,6 +1,9 @@
 import test_tabs { BrowserTab, css }
 import ./example { example_shop }
-import ./helpers { example_ordering, finish_search, open_shop }
+import ./helpers {
+  blanket, cactus, candlestick, cookbook, finish_search, honey, lampshade, mug, one_each, open_shop,
+  ordering, skillet,
+}
 import ./isometric { Point }
 
 with test_tabs
@@ -74,41 +77,34 @@ fn painted_at(tab: BrowserTab, point: Point) -> List<Text> {
   names
 }
 
-const jar = "Jar of honey"
-const cactus = "Potted cactus"
-const blanket = "Wool blanket"
-const skillet = "Iron skillet"
-const shade = "Linen lampshade"
-
 test "three pieces that hide each other in a ring are each in front where they're nearer" {
   set_time_limit(3m)
-  names = ["Stoneware mug", jar, shade, cactus, skillet, blanket]
-  tab = open_shop(example_ordering(names.map(name => (name, 1))))
+  tab = open_shop(ordering(one_each([mug, honey, lampshade, cactus, skillet, blanket])))
   expect tab.texts(css(".rival[aria-pressed=true] :is(.rival-title, .rival-cost)"))
     == ["Large", "$39.89 to pack and send"]
 
   // These are on the jar's right side, the cactus's front and the blanket's top.
   spots = [project(4.0, 11.5, 1.0), project(0.2, 8.2, 4.3), project(4.2, 5.0, 4.2)]
   tab.type("Pieces shown in parcel 1", "3")
-  expect spots.map(spot => painted_at(tab, spot)) == [[jar, blanket], [jar], [skillet, blanket]]
+  expect spots.map(spot => painted_at(tab, spot)) == [[honey, blanket], [honey], [skillet, blanket]]
 
   if each(false, true) { tab.set_printing(true) } else { tab.type("Pieces shown in parcel 1", "6") }
-  expect painted_at(tab, spots[0]) == [jar, blanket]
-  expect painted_at(tab, spots[1]) == [cactus, jar, "Stoneware mug"]
-  expect painted_at(tab, spots[2]) == [skillet, blanket, cactus, shade]
+  expect painted_at(tab, spots[0]) == [honey, blanket]
+  expect painted_at(tab, spots[1]) == [cactus, honey, mug]
+  expect painted_at(tab, spots[2]) == [skillet, blanket, cactus, lampshade]
   expect tab.texts(css(".cutaway text")).sorted() == ["1", "2", "3", "4", "5", "6"]
 }
 
 test "a candlestick that lies in front of a blanket is painted over it" {
   set_time_limit(2m)
-  tab = open_shop(example_ordering([
-    ("Cookbook", 2),
-    (shade, 1),
-    ("Candlestick", 2),
+  tab = open_shop(ordering([
+    (cookbook, 2),
+    (lampshade, 1),
+    (candlestick, 2),
     (cactus, 1),
     (blanket, 1),
   ]))
   expect tab.texts(css(".rival[aria-pressed=true] :is(.rival-title, .rival-cost)"))
     == ["Large", "$39.86 to pack and send"]
-  expect painted_at(tab, project(13.2, 12.0, 2.0)) == [blanket, "Candlestick"]
+  expect painted_at(tab, project(13.2, 12.0, 2.0)) == [blanket, candlestick]
 }

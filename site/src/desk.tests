@@ -2,9 +2,7 @@ import random
 import test_tabs { BrowserTab, becomes_true, css, wait }
 import ./example { example_shop }
 import ./goods { Item }
-import ./helpers {
-  example_ordering, finish_search, item, open_shop, outcome, saved_shop, small_shop,
-}
+import ./helpers { candlestick, cookbook, finish_search, honey, item, mug, open_shop, ordering, outcome, saved_shop, small_shop }
 import ./measures { Inches, Pounds, Usd }
 import ./postage { Rate }
 import ./services { Service }
@@ -69,9 +67,7 @@ fn boxes_shown(tab: BrowserTab) -> List<Text> { tab.texts(css(".parcel h3")) }
 
 test "a plan that's chosen just after + and − stays, and is the one that's shipped" with test_tabs {
   set_time_limit(2m)
-  tab = open_shop(example_ordering([
-    ("Jar of honey", 10), ("Candlestick", 8), ("Stoneware mug", 4), ("Cookbook", 2),
-  ]))
+  tab = open_shop(ordering([(honey, 10), (candlestick, 8), (mug, 4), (cookbook, 2)]))
   tab.click(css(".all-plans summary"))
   expect tab.texts(css(".all-plans td .link")) == ["Large + Flat", "Large + Large"]
   expect tab.texts(css(".rival-cost")) == ["$61.12 to pack and send"]

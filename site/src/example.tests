@@ -1,13 +1,9 @@
 import test_tabs { BrowserTab, css }
-import ./helpers { finish_search, open_shop }
-import ./postage { Zone }
-import ./profit { sale_of }
-
-fn ordering(wares: [Ware], zone: Zone) -> Shop {
-  var order = Order { zone, shipping: 25.0 }
-  for ware in wares { order.quantities.get_or_insert(ware.item().id, 0) += 1 }
-  Shop { ..example_shop(), order }
+import ./helpers {
+  blanket, cactus, candlestick, cookbook, finish_search, honey, lampshade, mug, one_each, open_shop,
+  ordering, skillet,
 }
+import ./profit { sale_of }
 
 fn cheapest(shop: Shop) -> Text {
   plans = shop.plans()
@@ -16,19 +12,19 @@ fn cheapest(shop: Shop) -> Text {
   "{plan.title()} for {plan.cost()}, keeping {kept}"
 }
 
-const five_pieces: List<Ware> = [:honey, :cactus, :pan, :throw, :throw]
+const five_pieces = [(honey, 1), (cactus, 1), (skillet, 1), (blanket, 2)]
 
 test "honey, a cactus, a skillet and two blankets go in one Large" {
-  expect cheapest(ordering(five_pieces, :mid)) == "Large for 39.56, keeping 97.59"
+  expect cheapest(ordering(five_pieces)) == "Large for 39.56, keeping 97.59"
 }
 
 test "the skillet, which is the heaviest, goes on the floor" {
-  pieces = ordering(five_pieces, :mid).plans()[0].parcels()[0].packing.pieces
+  pieces = ordering(five_pieces).plans()[0].parcels()[0].packing.pieces
   expect pieces.first_where(piece => piece.item == Ware.pan.item())?.layer == 1
 }
 
 test "they go in it when it's the only box on hand" {
-  var shop = ordering(five_pieces, :mid)
+  var shop = ordering(five_pieces)
   for edit carton in shop.cartons {
     carton.on_hand = if carton.name == "Large" { 1 } else { 0 }
   }
@@ -37,7 +33,7 @@ test "they go in it when it's the only box on hand" {
 }
 
 test "they go in a Large that they meet exactly each way" {
-  var shop = ordering(five_pieces, :mid)
+  var shop = ordering(five_pieces)
   shop.cartons[Int(Shelf.large)].inside = sides(17.2, 13.2, 10.6)
   plan = shop.plans()[0]
   expect plan.title() == "Large"
@@ -45,7 +41,7 @@ test "they go in a Large that they meet exactly each way" {
 }
 
 test "the page shows them in one Large, as the cheapest" with test_tabs {
-  tab = open_shop(ordering(five_pieces, :mid))
+  tab = open_shop(ordering(five_pieces))
   expect tab.texts(css(".verdict")) == ["One box saves you $10.33."]
   expect tab.texts(css(".rival-cost")) == ["$39.56 to pack and send", "$49.89 to pack and send"]
   expect tab.texts(css(".rival[aria-pressed=true] .rival-kept")) == ["You keep $97.59"]
@@ -56,22 +52,23 @@ test "the page shows them in one Large, as the cheapest" with test_tabs {
 }
 
 test "a mug, two cookbooks, a skillet and two blankets go in one Large" {
-  shop = ordering([:mug, :book, :book, :pan, :throw, :throw], :near)
+  shop = ordering([(mug, 1), (cookbook, 2), (skillet, 1), (blanket, 2)], zone: :near)
   expect cheapest(shop) == "Large for 22.68, keeping 139.12"
 }
 
 test "honey, a candlestick, a cactus, a skillet and two blankets go in one Large" {
-  shop = ordering([:honey, :brass, :cactus, :pan, :throw, :throw], :near)
+  shop =
+    ordering([(honey, 1), (candlestick, 1), (cactus, 1), (skillet, 1), (blanket, 2)], zone: :near)
   expect cheapest(shop) == "Large for 22.82, keeping 130.24"
 }
 
 test "two cookbooks, two cactuses, a skillet and two blankets go in one Large" {
-  shop = ordering([:book, :book, :cactus, :cactus, :pan, :throw, :throw], :far)
+  shop = ordering([(cookbook, 2), (cactus, 2), (skillet, 1), (blanket, 2)], zone: :far)
   expect cheapest(shop) == "Large for 60.36, keeping 105.68"
 }
 
 test "three lampshades need two boxes, though a Large has the volume" {
-  shop = ordering([:shade, :shade, :shade], :mid)
+  shop = ordering([(lampshade, 3)])
   expect cheapest(shop) == "Large + Medium for 55.06, keeping 43.28"
 }
 
@@ -79,13 +76,13 @@ test "the order that the page opens on goes in a Small and a Medium" {
   expect cheapest(example_shop()) == "Small + Medium for 30.48, keeping 69.48"
 }
 
-const all_but_the_skillet: List<Ware> = [:mug, :honey, :book, :shade, :brass, :cactus, :throw]
+const all_but_the_skillet = [mug, honey, cookbook, lampshade, candlestick, cactus, blanket]
 
 const doubt = "With more than five pieces, there may be a cheaper way to pack this."
 
 test "seven pieces that the search doesn't get in one Large aren't plainly the cheapest"
     with test_tabs {
-  tab = open_shop(ordering(all_but_the_skillet, :mid))
+  tab = open_shop(ordering(one_each(all_but_the_skillet)))
   expect tab.texts(css(".rival[aria-pressed=true] .rival-cost")) == ["$50.30 to pack and send"]
   expect tab.texts(css(".rival .badge")) == ["Cheapest found"]
   expect tab.is_visible(doubt)
@@ -116,7 +113,7 @@ fn cautions(tab: BrowserTab) -> List<Text> {
 const prop_it_up = "Less than half of its base is supported. Prop it up with fill."
 
 test "a skillet on a mug has the only caution, on screen and in print" with test_tabs {
-  tab = open_shop(ordering([:mug, :book, :pan, :throw, :throw], :mid))
+  tab = open_shop(ordering([(mug, 1), (cookbook, 1), (skillet, 1), (blanket, 2)]))
   expect tab.texts(css(".rival[aria-pressed=true] :is(.rival-title, .rival-cost)"))
     == ["Large", "$39.49 to pack and send"]
   tab.set_printing(each(false, true))
@@ -127,7 +124,7 @@ test "a skillet on a mug has the only caution, on screen and in print" with test
 }
 
 test "a cactus on a fifth of its base has the only caution, on screen and in print" with test_tabs {
-  tab = open_shop(ordering([:book, :shade, :cactus, :pan, :throw], :mid))
+  tab = open_shop(ordering(one_each([cookbook, lampshade, cactus, skillet, blanket])))
   expect tab.texts(css(".rival[aria-pressed=true] :is(.rival-title, .rival-cost)"))
     == ["Large", "$39.69 to pack and send"]
   tab.set_printing(each(false, true))

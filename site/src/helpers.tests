@@ -6,7 +6,7 @@ import ./example { example_shop }
 import ./goods { Carton, Fragility, Item, Padding }
 import ./measures { Inches, Measured, Ounces, Side }
 import ./parcel { Material, Supplies, Terms }
-import ./postage { Rate }
+import ./postage { Rate, Zone }
 import ./profit { Fees }
 import ./services { Delivery, Service }
 import ./shop { Order, Shop }
@@ -162,17 +162,20 @@ pub fn example_with_mailer() -> Shop {
   shop
 }
 
-// Makes the order so many of one of the example's items, and nothing else.
-pub fn order_only(edit shop: Shop, name: Str, count: Int = 1) {
-  wanted = shop.items.first_where(it => it.name == name)?.id else panic("there's no such item")
-  shop.order.quantities.clear()
-  expect shop.set_quantity(wanted, count)
-}
+// The names of the example's items.
+pub const mug = "Stoneware mug"
+pub const honey = "Jar of honey"
+pub const cookbook = "Cookbook"
+pub const lampshade = "Linen lampshade"
+pub const candlestick = "Candlestick"
+pub const cactus = "Potted cactus"
+pub const skillet = "Iron skillet"
+pub const blanket = "Wool blanket"
 
-// The example, with just these on order. Each entry is an item's name and its quantity.
-pub fn example_ordering(wanted: [(Str, Int)]) -> Shop {
-  var shop = example_shop()
+// The shop, with just these on order. Each entry is an item's name and its quantity.
+pub fn ordering(wanted: [(Str, Int)], take shop: Shop = example_shop(), zone: Zone = :mid) -> Shop {
   shop.order.quantities.clear()
+  shop.order.zone = zone
   for (name, count) in wanted {
     id = shop.items.first_where(it => it.name == name)?.id else panic("there's no such item")
     expect shop.set_quantity(id, count)
@@ -180,6 +183,8 @@ pub fn example_ordering(wanted: [(Str, Int)]) -> Shop {
 
   shop
 }
+
+pub fn one_each(names: [Str]) -> List<(Str, Int)> { names.map(name => (name, 1)) }
 
 // The example, as the page saved it before there were services.
 pub const older_save: Str = embed "example_v1.json"

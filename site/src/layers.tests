@@ -1,23 +1,10 @@
 import test_tabs { BrowserTab, css }
 import ./example { example_shop }
 import ./goods { Carton, Item }
-import ./helpers { carton, item, open_shop }
+import ./helpers { cactus, candlestick, carton, cookbook, honey, item, mug, open_shop, ordering }
 import ./shop { Shop }
 
 with test_tabs
-
-// The example's items, by id.
-const mug = 1
-const honey = 2
-const cookbook = 3
-const candlestick = 5
-const cactus = 6
-
-fn ordering(quantities: [(Int, Int)]) -> Shop {
-  var shop = example_shop()
-  shop.order.quantities = Map.of(quantities, it => it)
-  shop
-}
 
 fn chosen_plan(tab: BrowserTab) -> List<Text> {
   tab.texts(css(".rival[aria-pressed=true] :is(.rival-title, .rival-cost)"))
@@ -77,10 +64,10 @@ test "twelve mugs have a line for each pose in each layer, which fits a phone" {
 fn striped_shop() -> Shop {
   wide = Item { ..item(1, 3.0, 3.0, 2.0), name: "Beeswax candle in a tin", is_upright: true }
   narrow = Item { ..item(2, 2.0, 3.0, 2.0), name: "Soap", is_upright: true }
-  var shop = Shop { ..ordering([(1, 20), (2, 20)]), items: [wide, narrow] }
+  var shop = Shop { ..example_shop(), items: [wide, narrow] }
   shop.cartons = [Carton { ..carton(1, 5.0, 60.0, 2.0), on_hand: 1 }]
   shop.supplies.padding = helpers.padding
-  shop
+  ordering([(wide.name, 20), (narrow.name, 20)], shop: shop)
 }
 
 test "on a phone, twenty numbers wrap and leave room for the words" {
@@ -131,7 +118,7 @@ test "three cookbooks in three layers keep a line each" {
 
 test "two items with the same name have their own lines, in their own colors" {
   var shop = ordering([(honey, 2)])
-  shop.save_item(Item { ..shop.items[honey - 1], id: 0, price: 16.0 })
+  shop.save_item(Item { ..shop.ordered()[0], id: 0, price: 16.0 })
   expect shop.set_quantity(9, 2)
   tab = open_shop(shop)
   expect chosen_plan(tab) == ["Small", "$15.05 to pack and send"]

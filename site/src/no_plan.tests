@@ -1,7 +1,5 @@
 import test_tabs { css }
-import ./helpers {
-  courier, example_with, example_with_mailer, flat_rate, open_shop, order_only, small_shop,
-}
+import ./helpers { cookbook, courier, example_with, example_with_mailer, flat_rate, lampshade, open_shop, ordering, skillet, small_shop }
 import ./services { Service }
 
 with test_tabs
@@ -60,8 +58,7 @@ test "it does so whatever is wrong" {
 }
 
 fn skillet_by_short_courier() -> Shop {
-  var shop = example_with(Service { ..courier, longest_side: 16 })
-  order_only(edit shop, "Iron skillet")
+  var shop = ordering([(skillet, 1)], shop: example_with(Service { ..courier, longest_side: 16 }))
   shop.order.send_by = courier.id
   shop
 }
@@ -89,15 +86,14 @@ test "a heavier rate is suggested too, if that would get the item sent by anothe
 }
 
 test "a box's owner is blamed for an item, and not the rates" {
-  var shop = example_with_mailer()
-  order_only(edit shop, "Iron skillet")
+  var shop = ordering([(skillet, 1)], shop: example_with_mailer())
   shop.order.send_by = flat_rate.id
   expect message(shop)[2..] == [
     "Flat rate takes only its own boxes, which rules out Flat, Large.",
     "Try another box or service.",
   ]
 
-  order_only(edit shop, "Cookbook")
+  shop = ordering([(cookbook, 1)], shop: shop)
   shop.cartons.retain(carton => carton.owner is not none)
   shop.order.send_by = 1
   expect message(shop)[2..] == [
@@ -111,8 +107,7 @@ const in_parts =
 
 test "nor are the rates blamed when each piece could go, but the order needs a box that's too long" {
   // Two lampshades fit one Large, and three need a Large and a Medium.
-  var shop = example_with(courier)
-  order_only(edit shop, "Linen lampshade", count: each(2, 3))
+  var shop = ordering([(lampshade, each(2, 3))], shop: example_with(courier))
   shop.cartons[3].on_hand = 1
   shop.order.send_by = courier.id
   expect message(shop) == [
@@ -124,8 +119,7 @@ test "nor are the rates blamed when each piece could go, but the order needs a b
 }
 
 test "a heavier rate is still suggested for an order that's too heavy" {
-  var shop = example_with(courier)
-  order_only(edit shop, "Cookbook", count: 3)
+  var shop = ordering([(cookbook, 3)], shop: example_with(courier))
   shop.items[2].weight = 450.0
   shop.order.send_by = each(none, some(courier.id))
   expect message(shop).last() == "{in_parts}, or add a heavier rate."

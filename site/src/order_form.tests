@@ -1,8 +1,6 @@
 import test_tabs { BrowserTab, css, open_tab }
 import ./example { example_shop }
-import ./helpers {
-  courier, example_with, finish_search, go_to, open_shop, order_only, outcome, saved_shop,
-}
+import ./helpers { courier, example_with, finish_search, go_to, open_shop, ordering, outcome, saved_shop, skillet }
 import ./shop { Order }
 
 with test_tabs
@@ -100,8 +98,7 @@ test "Mark as shipped resets Send by and Arrive within" {
 
 test "removing the service that's named resets Send by" {
   set_time_limit(2m)
-  var shop = example_with(courier)
-  order_only(edit shop, "Iron skillet")
+  shop = ordering([(skillet, 1)], shop: example_with(courier))
   tab = open_shop(shop)
   tab.type("Send by", "Courier")
   expect outcome(tab)[..2] == ["Flat", "$18.98 to pack and send"]

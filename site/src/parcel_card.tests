@@ -1,6 +1,5 @@
 import test_tabs { BrowserTab, css }
-import ./example { example_shop }
-import ./helpers { courier, example_with, open_shop }
+import ./helpers { blanket, cactus, cookbook, courier, example_with, open_shop, ordering, skillet }
 import ./packing { Block }
 import ./services { Service }
 
@@ -111,9 +110,8 @@ fn names_by_number(tab: BrowserTab, layer: Str) -> List<Text> {
 }
 
 test "each piece of a crowded box is drawn in its own layer, just where the plan has it" {
-  var shop = example_shop()
-  shop.order.quantities = Map.of([(3, 2), (6, 2), (7, 1), (8, 2)], it => it)
-  shop.order.zone = :far
+  wanted = [(cookbook, 2), (cactus, 2), (skillet, 1), (blanket, 2)]
+  shop = ordering(wanted, zone: :far)
   packing = shop.plans()[0].parcels()[0].packing
   expect packing.pieces.size == 7 and packing.layer_count() >= 3
 

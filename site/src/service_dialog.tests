@@ -1,10 +1,7 @@
 import json
 import test_tabs { BrowserTab, css }
 import ./example { example_shop }
-import ./helpers {
-  courier, example_with, example_with_mailer, fill_in, flat_rate, go_to, open_shop, outcome,
-  saved_shop,
-}
+import ./helpers { courier, example_with, example_with_mailer, fill_in, flat_rate, go_to, open_shop, outcome, saved_shop }
 import ./shop { Shop }
 
 with test_tabs

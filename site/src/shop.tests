@@ -1,7 +1,7 @@
 import crc
 import random
 import ./example { example_shop }
-import ./helpers { item, older_save, post, small_shop }
+import ./helpers { item, mug, older_save, ordering, post, small_shop }
 import ./packing { Block }
 
 test "an order can have forty pieces in all, and no more" {
@@ -34,8 +34,7 @@ test "two rates can't have the same limit" {
 }
 
 test "shipping two of the same box takes both off the shelf" {
-  var shop = Shop { ..example_shop(), order: Order {} }
-  expect shop.set_quantity(1, 2)
+  var shop = ordering([(mug, 2)])
   shop.ship(shop.plans().first_where(plan => plan.title() == "Cube + Cube") else panic("no plan"))
   expect shop.cartons.map(carton => carton.on_hand) == [10, 8, 6, 5, 3, 2]
   expect shop.ordered().is_empty()
