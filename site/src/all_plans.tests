@@ -1,6 +1,7 @@
 import test_tabs { css }
 import ./example { example_shop }
-import ./helpers { courier, example_with, open_shop }
+import ./helpers { courier, example_with }
+import ./page_helpers { open_shop }
 
 test "every plan is listed, cheapest first, and any can be chosen" with test_tabs {
   tab = open_shop()

@@ -1,6 +1,7 @@
 import test_tabs { BrowserTab, css, open_blank_tab, open_tab }
 import ./example
-import ./helpers { carton, cookbook, finish_search, item, open_shop, ordering }
+import ./helpers { cookbook, ordering }
+import ./page_helpers { finish_search, go_to, open_shop }
 import ./postage { Rate, Zone }
 import ./services { Service }
 import ./shop { Order, Shop }
@@ -87,7 +88,7 @@ table Entry | screen: Str | opener: Str           | field: Str {
 }
 
 fn begin_typing(tab: BrowserTab, entry: Entry) {
-  tab.click(css("[role=tab]", text: entry.screen))
+  go_to(tab, entry.screen)
   if entry == :cell {
     tab.double_click(css("td", text: "$5.00"))
     tab.type(css("td input"), "3")
@@ -140,7 +141,7 @@ test "no number field ignores an entry: it's saved, or the page says what's allo
   shop.order.within = 3
   tab = open_shop(shop)
   screen = each(Screen.order, Screen.postage, Screen.costs)
-  tab.click(css("[role=tab]", text: screen.label))
+  go_to(tab, screen.label)
   var labels = tab.texts(css("label:has(input[inputmode])"))
   if screen == :order { labels += ["Quantity of Vase", "Quantity of Book"] }
   expect labels.size == tab.count(css("input[inputmode]"))
@@ -185,7 +186,7 @@ test "every screen fits a phone" {
   tab.resize(360, 740)
   finish_search()
   for screen in Screen.all {
-    tab.click(css("[role=tab]", text: screen.label))
+    go_to(tab, screen.label)
     expect not tab.overflows_horizontally(css("html"))
   }
 }
@@ -204,7 +205,7 @@ test "so it does with several services" {
   tab.resize(360, 740)
   tab.click(css(".all-plans summary"))
   for name in ["Order", "Boxes", "Postage", busy_shop().services[1].name] {
-    helpers.go_to(tab, name)
+    go_to(tab, name)
     expect not tab.overflows_horizontally(css("html"))
   }
 }
@@ -217,6 +218,6 @@ test "clicking and typing at random breaks nothing" {
 test "nor does it among several services" {
   set_time_limit(3m)
   tab = open_shop(busy_shop())
-  helpers.go_to(tab, "Postage")
+  go_to(tab, "Postage")
   tab.run_random_steps(100)
 }

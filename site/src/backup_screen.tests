@@ -1,6 +1,7 @@
 import random
 import test_tabs { BrowserTab, css, open_tab, wait }
-import ./helpers { older_save, open_shop, outcome, saved_shop, small_shop }
+import ./helpers { older_save, small_shop }
+import ./page_helpers { go_to, open_shop, outcome, saved_shop }
 
 with test_tabs
 
@@ -124,7 +125,7 @@ const download_damaged = "Download the damaged save"
 
 // What Backup offers as the damaged save, if anything.
 fn offered(tab: BrowserTab) -> Text? {
-  tab.click(css("[role=tab]", text: "Backup"))
+  go_to(tab, "Backup")
   if not tab.is_visible(download_damaged) { return none }
 
   // Chromium drops a page's downloads after ten in a second.
@@ -173,7 +174,7 @@ test "whatever happens, every tab offers the latest damaged save until it's disc
   var latest: Text? = none
   for happening in happenings {
     tab = tabs[rng.below(2)]
-    tab.click(css("[role=tab]", text: "Backup"))
+    go_to(tab, "Backup")
     match happening {
       :damage => {
         latest = damaged_texts[rng.below(3)]

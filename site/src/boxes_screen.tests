@@ -1,7 +1,10 @@
 import json
 import test_tabs { css, open_tab }
 import ./example { example_shop }
-import ./helpers { cookbook, example_with, example_with_mailer, fill_in, finish_search, flat_rate, mailer, open_shop, ordering, outcome, saved_shop, skillet }
+import ./helpers {
+  cookbook, example_with, example_with_mailer, flat_rate, mailer, ordering, skillet,
+}
+import ./page_helpers { fill_in, finish_search, open_shop, outcome, saved_shop }
 
 with test_tabs
 

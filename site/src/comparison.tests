@@ -1,5 +1,6 @@
 import test_tabs { css }
-import ./helpers { courier, example_with, finish_search, open_shop, small_shop }
+import ./helpers { courier, example_with, small_shop }
+import ./page_helpers { choose_plan, chosen_mark, chosen_plan, finish_search, open_shop }
 import ./services { Service }
 
 with test_tabs
@@ -15,7 +16,7 @@ test "the best single box is compared with the best pair" {
   expect tab.texts(css(".rival-title")) == ["Big", "Tall + Flat"]
   expect tab.texts(css(".rival-cost")) == ["$40.72 to pack and send", "$19.06 to pack and send"]
   expect tab.texts(css(".rival-kept")) == ["You keep $12.78", "You keep $34.44"]
-  expect tab.texts(css(".rival[aria-pressed=true] .badge")) == ["Cheapest"]
+  expect chosen_mark(tab) == ["Cheapest"]
   expect tab.count(css(".rival .badge")) == 1
 }
 
@@ -28,14 +29,13 @@ test "the zone changes the prices" {
 
 test "a choice outlasts a change of charge, but not a change of items" {
   tab = open_shop()
-  chosen = css(".rival[aria-pressed=true] .rival-title")
-  tab.click(css(".rival-title", text: "Big"))
+  choose_plan(tab, "Big")
   tab.type("Shipping charged ($)", "5")
   tab.press("enter")
-  expect tab.texts(chosen) == ["Big"]
+  expect chosen_plan(tab)[0] == "Big"
   tab.click("One more Book")
   finish_search()
-  expect tab.texts(chosen) == ["Tall + Flat"]
+  expect chosen_plan(tab)[0] == "Tall + Flat"
 }
 
 test "one box can win, or be the only way" {

@@ -1,6 +1,6 @@
 import test_tabs { css }
 import ./example { example_shop }
-import ./helpers { fill_in, finish_search, open_shop, saved_shop }
+import ./page_helpers { choose_plan, fill_in, finish_search, open_shop, saved_shop }
 
 test "each setting is kept, and reaches the order" with test_tabs {
   settings = [
@@ -25,7 +25,7 @@ test "each setting is kept, and reaches the order" with test_tabs {
 
   // Both books would put Flat over 2 lb, so one goes with the vase. That parcel has 79 cubic
   // inches of wrap and 73 of fill, and Flat has 80 of fill.
-  tab.click(css(".rival-title", text: "Tall + Flat"))
+  choose_plan(tab, "Tall + Flat")
   expect tab.texts(css(".gauge.counts b")) == ["2 lb 13.3 oz", "1 lb 10 oz"]
   expect tab.texts(css(".receipt .total dd"))
     == ["$72.00", "−$11.00", "−$12.71", "−$7.80", "−$4.60", "$35.89"]

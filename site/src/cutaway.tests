@@ -1,10 +1,10 @@
 import test_tabs { BrowserTab, css }
 import ./example { example_shop }
 import ./helpers {
-  blanket, cactus, candlestick, cookbook, finish_search, honey, lampshade, mug, one_each, open_shop,
-  ordering, skillet,
+  blanket, cactus, candlestick, cookbook, honey, lampshade, mug, one_each, ordering, skillet,
 }
 import ./isometric { Point }
+import ./page_helpers { chosen_plan, finish_search, open_shop }
 
 with test_tabs
 
@@ -80,8 +80,7 @@ fn painted_at(tab: BrowserTab, point: Point) -> List<Text> {
 test "three pieces that hide each other in a ring are each in front where they're nearer" {
   set_time_limit(3m)
   tab = open_shop(ordering(one_each([mug, honey, lampshade, cactus, skillet, blanket])))
-  expect tab.texts(css(".rival[aria-pressed=true] :is(.rival-title, .rival-cost)"))
-    == ["Large", "$39.89 to pack and send"]
+  expect chosen_plan(tab)[..2] == ["Large", "$39.89 to pack and send"]
 
   // These are on the jar's right side, the cactus's front and the blanket's top.
   spots = [project(4.0, 11.5, 1.0), project(0.2, 8.2, 4.3), project(4.2, 5.0, 4.2)]
@@ -104,7 +103,6 @@ test "a candlestick that lies in front of a blanket is painted over it" {
     (cactus, 1),
     (blanket, 1),
   ]))
-  expect tab.texts(css(".rival[aria-pressed=true] :is(.rival-title, .rival-cost)"))
-    == ["Large", "$39.86 to pack and send"]
+  expect chosen_plan(tab)[..2] == ["Large", "$39.86 to pack and send"]
   expect painted_at(tab, project(13.2, 12.0, 2.0)) == [blanket, candlestick]
 }

@@ -2,8 +2,9 @@ import random
 import test_tabs { BrowserTab, becomes_true, css, wait }
 import ./example { example_shop }
 import ./goods { Item }
-import ./helpers { candlestick, cookbook, finish_search, honey, item, mug, open_shop, ordering, outcome, saved_shop, small_shop }
+import ./helpers { candlestick, cookbook, honey, item, mug, ordering, small_shop }
 import ./measures { Inches, Pounds, Usd }
+import ./page_helpers { choose_plan, finish_search, open_shop, outcome, saved_shop }
 import ./postage { Rate }
 import ./services { Service }
 
@@ -133,7 +134,7 @@ test "an idle page shows and ships the plan chosen since the last change, or els
 test "a click that saves a quantity and chooses a plan does both" with test_tabs {
   tab = open_shop()
   tab.type("Quantity of Book", "3")
-  tab.click(css(".rival-title", text: "Big"))
+  choose_plan(tab, "Big")
   expect is_trying(tab)
   finish_search()
   expect boxes_shown(tab) == ["Big"] and tab.texts(css(".piece-count")) == ["4 pieces"]

@@ -1,8 +1,8 @@
 import test_tabs { BrowserTab, css }
 import ./helpers {
-  blanket, cactus, candlestick, cookbook, finish_search, honey, lampshade, mug, one_each, open_shop,
-  ordering, skillet,
+  blanket, cactus, candlestick, cookbook, honey, lampshade, mug, one_each, ordering, skillet,
 }
+import ./page_helpers { chosen_mark, chosen_plan, finish_search, open_shop }
 import ./profit { sale_of }
 
 fn cheapest(shop: Shop) -> Text {
@@ -44,8 +44,8 @@ test "the page shows them in one Large, as the cheapest" with test_tabs {
   tab = open_shop(ordering(five_pieces))
   expect tab.texts(css(".verdict")) == ["One box saves you $10.33."]
   expect tab.texts(css(".rival-cost")) == ["$39.56 to pack and send", "$49.89 to pack and send"]
-  expect tab.texts(css(".rival[aria-pressed=true] .rival-kept")) == ["You keep $97.59"]
-  expect tab.texts(css(".rival[aria-pressed=true] .badge")) == ["Cheapest"]
+  expect chosen_plan(tab)[2] == "You keep $97.59"
+  expect chosen_mark(tab) == ["Cheapest"]
   expect tab.texts(css(".parcel h3")) == ["Large"]
   expect tab.texts(css(".steps strong")).sorted()
     == ["Iron skillet", "Jar of honey", "Potted cactus", "Wool blanket", "Wool blanket"]
@@ -83,7 +83,7 @@ const doubt = "With more than five pieces, there may be a cheaper way to pack th
 test "seven pieces that the search doesn't get in one Large aren't plainly the cheapest"
     with test_tabs {
   tab = open_shop(ordering(one_each(all_but_the_skillet)))
-  expect tab.texts(css(".rival[aria-pressed=true] .rival-cost")) == ["$50.30 to pack and send"]
+  expect chosen_plan(tab)[1] == "$50.30 to pack and send"
   expect tab.texts(css(".rival .badge")) == ["Cheapest found"]
   expect tab.is_visible(doubt)
 }
@@ -114,8 +114,7 @@ const prop_it_up = "Less than half of its base is supported. Prop it up with fil
 
 test "a skillet on a mug has the only caution, on screen and in print" with test_tabs {
   tab = open_shop(ordering([(mug, 1), (cookbook, 1), (skillet, 1), (blanket, 2)]))
-  expect tab.texts(css(".rival[aria-pressed=true] :is(.rival-title, .rival-cost)"))
-    == ["Large", "$39.49 to pack and send"]
+  expect chosen_plan(tab)[..2] == ["Large", "$39.49 to pack and send"]
   tab.set_printing(each(false, true))
   expect cautions(tab) == [
     "Iron skillet",
@@ -125,8 +124,7 @@ test "a skillet on a mug has the only caution, on screen and in print" with test
 
 test "a cactus on a fifth of its base has the only caution, on screen and in print" with test_tabs {
   tab = open_shop(ordering(one_each([cookbook, lampshade, cactus, skillet, blanket])))
-  expect tab.texts(css(".rival[aria-pressed=true] :is(.rival-title, .rival-cost)"))
-    == ["Large", "$39.69 to pack and send"]
+  expect chosen_plan(tab)[..2] == ["Large", "$39.69 to pack and send"]
   tab.set_printing(each(false, true))
   expect cautions(tab) == ["Potted cactus", prop_it_up]
 }

@@ -1,7 +1,5 @@
 // Plain items, boxes and shops for the tests.
-import json
 import random { Rng }
-import test_tabs { BrowserTab, css, open_tab, wait }
 import ./example { example_shop }
 import ./goods { Carton, Fragility, Item, Padding }
 import ./measures { Inches, Measured, Ounces, Side }
@@ -188,30 +186,3 @@ pub fn one_each(names: [Str]) -> List<(Str, Int)> { names.map(name => (name, 1))
 
 // The example, as the page saved it before there were services.
 pub const older_save: Str = embed "example_v1.json"
-
-pub fn finish_search() { wait(50ms) }
-
-pub fn open_shop(shop: Shop = small_shop()) -> BrowserTab {
-  tab = open_tab("/")
-  tab.store(:local, "shop", json.encode(shop))
-  tab.reload()
-  finish_search()
-  tab
-}
-
-// Each entry is a field's label and what to type in it.
-pub fn fill_in(tab: BrowserTab, entries: [(Str, Str)]) {
-  for (label, text) in entries { tab.type(label, text) }
-}
-
-// Goes to a screen, or to a service under Postage.
-pub fn go_to(tab: BrowserTab, name: Str) { tab.click(css("[role=tab]", text: name)) }
-
-pub fn saved_shop(tab: BrowserTab) -> Shop? { Shop.read(try tab.stored(:local, "shop")) }
-
-// The chosen plan's boxes and cost, and what the seller keeps.
-pub fn outcome(tab: BrowserTab) -> List<Text> {
-  tab.click("Order")
-  finish_search()
-  tab.texts(css(".rival[aria-pressed=true] :is(.rival-title, .rival-cost, .rival-kept)"))
-}

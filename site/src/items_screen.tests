@@ -1,6 +1,6 @@
 import test_tabs { BrowserTab, css }
 import ./example { example_shop }
-import ./helpers { fill_in, finish_search, open_shop, saved_shop }
+import ./page_helpers { fill_in, finish_search, open_shop, saved_shop }
 
 with test_tabs
 

@@ -1,14 +1,11 @@
 import test_tabs { BrowserTab, css }
 import ./example { example_shop }
 import ./goods { Carton, Item }
-import ./helpers { cactus, candlestick, carton, cookbook, honey, item, mug, open_shop, ordering }
+import ./helpers { cactus, candlestick, carton, cookbook, honey, item, mug, ordering }
+import ./page_helpers { chosen_plan, open_shop }
 import ./shop { Shop }
 
 with test_tabs
-
-fn chosen_plan(tab: BrowserTab) -> List<Text> {
-  tab.texts(css(".rival[aria-pressed=true] :is(.rival-title, .rival-cost)"))
-}
 
 // Each parcel's box and each layer's heading, and under that its lines.
 fn lists(tab: BrowserTab) -> List<Text> {
@@ -20,7 +17,7 @@ const upright_jar = "Keep upright, 5 in tall, 0.5 in of wrap"
 
 test "six jars share a line, and each keeps its number in the drawings" {
   tab = open_shop(ordering([(honey, 6)]))
-  expect chosen_plan(tab) == ["Flat", "$20.29 to pack and send"]
+  expect chosen_plan(tab)[..2] == ["Flat", "$20.29 to pack and send"]
   expect lists(tab) == ["Flat", bottom, "1–6", "6 × Jar of honey", upright_jar]
   expect tab.texts(css(".layer text")) == ["1↑", "2↑", "3↑", "4↑", "5↑", "6↑"]
   expect tab.texts(css(".cutaway text")).sorted() == ["1", "2", "3", "4", "5", "6"]
@@ -30,7 +27,7 @@ test "six jars share a line, and each keeps its number in the drawings" {
 test "thirty jars have three lines, on screen and in print" {
   set_time_limit(2m)
   tab = open_shop(ordering([(honey, 30)]))
-  expect chosen_plan(tab) == ["Large + Flat", "$66.50 to pack and send"]
+  expect chosen_plan(tab)[..2] == ["Large + Flat", "$66.50 to pack and send"]
   tab.set_printing(each(false, true))
   expect lists(tab) == [
     "Large",
@@ -45,7 +42,7 @@ test "twelve mugs have a line for each pose in each layer, which fits a phone" {
   set_time_limit(2m)
   tab = open_shop(ordering([(mug, 12)]))
   tab.resize(360, 740)
-  expect chosen_plan(tab) == ["Large", "$41.40 to pack and send"]
+  expect chosen_plan(tab)[..2] == ["Large", "$41.40 to pack and send"]
   lying = "Lying down, 3.5 in tall, 1 in of wrap"
   standing = "Right way up, 4 in tall, 1 in of wrap"
   expect lists(tab) == [
@@ -83,7 +80,7 @@ test "on a phone, twenty numbers wrap and leave room for the words" {
 
 test "a mixed box's lines come in the order of their lowest numbers" {
   tab = open_shop(ordering([(mug, 3), (candlestick, 2), (cactus, 3)]))
-  expect chosen_plan(tab) == ["Large", "$40.75 to pack and send"]
+  expect chosen_plan(tab)[..2] == ["Large", "$40.75 to pack and send"]
   expect lists(tab) == [
     "Large",
     bottom,
@@ -121,7 +118,7 @@ test "two items with the same name have their own lines, in their own colors" {
   shop.save_item(Item { ..shop.ordered()[0], id: 0, price: 16.0 })
   expect shop.set_quantity(9, 2)
   tab = open_shop(shop)
-  expect chosen_plan(tab) == ["Small", "$15.05 to pack and send"]
+  expect chosen_plan(tab)[..2] == ["Small", "$15.05 to pack and send"]
   expect lists(tab) == [
     "Small",
     bottom,

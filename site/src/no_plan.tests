@@ -1,5 +1,9 @@
 import test_tabs { css }
-import ./helpers { cookbook, courier, example_with, example_with_mailer, flat_rate, lampshade, open_shop, ordering, skillet, small_shop }
+import ./helpers {
+  cookbook, courier, example_with, example_with_mailer, flat_rate, lampshade, ordering, skillet,
+  small_shop,
+}
+import ./page_helpers { open_shop, outcome }
 import ./services { Service }
 
 with test_tabs
@@ -128,7 +132,7 @@ test "a heavier rate is still suggested for an order that's too heavy" {
 test "each allowed service that has no rates is named" {
   var shop = example_with(Service { id: 2, name: "Van", days: 2 })
   shop.services.push(Service { id: 3, name: "Bike", days: 2 })
-  expect helpers.outcome(open_shop(shop))[1] == "$30.48 to pack and send"
+  expect outcome(open_shop(shop))[1] == "$30.48 to pack and send"
   shop.order.within = 2
   expect message(shop) == [
     "There are no rates for Van or Bike.",

@@ -1,6 +1,7 @@
 import test_tabs { BrowserTab, css, open_tab }
 import ./example { example_shop }
-import ./helpers { courier, example_with, finish_search, go_to, open_shop, ordering, outcome, saved_shop, skillet }
+import ./helpers { courier, example_with, ordering, skillet }
+import ./page_helpers { finish_search, go_to, open_shop, outcome, saved_shop }
 import ./shop { Order }
 
 with test_tabs

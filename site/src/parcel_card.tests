@@ -1,6 +1,7 @@
 import test_tabs { BrowserTab, css }
-import ./helpers { blanket, cactus, cookbook, courier, example_with, open_shop, ordering, skillet }
+import ./helpers { blanket, cactus, cookbook, courier, example_with, ordering, skillet }
 import ./packing { Block }
+import ./page_helpers { choose_plan, open_shop }
 import ./services { Service }
 
 with test_tabs
@@ -18,7 +19,7 @@ test "each parcel shows both its weights, and which one it's charged by" {
   expect tab.texts(css(".stamp span"))
     == ["Charged by weight, at the 5 lb rate", "Charged by weight, at the 2 lb rate"]
 
-  tab.click(css(".rival-title", text: "Big"))
+  choose_plan(tab, "Big")
   expect tab.texts(css(".gauge b")) == ["5 lb 9.7 oz", "9 lb 9.6 oz"]
   expect tab.texts(css(".gauge.counts span")) == ["Size-based weight"]
   expect tab.attribute(css(".gauge:not(.counts) .track div"), "style") == "width: 58%;"
@@ -43,7 +44,7 @@ test "a service that doesn't take a parcel is listed with its reason" {
   var shop = example_with(courier)
   shop.services.push(Service { id: 3, name: "Letter", rates: courier.rates[..1] })
   tab = open_shop(shop)
-  tab.click(css(".rival-title", text: "Large"))
+  choose_plan(tab, "Large")
   expect tab.texts(css(".others li")) == [
     "Courier takes nothing over its longest side of 17 in.",
     "Letter has no rate for a parcel this heavy or bulky.",
@@ -73,7 +74,7 @@ test "the layers list every piece once, and say how it goes in" {
 
 test "a layer is drawn to scale, with each item inside its padding" {
   tab = open_shop()
-  tab.click(css(".rival-title", text: "Big"))
+  choose_plan(tab, "Big")
   expect rectangle(tab, ".layer .floor") == "0 0 1600 1200"
   expect rectangle(tab, ".layer g:nth-of-type(1) .padding") == "0 0 600 600"
   expect rectangle(tab, ".layer g:nth-of-type(1) .bare") == "100 100 400 400"

@@ -2,20 +2,18 @@ import json
 import random
 import test_tabs { BrowserTab, css, open_tab }
 import ./example { example_shop }
-import ./helpers { fill_in, finish_search, open_shop, outcome, saved_shop, small_shop }
+import ./helpers { small_shop }
 import ./measures { Usd }
+import ./page_helpers {
+  fill_in, finish_search, go_to, open_postage, outcome, paste_table, saved_shop, tab_named,
+  table_field, table_text,
+}
 import ./pasted_table { read_table }
 import ./postage { Rate }
 import ./rate_cells { price_rule, repeated_weight_rule }
 import ./shop { Shop }
 
 with test_tabs
-
-fn open_postage(shop: Shop = small_shop()) -> BrowserTab {
-  tab = open_shop(shop)
-  tab.click(css("[role=tab]", text: "Postage"))
-  tab
-}
 
 fn stamps(tab: BrowserTab) -> List<Text> {
   tab.click("Order")
@@ -68,7 +66,7 @@ test "typing over a cell keeps a price that another tab has changed in its row" 
   tab.type(css("td input"), "6.25")
 
   other = open_tab("/")
-  other.click(css("[role=tab]", text: "Postage"))
+  go_to(other, "Postage")
   other.double_click(css("td", text: "$7.00"))
   other.type(css("td input"), "17")
   other.press("enter")
@@ -97,10 +95,6 @@ test "typing over any cell changes that cell alone, whatever has been saved mean
   }
 }
 
-fn saved_rates(tab: BrowserTab) -> List<Rate>? {
-  Shop.read(try tab.stored(:local, "shop"))?.rates_of(1)
-}
-
 test "prices with dollar signs can be pasted on a cell, and change only their own cells" {
   tab = open_postage(example_shop())
   tab.click(css("td", text: "$10.30"))
@@ -108,7 +102,7 @@ test "prices with dollar signs can be pasted on a cell, and change only their ow
 
   var expected = example_shop().rates_of(1)
   expected[5] = Rate { id: 6, up_to: 8.0, near: 9.5, mid: 12.0, far: 18.0 }
-  expect saved_rates(tab) == expected
+  expect saved_shop(tab)?.rates_of(1) == expected
   expect outcome(tab) == ["Small + Medium", "$27.68 to pack and send", "You keep $72.28"]
 }
 
@@ -140,18 +134,7 @@ test "a dollar sign doesn't let in a weight, or a price that a rate can't have" 
     expect tab.count(css(".field-error")) == 1
   }
 
-  expect saved_rates(tab) == small_shop().rates_of(1)
-}
-
-const table_field = "Your carrier's table"
-
-// In these tests | stands for a tab.
-fn table_text(lines: [Text]) -> Text { lines.join("\n").replace("|", "\t") }
-
-fn paste_table(tab: BrowserTab, lines: [Text]) {
-  if not tab.is_visible(table_field) { tab.click("Paste a whole table") }
-  tab.type(table_field, table_text(lines))
-  tab.click("Replace every row")
+  expect saved_shop(tab) == small_shop()
 }
 
 test "a whole table replaces every row, as one step of Undo" {
@@ -173,7 +156,7 @@ test "a whole table replaces every row, as one step of Undo" {
   expect tab.count(css(".example-note")) == 0
 
   tab.click("Undo the last change")
-  expect saved_rates(tab) == example_shop().rates_of(1)
+  expect saved_shop(tab) == example_shop()
   expect outcome(tab)[1] == "$30.48 to pack and send"
 }
 
@@ -186,7 +169,7 @@ test "a table of seventy rows is kept, and prices the order" {
   tab = open_postage(example_shop())
   paste_table(tab, seventy_lines())
   tab.reload()
-  rates = saved_rates(tab) else panic("the shop was saved")
+  rates = saved_shop(tab)?.rates_of(1) else panic("the shop was saved")
   expect rates.map(it => "{plain(it.up_to)}|{plain(it.near)}|{plain(it.mid)}|{plain(it.far)}")
     == seventy_lines()
   expect outcome(tab) == ["Small + Medium", "$30.68 to pack and send", "You keep $69.28"]
@@ -209,11 +192,11 @@ test "one wrong line changes nothing, and the text stays to be corrected" {
     paste_table(tab, pastes[at])
     expect tab.texts(css("dialog [role=alert]")) == [told]
     expect tab.value(table_field) == table_text(pastes[at])
-    expect saved_rates(tab) == example_shop().rates_of(1)
+    expect saved_shop(tab) == example_shop()
   }
 
   paste_table(tab, seventy_lines())
-  expect saved_rates(tab)?.size == 70
+  expect saved_shop(tab)?.rates_of(1).size == 70
 }
 
 test "the line that's refused is selected, and in view" {
@@ -222,7 +205,7 @@ test "the line that's refused is selected, and in view" {
   var lines = seventy_lines()
   lines[39] = "40|45|46|n/a"
   paste_table(tab, lines)
-  expect saved_rates(tab) == example_shop().rates_of(1)
+  expect saved_shop(tab) == example_shop()
 
   // The line is found again after he has gone elsewhere in the text.
   tab.press("ctrl+home")
@@ -257,7 +240,7 @@ test "a cell that's being typed over keeps to its weight when another tab pastes
   tab.type(css("td input"), "6.25")
 
   other = open_tab("/")
-  other.click(css("[role=tab]", text: "Postage"))
+  go_to(other, "Postage")
   paste_table(other, ["2|1|1|1", "3|2|2|2", "4|3|3|3"])
 
   tab.press("enter")
@@ -369,7 +352,7 @@ test "a refused price is reported if it's left for another screen, cell or servi
   tab = open_postage(shop)
   typed = each("15,40", "15.405")
   type_over(tab, "$13.40", typed)
-  tab.click(each("Order", css("td", text: "$17.90"), css("[role=tab]", text: "Courier")))
+  tab.click(each("Order", css("td", text: "$17.90"), tab_named("Courier")))
   expect warnings(tab)
     == ["“{typed}” wasn't saved. Enter from $0 to $100,000, with at most two decimal places."]
   expect saved_shop(tab) == shop
@@ -388,7 +371,7 @@ table Exit     | key: Str    | target: Text {
   tab          | "tab"       | ""
   back_tab     | "shift+tab" | ""
   screen       | ""          | "Order"
-  service      | ""          | css("[role=tab]", text: "Courier")
+  service      | ""          | tab_named("Courier")
   cell         | ""          | css("td", text: "$35.00")
   sorting      | ""          | css("th button")
   row_dialog   | ""          | "Edit the 20 lb rate"
@@ -423,8 +406,8 @@ test "however a cell is left, a refused entry changes nothing, and one warning g
     tab.press("escape")
     if tab.is_visible(css("td input")) { tab.press_in(css("td input"), "escape") }
     tab.click("Dismiss")
-    if exit == :screen { helpers.go_to(tab, "Postage") }
-    if exit == :service { helpers.go_to(tab, "Post") }
+    if exit == :screen { go_to(tab, "Postage") }
+    if exit == :service { go_to(tab, "Post") }
   }
 }
 
@@ -470,7 +453,7 @@ test "a first rate that's mistyped is refused, and isn't skipped as a heading" {
     ("8 lbs|10,30|13,40|19,20", "Line 1: The weight can't be “8 lbs”."),
   )
   paste_table(tab, [first, "30|19.40|36.20|56.90"])
-  expect saved_rates(tab) == example_shop().rates_of(1)
+  expect saved_shop(tab) == example_shop()
   expect tab.has_text(css("dialog [role=alert]"), told)
 
   // The text stays, with that line selected.
@@ -485,7 +468,7 @@ test "the message says whether a heading was skipped" {
   paste_table(tab, [heading, "8|10.30|13.40|19.20", "30|19.40|36.20|56.90"])
   note = if heading == "" { "" } else { " The first line was skipped as a heading." }
   expect tab.is_visible("Replaced the table with 2 rates.{note}")
-  expect saved_rates(tab)?.size == 2 and outcome(tab)[1] == "$30.48 to pack and send"
+  expect saved_shop(tab)?.rates_of(1).size == 2 and outcome(tab)[1] == "$30.48 to pack and send"
 }
 
 test "a weight with its unit is refused if it's typed, and taken if it's pasted" {
@@ -498,7 +481,7 @@ test "a weight with its unit is refused if it's typed, and taken if it's pasted"
   ]
   expect saved_shop(tab) == example_shop()
 
-  helpers.go_to(tab, "Postage")
+  go_to(tab, "Postage")
   paste_on_cell(tab, "8 lb", ["7 lb"])
   expect tab.is_visible("Changed 1 cell")
   expect outcome(tab) == ["Small + Medium", "$34.98 to pack and send", "You keep $64.98"]

@@ -1,6 +1,7 @@
 import test_tabs { BrowserTab, css }
 import ./example { example_shop }
-import ./helpers { courier, example_with, open_shop, small_shop }
+import ./helpers { courier, example_with, small_shop }
+import ./page_helpers { choose_plan, open_shop }
 
 with test_tabs
 
@@ -33,7 +34,7 @@ test "a loss is called a loss" {
   var shop = small_shop()
   shop.items[0].cost = 27.0
   tab = open_shop(shop)
-  tab.click(css(".rival-title", text: "Big"))
+  choose_plan(tab, "Big")
   expect lines(tab).last() == "You lose $7.22"
   expect tab.texts(css(".rival-kept")) == ["You lose $7.22", "You keep $14.44"]
 }

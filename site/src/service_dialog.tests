@@ -1,23 +1,12 @@
 import json
 import test_tabs { BrowserTab, css }
 import ./example { example_shop }
-import ./helpers { courier, example_with, example_with_mailer, fill_in, flat_rate, go_to, open_shop, outcome, saved_shop }
-import ./shop { Shop }
+import ./helpers { courier, example_with, example_with_mailer, flat_rate }
+import ./page_helpers {
+  chosen_mark, fill_in, go_to, open_postage, open_shop, outcome, paste_table, saved_shop,
+}
 
 with test_tabs
-
-fn open_service(shop: Shop, name: Str) -> BrowserTab {
-  tab = open_shop(shop)
-  go_to(tab, "Postage")
-  go_to(tab, name)
-  tab
-}
-
-fn paste_table(tab: BrowserTab, text: Str) {
-  tab.click("Paste a whole table")
-  tab.type("Your carrier's table", text)
-  tab.click("Replace every row")
-}
 
 fn change(tab: BrowserTab, name: Str, field: Str, text: Str) {
   tab.click("Edit {name}")
@@ -29,7 +18,7 @@ const twin = Service { ..example_shop().services[0], id: 2, name: "Twin" }
 
 test "a new service has no rates and divisor 166, and once it's filled in it prices the order" {
   set_time_limit(3m)
-  tab = open_service(example_shop(), "Standard")
+  tab = open_postage(example_shop())
   tab.click("Add a service")
   fill_in(tab, [("Name", " Courier "), ("Days in transit", "2"), ("Longest side (in)", "17")])
   tab.type("Surcharge (%)", "12.5")
@@ -37,12 +26,12 @@ test "a new service has no rates and divisor 166, and once it's filled in it pri
   expect saved_shop(tab) == example_with(Service { ..courier, rates: [], divisor: 166 })
   expect tab.texts(css(".service :is(h2, dd)")) == ["Courier", "2", "17 in", "12.5%"]
 
-  paste_table(tab, "8\t10\t11\t15\n15\t13\t15\t20\n30\t18\t22\t30")
+  paste_table(tab, ["8|10|11|15", "15|13|15|20", "30|18|22|30"])
   tab.type("Cubic inches to a pound", "139")
   tab.press("enter")
   expect saved_shop(tab) == example_with(courier)
   expect outcome(tab) == ["Small + Medium", "$29.46 to pack and send", "You keep $70.50"]
-  expect tab.texts(css(".rival[aria-pressed=true] .badge")) == ["Cheapest"]
+  expect chosen_mark(tab) == ["Cheapest"]
 
   for _ in 0..3 { tab.click("Undo the last change") }
   expect saved_shop(tab) == example_shop()
@@ -50,7 +39,7 @@ test "a new service has no rates and divisor 166, and once it's filled in it pri
 
 test "a longer longest side, or none, lets in a larger box, as one step of Undo" {
   set_time_limit(3m)
-  tab = open_service(example_with(courier), "Courier")
+  tab = open_postage(example_with(courier), service: "Courier")
   change(tab, "Courier", "Longest side (in)", each("18", ""))
   expect outcome(tab) == ["Large", "$28.61 to pack and send", "You keep $71.35"]
   tab.click("Undo the last change")
@@ -61,7 +50,7 @@ test "a longer longest side, or none, lets in a larger box, as one step of Undo"
 
 test "a number that's out of range is refused, and an emptied one is none" {
   set_time_limit(3m)
-  tab = open_service(example_with(courier), "Courier")
+  tab = open_postage(example_with(courier), service: "Courier")
   tab.click("Edit Courier")
   (days, side, surcharge) = ("Days in transit", "Longest side (in)", "Surcharge (%)")
   for entries in [["0", "0", "-1"], ["61", "201", "100.01"], ["1.5", "17.5", "0.125"]] {
@@ -79,7 +68,7 @@ test "a number that's out of range is refused, and an emptied one is none" {
 
 test "a name can't be blank, or repeat in another case or with spaces round it" {
   set_time_limit(3m)
-  tab = open_service(example_with(twin), "Twin")
+  tab = open_postage(example_with(twin), service: "Twin")
   tab.click("Edit Twin")
   for (name, told) in [
     (" standard ", "Two services can't have the same name."),
@@ -113,8 +102,8 @@ test "a tie goes to the service that was added first, until another has fewer da
 
 test "a service's table is its own, and the last service can't be removed" {
   set_time_limit(3m)
-  tab = open_service(example_with(twin), "Twin")
-  paste_table(tab, "1\t2\t3\t4\n5\t6\t7\t8")
+  tab = open_postage(example_with(twin), service: "Twin")
+  paste_table(tab, ["1|2|3|4", "5|6|7|8"])
   tab.double_click(css("td", text: "$3.00"))
   tab.type(css("td input"), "3.5")
   tab.press("enter")
@@ -134,7 +123,10 @@ test "a service's table is its own, and the last service can't be removed" {
 
 test "a service can be set to take only its own boxes" {
   set_time_limit(2m)
-  tab = open_service(example_with(Service { ..flat_rate, takes_only_its_own: false }), "Flat rate")
+  tab = open_postage(
+    example_with(Service { ..flat_rate, takes_only_its_own: false }),
+    service: "Flat rate",
+  )
   tab.click("Edit Flat rate")
   tab.click("It takes only its own boxes")
   tab.click("Save")
@@ -145,7 +137,7 @@ test "a service can be set to take only its own boxes" {
 
 test "a service that has boxes can't be removed, and keeps them when it's renamed" {
   set_time_limit(2m)
-  tab = open_service(example_with_mailer(), "Flat rate")
+  tab = open_postage(example_with_mailer(), service: "Flat rate")
   for name in ["Flat rate", "Prepaid"] {
     change(tab, "Flat rate", "Name", name)
     tab.click("Edit {name}")
@@ -163,7 +155,7 @@ test "a service that has boxes can't be removed, and keeps them when it's rename
 
 test "a cell that's being typed over lands nowhere if another tab removes its service" {
   set_time_limit(2m)
-  tab = open_service(example_with(courier), "Courier")
+  tab = open_postage(example_with(courier), service: "Courier")
   tab.double_click(css("td", text: "$11.00"))
   tab.type(css("td input"), "3")
   tab.store(:local, "shop", json.encode(example_shop()))
@@ -173,7 +165,7 @@ test "a cell that's being typed over lands nowhere if another tab removes its se
 
 test "renaming a service keeps the table and the divisor that another tab has given it meanwhile" {
   set_time_limit(2m)
-  tab = open_service(example_with(twin), "Twin")
+  tab = open_postage(example_with(twin), service: "Twin")
   tab.click("Edit Twin")
   tab.type("Name", "Van")
   theirs = Service { ..twin, rates: courier.rates, divisor: 139 }
@@ -187,7 +179,7 @@ test "renaming a service keeps the table and the divisor that another tab has gi
 
 test "a service is saved at the first press, though another tab has changed its rates meanwhile" {
   set_time_limit(2m)
-  tab = open_service(example_with(twin), "Twin")
+  tab = open_postage(example_with(twin), service: "Twin")
   tab.click("Edit Twin")
   tab.type("Name", "Van")
   theirs = Service { ..twin, rates: courier.rates }

@@ -1,5 +1,5 @@
 import test_tabs { css, open_tab }
-import ./helpers { finish_search, open_shop }
+import ./page_helpers { choose_plan, finish_search, open_shop }
 
 with test_tabs
 
@@ -7,7 +7,7 @@ const shipped = "Shipped. Took Tall + Flat off the shelf."
 
 test "shipping uses up the chosen boxes, and clears the sheet" {
   tab = open_shop()
-  tab.click(css(".rival-title", text: "Big"))
+  choose_plan(tab, "Big")
   tab.click("Mark as shipped")
   finish_search()
   expect tab.is_visible("What did they order?")
@@ -72,7 +72,7 @@ test "the printed sheet names the buyer, if there is one" {
 test "the printed sheet has the whole of the chosen plan, however the screen was left" {
   set_time_limit(2m)
   tab = open_shop()
-  tab.click(css(".rival-title", text: "Big"))
+  choose_plan(tab, "Big")
   tab.click("Compare all 4 ways to send it")
   for shown in 0..=3 {
     tab.type("Pieces shown in parcel 1", "{shown}")
