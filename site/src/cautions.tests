@@ -1,18 +1,12 @@
 import random
-import ./helpers { carton, inches, item, item_to_fill }
+import ./heap_helpers { as_it_is, lowered, random_heap, random_kinds }
+import ./helpers { carton, item }
 import ./measures { Inches }
-import ./packing { Move, Packing, Turn }
 import ./steps { steps_of }
-
-const as_it_is = Turn { face: :base, is_crosswise: false }
 
 // Lowers each item at its distance from the left wall, and gives the last one's cautions.
 fn on_top_of(stack: [(Item, Inches)]) -> Cautions {
-  var packing = Packing(carton(1, 30.0, 30.0, 30.0), helpers.padding)
-  for (each_item, left) in stack {
-    expect packing.lower(each_item, Move { left, back: 0.0, turn: as_it_is })
-  }
-
+  packing = lowered(stack.map(((piece, left)) => (piece, as_it_is, left)))
   cautions_for(packing.pieces[stack.size - 1], packing.pieces)
 }
 
@@ -71,12 +65,11 @@ fn under_each_square(piece: Piece, pieces: [Piece]) -> List<Piece?> {
 
 test "every step of a random heap has the cautions that the slow model finds" (seed: u32) {
   var rng = random.new(seed)
-  var packing = Packing(carton(1, 9.0, 9.0, 60.0), helpers.padding)
-  kinds = List.filled_by(4, id => item_to_fill(id, [3 + rng.below(3), 4, 3 + id % 2], edit rng))
-  for _ in 0..10 {
-    move = Move { left: inches(rng.below(5)), back: inches(rng.below(5)), turn: as_it_is }
-    expect packing.lower(kinds[rng.below(4)], move)
-  }
+  kinds = random_kinds(4, edit rng)
+
+  // In so narrow a box, most pieces rest on others.
+  box = carton(1, 9.0, 9.0, 60.0)
+  packing = random_heap(box, edit rng, it => (kinds[it.below(4)], as_it_is), count: 10, reach: 5)
 
   for step in steps_of(packing) {
     top = step.piece

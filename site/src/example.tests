@@ -1,6 +1,7 @@
 import test_tabs { BrowserTab, css }
 import ./helpers {
-  blanket, cactus, candlestick, cookbook, honey, lampshade, mug, one_each, ordering, skillet,
+  blanket, cactus, candlestick, cookbook, honey, lampshade, mug, one_each, ordering, prop_it_up,
+  skillet,
 }
 import ./page_helpers { chosen_mark, chosen_plan, finish_search, open_shop }
 import ./profit { sale_of }
@@ -109,8 +110,6 @@ test "the opening order is the cheapest, until a sixth piece is added" with test
 fn cautions(tab: BrowserTab) -> List<Text> {
   tab.texts(css(".steps li:has(.caution) :is(strong, .caution)"))
 }
-
-const prop_it_up = "Less than half of its base is supported. Prop it up with fill."
 
 test "a skillet on a mug has the only caution, on screen and in print" with test_tabs {
   tab = open_shop(ordering([(mug, 1), (cookbook, 1), (skillet, 1), (blanket, 2)]))

@@ -184,5 +184,7 @@ pub fn ordering(wanted: [(Str, Int)], take shop: Shop = example_shop(), zone: Zo
 
 pub fn one_each(names: [Str]) -> List<(Str, Int)> { names.map(name => (name, 1)) }
 
+pub const prop_it_up = "Less than half of its base is supported. Prop it up with fill."
+
 // The example, as the page saved it before there were services.
 pub const older_save: Str = embed "example_v1.json"

@@ -1,20 +1,11 @@
 import random
-import ./helpers { carton, inches, item, item_to_fill }
+import ./heap_helpers { as_it_is, lowered, random_heap, random_kinds }
+import ./helpers { carton, inches, item, prop_it_up }
 import ./measures { Inches }
-import ./packing { Face, Move, Packing, Turn }
+import ./packing { Face, Packing, Turn }
 import ./steps { steps_of }
 
-const as_it_is = Turn { face: :base, is_crosswise: false }
-
-// Lowers each item at its distance from the left wall.
-fn packed(row: [(Item, Turn, Inches)]) -> List<Step> {
-  var packing = Packing(carton(1, 60.0, 30.0, 30.0), helpers.padding)
-  for (each_item, turn, left) in row {
-    expect packing.lower(each_item, Move { left, back: 0.0, turn })
-  }
-
-  steps_of(packing)
-}
+fn packed(row: [(Item, Turn, Inches)]) -> List<Step> { steps_of(lowered(row)) }
 
 fn numbers_in(steps: [Step], layer: Int) -> List<List<Int>> {
   lines_of(steps, layer).map(line => line.numbers())
@@ -67,8 +58,6 @@ fn cautions_of_jars(stands: [(Item, Int)]) -> List<Text> {
   line.cautions()
 }
 
-const prop_it_up = "Less than half of its base is supported. Prop it up with fill."
-
 fn pad(name: Str) -> Text {
   "It rests on something lighter and fragile: {name}. Add padding between them."
 }
@@ -84,24 +73,23 @@ test "a piece on its own line has its cautions without a number" {
   expect cautions_of_jars([(glass, 3)]) == [pad("Glass"), prop_it_up]
 }
 
-// Forty pieces of three items, which all have the same name.
-fn random_heap(seed: u32) -> Packing {
-  var rng = random.new(seed)
-  var packing = Packing(carton(1, 30.0, 30.0, 120.0), helpers.padding)
-  kinds = List.filled_by(3, id => item_to_fill(id, [3 + rng.below(3), 4, 3 + id % 2], edit rng))
-  for _ in 0..40 {
-    kind = kinds[rng.below(3)]
-    face = if kind.is_upright { Face.base } else { Face.all[rng.below(3)] }
-    turn = Turn { face, is_crosswise: rng.chance(0.5) }
-    move = Move { left: inches(rng.below(20)), back: inches(rng.below(20)), turn }
-    expect packing.lower(kind, move)
-  }
+fn any_turn(kind: Item, edit rng: random.Rng) -> Turn {
+  face = if kind.is_upright { Face.base } else { Face.all[rng.below(3)] }
+  Turn { face, is_crosswise: rng.chance(0.5) }
+}
 
-  packing
+// Forty pieces of just three items in a wide box, so that many in a layer are alike.
+fn three_kinds(seed: u32) -> Packing {
+  var rng = random.new(seed)
+  kinds = random_kinds(3, edit rng)
+  random_heap(carton(1, 30.0, 30.0, 120.0), edit rng, it => {
+    kind = kinds[it.below(3)]
+    (kind, any_turn(kind, edit it))
+  })
 }
 
 test "a random heap's lines are its steps, filed by item and by the words for them" (seed: u32) {
-  packing = random_heap(seed)
+  packing = three_kinds(seed)
   steps = steps_of(packing)
   for layer in 1..=packing.layer_count() {
     var filed = Map<(Int, Text), List<Int>>()
