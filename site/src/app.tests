@@ -1,7 +1,7 @@
 import test_tabs { BrowserTab, css, open_blank_tab, open_tab }
 import ./example
 import ./helpers { cookbook, ordering }
-import ./page_helpers { finish_search, go_to, open_shop }
+import ./page_helpers { finish_search, go_to, open_postage, open_shop, paste_table, type_over }
 import ./postage { Rate, Zone }
 import ./services { Service }
 import ./shop { Order, Shop }
@@ -71,6 +71,22 @@ test "the warning looks at every service, whatever order its rows were entered i
   shop.services.push(Service { id: 2, name: "Copy", rates: [Rate { ..copied, id: 1 }] })
   if copied == row { shop.order = Order {} }
   expect open_shop(shop).count(css(".example-note")) == count
+}
+
+test "one of Standard's made-up rows keeps its warning at another weight, unless it's pasted at that" {
+  set_time_limit(2m)
+  tab = open_postage(example.example_shop())
+  paste_table(tab, ["8|10.30|13.40|19.20"])
+  expect tab.count(css(".example-note")) == 1
+  type_over(tab, "8 lb", "9")
+  tab.press("enter")
+  finish_search()
+  expect tab.is_visible("9 lb") and tab.count(css(".example-note")) == 1
+
+  again = open_postage(example.example_shop())
+  paste_table(again, ["9|10.30|13.40|19.20"])
+  finish_search()
+  expect again.count(css(".example-note")) == 0
 }
 
 // Each kind of place where the seller types.

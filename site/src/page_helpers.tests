@@ -63,3 +63,30 @@ pub fn paste_table(tab: BrowserTab, lines: [Text]) {
   tab.type(table_field, table_text(lines))
   tab.click("Replace every row")
 }
+
+// Each parcel's postage, after going back to the order.
+pub fn stamps(tab: BrowserTab) -> List<Text> {
+  go_to(tab, "Order")
+  finish_search()
+  tab.texts(css(".stamp strong"))
+}
+
+pub fn warnings(tab: BrowserTab) -> List<Text> {
+  tab.texts(css("[data-kind=warning]")).map(it => it.replace(" ×", ""))
+}
+
+pub fn seventy_lines() -> List<Text> {
+  List.filled_by(70, at => "{at + 1}|{at + 6}|{at + 7}|{at + 8}")
+}
+
+// Types over the cell that shows this, as a person does, and leaves the caret in it.
+pub fn type_over(tab: BrowserTab, cell: Str, text: Str) {
+  tab.click(css("td", text: cell))
+  tab.press("1")
+  tab.type(css("td input"), text)
+}
+
+pub fn paste_on_cell(tab: BrowserTab, cell: Str, lines: [Text]) {
+  tab.click(css("td", text: cell))
+  tab.paste(css("[role=grid]"), table_text(lines))
+}
