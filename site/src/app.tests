@@ -36,7 +36,7 @@ fn own_rate(rate: Rate, but_for: Zone? = none) -> Rate {
   Rate { ..rate, near: price[0], mid: price[1], far: price[2] }
 }
 
-test "an order has the warning just when a made-up price is behind one of its plans" {
+test "an order gets a warning just when a made-up price is behind one of its plans" {
   set_time_limit(2m)
 
   // A cookbook goes at the 8 lb rate in a Small, and the 30 lb in a Large, but never at half a
@@ -50,7 +50,7 @@ test "an order has the warning just when a made-up price is behind one of its pl
     == Int(is_used and left_over == shop.order.zone)
 }
 
-test "with nothing on order, the warning stays until each of the example's rows has been changed" {
+test "with nothing on order, the made-up rates warning stays until each example row is changed" {
   var shop = example.example_shop()
   shop.order.quantities.clear()
   entered = each(0, 1, 10, 11)
@@ -61,7 +61,7 @@ test "with nothing on order, the warning stays until each of the example's rows 
   expect open_shop(shop).count(css(".example-note")) == Int(entered < 11)
 }
 
-test "the warning looks at every service, whatever order its rows were entered in" {
+test "the made-up rates warning looks at every service, whatever order its rows were entered in" {
   var shop = example.example_shop()
   shop.services[0].rates = example.rates.map(rate => own_rate(rate))
 
@@ -73,7 +73,7 @@ test "the warning looks at every service, whatever order its rows were entered i
   expect open_shop(shop).count(css(".example-note")) == count
 }
 
-test "one of Standard's made-up rows keeps its warning at another weight, unless it's pasted at that" {
+test "a made-up row keeps its warning if its weight is typed over, but not if it's pasted anew" {
   set_time_limit(2m)
   tab = open_postage(example.example_shop())
   paste_table(tab, ["8|10.30|13.40|19.20"])
@@ -132,7 +132,7 @@ test "the browser asks before a reload loses anything that's been typed" {
   }
 }
 
-test "it doesn't ask once an entry has been saved or given up" {
+test "the browser doesn't ask before a reload once an entry has been saved or given up" {
   set_time_limit(2m)
   tab = open_shop()
   for entry in Entry.all {
@@ -215,7 +215,7 @@ fn busy_shop() -> Shop {
   shop
 }
 
-test "so it does with several services" {
+test "the screens fit a phone with several services, one of which has a long name" {
   set_time_limit(2m)
   tab = open_shop(busy_shop())
   tab.resize(360, 740)
@@ -231,7 +231,7 @@ test "clicking and typing at random breaks nothing" {
   open_shop().run_random_steps(100)
 }
 
-test "nor does it among several services" {
+test "clicking and typing at random among several services breaks nothing" {
   set_time_limit(3m)
   tab = open_shop(busy_shop())
   go_to(tab, "Postage")

@@ -12,12 +12,12 @@ test "small things go beside a tall one, in several layers" {
   expect arrange(items, carton(1, 8.0, 4.0, 9.0), padding)?.layer_count() == 3
 }
 
-test "it finds a pinwheel, which needs the same item turned both ways" {
+test "a pinwheel is found, which needs the same item turned both ways" {
   planks = List.filled(4, item(1, 3.0, 2.0, 1.0))
   expect arrange(planks, carton(1, 5.0, 5.0, 1.0), padding) is not none
 }
 
-test "having the volume isn't enough" {
+test "a box that has the volume for two cubes may still not take them" {
   cubes = List.filled(2, item(1, 6.0, 6.0, 6.0))
   expect arrange(cubes, carton(1, 11.0, 11.0, 11.0), padding) is none
 }

@@ -44,7 +44,7 @@ test "an older save, or an older backup, opens with no word of damage" {
   expect tab.count(css(".alert")) == 0 and saved_shop(tab) == example_shop()
 }
 
-test "any other file is refused, and changes nothing" {
+test "a file that isn't a backup is refused, and changes nothing" {
   tab = open_shop()
   tab.click("Backup")
   open_file(tab, `{"items": []}`)
@@ -83,7 +83,7 @@ test "a stray press on Load the example doesn't lose the shop" {
   expect saved_shop(tab) == small_shop()
 }
 
-test "no single press on this screen loses anything, and nor does picking the wrong backup" {
+test "no single press under Backup loses anything, and nor does picking the wrong backup" {
   set_time_limit(2m)
   tab = open_shop()
   tab.click("Backup")
@@ -101,7 +101,7 @@ test "no single press on this screen loses anything, and nor does picking the wr
   expect saved_shop(tab) == small_shop()
 }
 
-test "saying no changes nothing" {
+test "saying no to a question under Backup changes nothing" {
   tab = open_shop()
   tab.click("Backup")
   for label in ["Remove all items and boxes", "Load the example"] {

@@ -99,14 +99,14 @@ test "three cookbooks go far in a flat-rate box" {
     == ["by Standard", "Flat rate takes only its own boxes."]
 }
 
-test "no plan sends it by another service, though that would be cheaper" {
+test "no plan sends a flat-rate box by another service, though that would be cheaper" {
   shop = ordering([(cookbook, 3)], shop: example_with_mailer(), zone: :near)
   parcels = shop.plans().flat_map(plan => plan.parcels())
   expect parcels.any(it => it.packing.carton == mailer)
   expect parcels.all(it => (it.packing.carton == mailer) == (it.quote.service_name == "Flat rate"))
 }
 
-test "a skillet, which doesn't fit it, doesn't get the flat rate" {
+test "a skillet, which doesn't fit the flat-rate box, doesn't get the flat rate" {
   tab = open_shop(ordering([(skillet, 1)], shop: example_with_mailer(), zone: :far))
   expect outcome(tab)[..2] == ["Flat", "$27.90 to pack and send"]
   expect tab.texts(css(".sent-by")) == ["by Standard"]

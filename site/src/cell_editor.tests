@@ -10,7 +10,7 @@ import ./shop { Shop }
 
 with test_tabs
 
-test "a good price is saved by the same click, with no warning" {
+test "a good price is saved, with no warning, if it's left for another screen" {
   set_time_limit(2m)
   tab = open_postage(example_shop())
   type_over(tab, "$13.40", "15.40")

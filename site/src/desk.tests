@@ -28,7 +28,8 @@ test "the largest order is packed" with test_tabs {
   expect tab.count(css(".steps li")) == 40
 }
 
-test "so it is with five services of seventy rows, by the cheapest of them" with test_tabs {
+test "the largest order is packed, and goes by the cheapest of five services of seventy rows"
+    with test_tabs {
   set_time_limit(2m)
   var shop = crowded_shop(40)
   shop.services = List.filled_by(5, at => {

@@ -19,12 +19,12 @@ test "honey, a cactus, a skillet and two blankets go in one Large" {
   expect cheapest(ordering(five_pieces)) == "Large for 39.56, keeping 97.59"
 }
 
-test "the skillet, which is the heaviest, goes on the floor" {
+test "the skillet, which is the heaviest of five pieces, goes on the floor" {
   pieces = ordering(five_pieces).plans()[0].parcels()[0].packing.pieces
   expect pieces.first_where(piece => piece.item == Ware.pan.item())?.layer == 1
 }
 
-test "they go in it when it's the only box on hand" {
+test "five bulky pieces go in one Large when it's the only box on hand" {
   var shop = ordering(five_pieces)
   for edit carton in shop.cartons {
     carton.on_hand = if carton.name == "Large" { 1 } else { 0 }
@@ -33,7 +33,7 @@ test "they go in it when it's the only box on hand" {
   expect cheapest(shop) == "Large for 39.56, keeping 97.59"
 }
 
-test "they go in a Large that they meet exactly each way" {
+test "five bulky pieces go in a Large that they meet exactly each way" {
   var shop = ordering(five_pieces)
   shop.cartons[Int(Shelf.large)].inside = sides(17.2, 13.2, 10.6)
   plan = shop.plans()[0]
@@ -41,7 +41,7 @@ test "they go in a Large that they meet exactly each way" {
   expect plan.parcels()[0].quote.postage == 28.7 and plan.parcels()[0].quote.rate.up_to == 20.0
 }
 
-test "the page shows them in one Large, as the cheapest" with test_tabs {
+test "the page shows five bulky pieces in one Large, as the cheapest" with test_tabs {
   tab = open_shop(ordering(five_pieces))
   expect tab.texts(css(".verdict")) == ["One box saves you $10.33."]
   expect tab.texts(css(".rival-cost")) == ["$39.56 to pack and send", "$49.89 to pack and send"]

@@ -31,7 +31,7 @@ test "any heap can be painted, with no slice that's empty" (seed: u32) {
   expect back_to_front(steps_of(rods_and_slabs(seed))).all(slice => slice.bottom < slice.top)
 }
 
-test "many such heaps have a ring" {
+test "many random heaps have pieces that hide each other in a ring" {
   heaps = List.filled_by(100, seed => steps_of(rods_and_slabs(seed)))
   expect heaps.count(steps => back_to_front(steps).size > steps.size) >= 10
 }

@@ -14,13 +14,13 @@ fn heading_after(make_change: fn(edit Shop)) -> Text {
   open_shop(changed).texts(css(".no-plan h2")).join("")
 }
 
-test "it says when something is missing" {
+test "the page says when there's no order, no box or no rate" {
   expect heading_after(it => it.order.quantities.clear()) == "What did they order?"
   expect heading_after(it => it.cartons.clear()) == "You have no boxes on hand."
   expect heading_after(it => it.services[0].rates.clear()) == "Your rate table is empty."
 }
 
-test "it names an item that fits no box, with the room that it needs" {
+test "an item that fits no box is named, with the room that it needs" {
   var changed = small_shop()
   changed.items[0].size.height = 8.5
   tab = open_shop(changed)
@@ -29,7 +29,7 @@ test "it names an item that fits no box, with the room that it needs" {
   expect tab.count(css(".receipt")) == 0
 }
 
-test "it tells too heavy from too much" {
+test "a heavy item, a heavy order and an order that's too big each have their own message" {
   expect heading_after(it => it.items[1].weight = 400.0) == "Book is beyond your rates."
   expect heading_after(it => it.items[1].weight = 300.0) == "This order is beyond your rates."
   expect heading_after(it => it.order.quantities[1] = 6)
@@ -38,7 +38,7 @@ test "it tells too heavy from too much" {
 
 fn message(shop: Shop) -> List<Text> { open_shop(shop).texts(css(".no-plan :is(h2, p)")) }
 
-test "it mentions the Send by and the Arrive within that are set" {
+test "when no service is in time, the message gives the order's Send by and Arrive within" {
   var shop = example_with(courier)
   shop.order.within = 1
   expect message(shop)[..2]
@@ -52,7 +52,7 @@ test "it mentions the Send by and the Arrive within that are set" {
   ]
 }
 
-test "it does so whatever is wrong" {
+test "the message gives the order's Send by, whatever the reason for having no plan" {
   var shop = example_with(courier)
   shop.order.send_by = courier.id
   asked = "The order is set to Send by Courier."
@@ -109,7 +109,7 @@ test "a box's owner is blamed for an item, and not the rates" {
 const in_parts =
   "Each piece could go by itself. Send the order in parts, or try another box or service"
 
-test "nor are the rates blamed when each piece could go, but the order needs a box that's too long" {
+test "the rates aren't blamed when each piece could go, but the order needs a box that's too long" {
   // Two lampshades fit one Large, and three need a Large and a Medium.
   var shop = ordering([(lampshade, each(2, 3))], shop: example_with(courier))
   shop.cartons[3].on_hand = 1

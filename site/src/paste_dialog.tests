@@ -43,7 +43,7 @@ test "a table of seventy rows is kept, and prices the order" {
   expect tab.texts(css(".stamp strong")) == ["$13.00", "$14.00"]
 }
 
-test "the message says whether a heading was skipped" {
+test "the message for a pasted table says whether a heading was skipped" {
   set_time_limit(2m)
   tab = open_postage(example_shop())
   heading = each("Weight (lb)|Zone 1|Zone 4|Zone 8", "Ground rates, 2027", "")
@@ -69,7 +69,7 @@ test "a first rate that's mistyped is refused, and isn't skipped as a heading" {
   expect tab.value(table_field) == table_text(["x", "30|19.40|36.20|56.90"])
 }
 
-test "one wrong line changes nothing, and the text stays to be corrected" {
+test "a table with one wrong line changes nothing, and its text stays to be corrected" {
   set_time_limit(8m)
   tab = open_postage(example_shop())
   with_line_40 = ["40|45|46|n/a", "39|45|46|47"].map(

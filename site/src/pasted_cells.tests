@@ -21,7 +21,7 @@ test "weights are read as in a whole table, and two rows can swap theirs" {
   expect complaint(corner(0, 0), [["20 lb"], ["5"]]) == "It was taken."
 }
 
-test "a refusal says what's wrong" {
+test "a paste on a cell that's refused says what's wrong" {
   expect complaint(corner(0, 1), [[""]]) == "Line 1: The Near price can't be empty. {price_rule}"
   expect complaint(corner(0, 2), [["1"], ["1", "2", ""]]).contains("past the Far column")
   expect complaint(corner(0, 4), [["1"]]).contains("past the Far column")

@@ -37,7 +37,7 @@ test "a first line that has a weight or a price isn't skipped, even if no rate c
   expect pasted([first, "2|6|7|8"]) fails :line(1, _)
 }
 
-test "nor is one with a cell that only begins as a number does" {
+test "a first line isn't skipped if it has a cell that only begins as a number does" {
   cell = each("8 10.30 13.40 19.20", "0 lbs", "9x", ".5 lbs", "$", "\u{a0} 2027 rates ")
   expect pasted([each(cell, "Weight|Near|{cell}|Far"), "2|6|7|8"]) fails :line(1, _)
 }

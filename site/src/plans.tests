@@ -196,7 +196,7 @@ fn any_service(id: Int, edit rng: random.Rng) -> Service {
   }
 }
 
-test "it does over any services, and each parcel goes by the best that takes it" (seed: u32) {
+test "a small order gets the cheapest plan over any services, each parcel by the best" (seed: u32) {
   var rng = random.new(seed)
   var services = List<Service>(), cartons = List<Carton>(), items = List<Item>()
   for id in [3, 1, 4, 2] { services.push(any_service(id, edit rng)) }

@@ -72,7 +72,7 @@ test "a cell that's being typed over keeps to its weight when another tab pastes
 
 const two_rows: List<Text> = ["8|$11.00|$14.00|$20.00", "12|$13.00|$18.50|$26.00"]
 
-test "whole rows are taken on a weight" {
+test "whole rows can be pasted on a weight" {
   set_time_limit(2m)
   tab = open_postage(example_shop())
   paste_on_cell(tab, "8 lb", two_rows)

@@ -50,7 +50,7 @@ test "a saved shop reads back, unless it has been tampered with" {
   expect Shop.read(text.replace(`[1,2]`, `[1,40]`)) is none
 }
 
-test "nor does one whose services don't add up" {
+test "a saved shop whose services don't add up isn't read" {
   (twin, mailer) = (Service { ..post, id: 2, name: "Twin" }, small_shop().cartons[0])
   sound = Shop { ..small_shop(), services: [post, twin], cartons: [Carton { ..mailer, owner: 2 }] }
   expect Shop.read(json.encode(sound)) == sound
@@ -136,7 +136,7 @@ test "the largest values that can be entered don't overflow" {
   )
 }
 
-test "nor do forty of the largest items, with the most wrap" {
+test "forty of the largest items, with the most wrap, don't overflow" {
   var shop = Shop { ..example_shop(), items: [], order: Order {} }
   shop.set_divisor(1, each(1, 100_000))
   shop.supplies.padding.sturdy = 12.0

@@ -26,7 +26,7 @@ test "pieces share a line though they're apart or spun round, but not across lay
   expect lines_of(steps, 1).map(line => line.title()) == ["2 × Book", "Block"]
 }
 
-test "another pose at the same height has its own line" {
+test "pieces in different poses have their own lines, even at the same height" {
   tipped = Turn { face: :side, is_crosswise: false }
   expect numbers_in(packed([(block, as_it_is, 0.0), (block, tipped, 10.0)]), 1) == [[1], [2]]
 }
