@@ -1,6 +1,6 @@
 import test_tabs { BrowserTab, css, open_blank_tab, open_tab }
 import ./example
-import ./helpers { cookbook, ordering }
+import ./helpers { cookbook, honey, lampshade, mug, ordering }
 import ./page_helpers { finish_search, go_to, open_postage, open_shop, paste_table, type_over }
 import ./postage { Rate, Zone }
 import ./services { Service }
@@ -14,6 +14,21 @@ test "a first visit shows the example order, packed and priced" {
   expect tab.texts(css(".parcel h3")) == ["Small", "Medium"]
   expect tab.texts(css(".steps strong")).sorted()
     == ["Cookbook", "Jar of honey", "Linen lampshade", "Stoneware mug", "Stoneware mug"]
+}
+
+test "the example in README.md runs as shown" {
+  tab = open_tab("/")
+  finish_search()
+  expect tab.texts(css(".rival-title, .rival-cost"))
+    == ["Large", "$40.06 to pack and send", "Small + Medium", "$30.48 to pack and send"]
+  expect tab.texts(css(".parcel h3, .steps strong"))
+    == ["Small", cookbook, mug, mug, honey, "Medium", lampshade]
+  expect tab.texts(css(".receipt .total dd"))
+    == ["$143.00", "−$29.00", "−$15.21", "−$15.27", "−$14.04", "$69.48"]
+  tab.click("Charge $33.68")
+  expect tab.texts(css(".kept dd")) == ["$77.34"]
+  tab.click("Mark as shipped")
+  expect tab.is_visible("Shipped. Took Small + Medium off the shelf.")
 }
 
 test "the seller is told if what he saved can't be read" {
