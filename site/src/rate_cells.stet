@@ -60,8 +60,9 @@ pub spec fn is_filled(rate: Rate, was: Rate, left: Int, texts: [Str]) -> Bool {
 }
 
 pub spec fn are_numbers(texts: [Str], left: Int) -> Bool {
-  left + texts.size <= 4
-    and every at, text in texts { Column.all[left + at].number_for(text) is not none }
+  every at, column in Column.all {
+    if left <= at < left + texts.size { column.number_for(texts[at - left]) is not none }
+  }
 }
 
 spec fn Column.number_for(self, text: Str) -> Int? {
